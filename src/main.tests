@@ -1,0 +1,60 @@
+// These tests run the real main on a simulated machine, where waiting takes no time.
+import extra/tui
+import server/scenarios { HostProcess, becomes_true, run_command, start_command, write_file }
+import ./samples { round_json }
+
+fn screen(display: HostProcess) -> Text {
+  var pane = tui.Pane.new(80, 24, 0)
+  _ = pane.push(display.terminal_output().bytes)
+  pane.frame(0).text()
+}
+
+fn shows(display: HostProcess, text: Str) -> Bool {
+  becomes_true(2s, () => screen(display).contains(text))
+}
+
+fn start_display() -> HostProcess {
+  display = start_command("comp", has_terminal: true)
+  expect shows(display, "Winter Bloc")
+  display
+}
+
+// Runs the script on a machine that has the sample round in the folder comp.
+fn at_the_gym(script: fn()) {
+  scenarios.run(main, autostart: false, () => {
+    write_file("comp/round.json", round_json)
+    script()
+  })
+}
+
+test "it shows the entrants until q is pressed" with scenarios {
+  at_the_gym(() => {
+    display = start_display()
+    expect shows(display, "Chidi")
+    display.type_text("q")
+    expect display.wait_for_exit(1s) == 0
+  })
+}
+
+test "Ctrl-C isn't a success" with scenarios {
+  at_the_gym(() => {
+    display = start_display()
+    display.type_text("\x03")
+    expect display.wait_for_exit(1s) == 130
+  })
+}
+
+test "it says why it can't start" with scenarios {
+  at_the_gym(() => {
+    no_terminal = run_command("comp")
+    expect no_terminal.exit_code == 1 and no_terminal.stderr.contains("can't use the terminal")
+
+    write_file("empty/notes.txt", "")
+    no_round = run_command("empty")
+    expect no_round.exit_code == 1 and no_round.stderr.contains("can't read the round")
+
+    write_file("comp/round.json", round_json.replace("12", "11"))
+    bad_round = run_command("comp")
+    expect bad_round.exit_code == 1 and bad_round.stderr.contains("has the same bib twice")
+  })
+}
