@@ -1,13 +1,17 @@
 // Who is on which climb in each rotation. Climbers and climbs are known by their positions in the
 // setup's lists.
 
-pub data Turn { climber: Size, climb: Size, rotation: Size }
+// A turn that's cut short stays in the schedule, since the climber needs a rest after it too.
+pub data Turn { climber: Size, climb: Size, rotation: Size, is_cut_short: Bool = false }
 
 pub type Schedule {
   pub readonly climbers: Size,
   pub readonly climbs: Size,
   pub readonly spacing: Size,  // the fewest rotations from a climber's turn to their next
   pub readonly turns: List<Turn>,
+  pub readonly suspended: Set<Size> = Set(),
+  pub readonly rotation: Size = 0,
+  pub readonly is_climbing: Bool = false,  // false during the rotation's changeover
 }
   claim @spacing >= 1
   // No climb has two people on it.
@@ -24,10 +28,18 @@ pub type Schedule {
       }
     }
   }
-  // Everyone has one turn on every climb.
+  // Nobody is climbing on a suspended climb.
+  claim every turn in @turns {
+    if @is_climbing and turn.rotation == @rotation and @suspended.has(turn.climb) {
+      turn.is_cut_short
+    }
+  }
+  // Everyone has one whole turn on every climb.
   claim every climber in 0..@climbers {
     every climb in 0..@climbs {
-      @turns.count(turn => turn.climber == climber and turn.climb == climb) == 1
+      @turns.count(
+        turn => turn.climber == climber and turn.climb == climb and not turn.is_cut_short
+      ) == 1
     }
   }
 
@@ -64,10 +76,118 @@ spec fn is_laid_out(turns: [Turn], climbs: Int, spacing: Int, climber: Int, clim
 
   are_all_there = every who in 0..=climber {
     every which in 0..climbs {
-      turns.count(turn => turn.climber == who and turn.climb == which)
+      turns.count(turn => turn.climber == who and turn.climb == which and not turn.is_cut_short)
         == Int(who < climber or which < climb)
     }
   }
 
   are_on_time and are_distinct and are_all_there
+}
+
+// Two turns clash if they put two people on a climb, or leave one climber too little rest.
+fn clash(a: Turn, b: Turn, spacing: Size) -> Bool {
+  shares_climb = a.climb == b.climb and a.rotation == b.rotation
+  cuts_rest = a.climber == b.climber and (a.rotation - b.rotation).abs() < spacing
+  shares_climb or cuts_rest
+}
+
+// Returns the first later turn for this climber on this climb that clashes with none of `booked`.
+fn next_free_turn(missed: Turn, booked: [Turn], spacing: Size) -> Turn {
+  claim result.climber == missed.climber and result.climb == missed.climb
+  claim result.rotation > missed.rotation and not result.is_cut_short
+  claim every other in booked { not clash(result, other, spacing) }
+
+  related = booked.filter(other => other.climb == missed.climb or other.climber == missed.climber)
+  var turn = Turn { ..missed, rotation: missed.rotation + 1, is_cut_short: false }
+  while related.any(other => clash(turn, other, spacing)) { turn.rotation += 1 }
+  turn
+}
+
+// Whether this is a whole turn in the current rotation.
+pub fn Schedule.is_due(self, turn: Turn) -> Bool {
+  turn.rotation == @rotation and not turn.is_cut_short
+}
+
+// Ends the changeover. A turn that's due on a suspended climb is postponed.
+pub fn Schedule.start_climbing(edit self) {
+  require not @is_climbing
+
+  claim identical(self, Schedule { ..old self, turns: @turns, is_climbing: true })
+
+  // No other turn moves, and these only move later.
+  claim @turns.size == (old @turns).size
+  claim every i, turn in old @turns {
+    if @is_due(turn) and @suspended.has(turn.climb) {
+      @turns[i].rotation > @rotation
+        and identical(@turns[i], Turn { ..turn, rotation: @turns[i].rotation })
+    } else {
+      @turns[i] == turn
+    }
+  }
+
+  for i in 0..@turns.size {
+    turn = @turns[i]
+    if @is_due(turn) and @suspended.has(turn.climb) {
+      @turns[i] = next_free_turn(turn, @turns.filter(other => other != turn), @spacing)
+    }
+  }
+
+  @is_climbing = true
+}
+
+// Ends the rotation, and begins the next one's changeover.
+pub fn Schedule.stop_climbing(edit self) {
+  require @is_climbing
+
+  claim identical(self, Schedule { ..old self, rotation: old @rotation + 1, is_climbing: false })
+
+  @rotation += 1
+  @is_climbing = false
+}
+
+// Closes a climb. Whoever is climbing it comes down, and gets a whole new turn later.
+pub fn Schedule.suspend(edit self, climb: Size) {
+  claim identical(self, Schedule { ..old self, turns: @turns, suspended: @suspended })
+  claim every other: Size {
+    @suspended.has(other) == (other == climb or (old @suspended).has(other))
+  }
+
+  // No other turn changes, and the new turn is still to come.
+  claim @turns.size >= (old @turns).size
+  claim every i, turn in @turns {
+    if i >= (old @turns).size {
+      turn.rotation > @rotation and not turn.is_cut_short
+    } else {
+      before = (old @turns)[i]
+      is_interrupted = @is_climbing and @is_due(before) and before.climb == climb
+      turn == if is_interrupted { Turn { ..before, is_cut_short: true } } else { before }
+    }
+  }
+
+  if @is_climbing and @turns.find_where(turn => @is_due(turn) and turn.climb == climb) is some(i) {
+    new_turn = next_free_turn(@turns[i], @turns, @spacing)
+    @turns[i].is_cut_short = true
+    @turns.push(new_turn)
+  }
+
+  @suspended.add(climb)
+}
+
+// Opens a climb again. Turns that were moved keep their new times.
+pub fn Schedule.reopen(edit self, climb: Size) {
+  claim identical(self, Schedule { ..old self, suspended: @suspended })
+  claim every other: Size {
+    @suspended.has(other) == (other != climb and (old @suspended).has(other))
+  }
+
+  _ = @suspended.swap_remove(climb)
+}
+
+// The number of rotations that the round takes, unless more turns are moved.
+pub fn Schedule.rotation_count(self) -> Int { (@turns.map(turn => turn.rotation + 1).max() else 0) }
+
+pub fn Schedule.is_finished(self) -> Bool {
+  claim result == every turn in @turns { turn.rotation < @rotation }
+
+  @rotation >= @rotation_count()
 }

@@ -1,13 +1,105 @@
 // Returns a row for each climb, with the climber's letter in each rotation, or a dot for nobody.
+// The letter is small if the turn was cut short.
 fn chart(schedule: Schedule) -> List<Text> {
-  rotations = (schedule.turns.map(turn => turn.rotation).max() else 0) + 1
-  var rows = List.filled(schedule.climbs, List.filled(rotations, u8('.')))
-  for turn in schedule.turns { rows[turn.climb][turn.rotation] = u8(65 + turn.climber) }
+  var rows = List.filled(schedule.climbs, List.filled(schedule.rotation_count(), u8('.')))
+  for turn in schedule.turns {
+    letters = if turn.is_cut_short { "abcd" } else { "ABCD" }
+    rows[turn.climb][turn.rotation] = letters[turn.climber]
+  }
+
   rows.map(row => row.utf8_lossy())
+}
+
+fn Schedule.step(edit self) {
+  if @is_climbing { @stop_climbing() } else { @start_climbing() }
+}
+
+fn Schedule.climb_in(edit self, rotation: Size) {
+  while @rotation < rotation or not @is_climbing { @step() }
 }
 
 test "climbers follow each other through the climbs, with a rest after each" {
   expect chart(Schedule.new(4, 3, spacing: 2)) == ["ABCD....", "..ABCD..", "....ABCD"]
   expect chart(Schedule.new(2, 2, spacing: 4)) == ["AB....", "....AB"]
   expect chart(Schedule.new(1, 1, spacing: 2)) == ["A"]
+}
+
+test "an interrupted climber gets a new turn, between two whole rests" {
+  var schedule = Schedule.new(4, 3, spacing: 2)
+  schedule.climb_in(3)
+  schedule.suspend(1)
+  schedule.suspend(1)
+  expect chart(schedule) == ["ABCD....", "..AbCD.B", "....ABCD"]
+}
+
+test "the last climber rests after a turn that was cut short" {
+  var schedule = Schedule.new(1, 1, spacing: 3)
+  schedule.climb_in(0)
+  schedule.suspend(0)
+  expect chart(schedule) == ["a..A"]
+}
+
+test "only the turns that fall due while a climb is suspended are moved" {
+  var schedule = Schedule.new(4, 3, spacing: 2)
+  schedule.suspend(1)
+  schedule.climb_in(3)
+  schedule.reopen(1)
+  schedule.climb_in(7)
+  expect chart(schedule) == ["ABCD....", "....CDAB", "....ABCD"]
+}
+
+test "nothing moves if a climb reopens before the changeover ends" {
+  var schedule = Schedule.new(2, 1, spacing: 2)
+  schedule.suspend(0)
+  schedule.reopen(0)
+  schedule.start_climbing()
+  expect chart(schedule) == ["AB"]
+}
+
+test "the round waits for a suspended climb" {
+  var schedule = Schedule.new(1, 1, spacing: 2)
+  schedule.suspend(0)
+  schedule.climb_in(5)
+  expect chart(schedule) == ["......A"] and not schedule.is_finished()
+}
+
+type Few = Int where 1 <= it <= 4
+type Step = wait | suspend(u8) | reopen(u8)
+
+// This watches the wall as a steward would, and knows nothing of how turns are moved.
+test "whatever is suspended, the round ends with everyone rested and every turn climbed" (
+  climbers: Few,
+  climbs: Few,
+  spacing: Few,
+  steps: List<Step>,
+) {
+  var schedule = Schedule.new(climbers, climbs, spacing)
+  var last_climbed = Map<Size, Size>(), completed = List<(Size, Size)>()
+  var script = Deque<Step>()
+  for step in steps { script.push_back(step) }
+  for climb in 0..climbs { script.push_back(:reopen(u8(climb))) }
+
+  while not schedule.is_finished() {
+    match script.pop_front() else :wait {
+      :suspend(key) => schedule.suspend(key % climbs)
+      :reopen(key) => schedule.reopen(key % climbs)
+      :wait => {
+        schedule.step()
+        rotation = schedule.rotation - Int(not schedule.is_climbing)
+        on_wall = schedule.turns.filter(turn => turn.rotation == rotation and not turn.is_cut_short)
+        expect Set.of(on_wall.map(turn => turn.climb)).size == on_wall.size
+        for turn in on_wall {
+          expect not schedule.suspended.has(turn.climb)
+          if schedule.is_climbing {
+            if last_climbed.get(turn.climber) is some(last) { expect rotation - last >= spacing }
+            last_climbed[turn.climber] = rotation
+          } else {
+            completed.push((turn.climber, turn.climb))
+          }
+        }
+      }
+    }
+  }
+
+  expect completed.size == climbers * climbs and Set.of(completed).size == completed.size
 }
