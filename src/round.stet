@@ -1,0 +1,90 @@
+// The round in progress: a clock that drives the schedule. It counts only the time for which the
+// round has been running, so a pause can lengthen a rest but never shorten it.
+import ./schedule { Schedule }
+import ./setup { Setup }
+import ./timing { Timing }
+
+pub type Round {
+  pub readonly timing: Timing,
+  pub readonly schedule: Schedule,
+  pub readonly elapsed_ms: Size = 0,
+}
+  claim @schedule.spacing == @timing.spacing()
+  // The schedule is always in the phase that the clock says.
+  claim is_in_phase(@timing, @schedule.rotation, @schedule.is_climbing, @elapsed_ms)
+
+spec fn is_in_phase(timing: Timing, rotation: Int, is_climbing: Bool, elapsed_ms: Int) -> Bool {
+  into_rotation = elapsed_ms - rotation * (timing.changeover + timing.turn) * 1000
+  if is_climbing {
+    timing.changeover * 1000 <= into_rotation <= (timing.changeover + timing.turn) * 1000
+  } else {
+    0 <= into_rotation <= timing.changeover * 1000
+  }
+}
+
+pub fn Round.new(setup: Setup) -> Round {
+  claim result.timing.rest == setup.rest_seconds and result.timing.turn == setup.turn_seconds
+  claim result.schedule.climbers == setup.entrants.size
+  claim result.schedule.climbs == setup.climbs.size
+
+  timing = Timing {
+    changeover: setup.changeover_seconds,
+    turn: setup.turn_seconds,
+    rest: setup.rest_seconds,
+  }
+
+  Round { timing, schedule: Schedule.new(setup.entrants.size, setup.climbs.size, timing.spacing()) }
+}
+
+// When the current changeover or turn ends.
+fn Round.phase_end_ms(self) -> Int {
+  rotation = @schedule.rotation
+  1000
+    * if @schedule.is_climbing { @timing.turn_end(rotation) } else { @timing.turn_start(rotation) }
+}
+
+// The time that's left in the current changeover or turn.
+pub fn Round.remaining_ms(self) -> Int { @phase_end_ms() - @elapsed_ms }
+
+// Lets time pass. The clock stops when the last turn ends.
+pub fn Round.advance(edit self, ms: Size) {
+  claim @timing == old @timing
+
+  // The clock never runs fast, and it only falls behind once the round is over.
+  claim old @elapsed_ms <= @elapsed_ms <= old @elapsed_ms + ms
+  claim @elapsed_ms == old @elapsed_ms + ms or @schedule.is_finished()
+
+  target_ms = @elapsed_ms + ms
+  while not @schedule.is_finished() {
+    phase_end_ms = @phase_end_ms()
+    if target_ms < phase_end_ms {
+      @elapsed_ms = target_ms
+      return
+    }
+
+    @elapsed_ms = phase_end_ms
+    if @schedule.is_climbing { @schedule.stop_climbing() } else { @schedule.start_climbing() }
+  }
+}
+
+pub fn Round.suspend(edit self, climb: Size) {
+  claim @schedule.suspended.has(climb) and @elapsed_ms == old @elapsed_ms
+
+  @schedule.suspend(climb)
+}
+
+pub fn Round.reopen(edit self, climb: Size) {
+  claim not @schedule.suspended.has(climb) and @elapsed_ms == old @elapsed_ms
+
+  @schedule.reopen(climb)
+}
+
+// From the end of any turn to the start of the same climber's next, the whole rest passes.
+pub proof fn every_rest_is_whole(round: Round, i: Size, j: Size) {
+  require i < round.schedule.turns.size, j < round.schedule.turns.size, i != j
+  require round.schedule.turns[i].climber == round.schedule.turns[j].climber
+  require round.schedule.turns[i].rotation <= round.schedule.turns[j].rotation
+
+  claim round.timing.turn_start(round.schedule.turns[j].rotation)
+    >= round.timing.turn_end(round.schedule.turns[i].rotation) + round.timing.rest
+}
