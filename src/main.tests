@@ -27,10 +27,10 @@ fn at_the_gym(script: fn()) {
   })
 }
 
-test "it shows the entrants until q is pressed" with scenarios {
+test "it calls the first climbers until q is pressed" with scenarios {
   at_the_gym(() => {
     display = start_display()
-    expect shows(display, "Chidi")
+    expect shows(display, "11 Ana")
     display.type_text("q")
     expect display.wait_for_exit(1s) == 0
   })

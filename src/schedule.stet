@@ -183,6 +183,21 @@ pub fn Schedule.reopen(edit self, climb: Size) {
   _ = @suspended.swap_remove(climb)
 }
 
+// Who has a whole turn on this climb in this rotation.
+pub fn Schedule.climber_on(self, climb: Size, rotation: Size) -> Size? {
+  claim every turn in @turns {
+    if turn.climb == climb and turn.rotation == rotation and not turn.is_cut_short {
+      result == turn.climber
+    }
+  }
+
+  claim if result is some(climber) { @turns.has(Turn { climber, climb, rotation }) }
+
+  @turns.first_where(
+    turn => turn.climb == climb and turn.rotation == rotation and not turn.is_cut_short
+  )?.climber
+}
+
 // The number of rotations that the round takes, unless more turns are moved.
 pub fn Schedule.rotation_count(self) -> Int { (@turns.map(turn => turn.rotation + 1).max() else 0) }
 

@@ -1,0 +1,68 @@
+import ./samples { round_json }
+import ./setup
+
+// The sample round's display, with no terminal.
+type Display { app: App, session: ui.Session }
+
+fn Display.new(size: (Int, Int) = (80, 24)) -> Display {
+  var display = Display { app: App.new(setup.parse(round_json)), session: ui.Session.new(size) }
+  _ = display.screen()
+  display
+}
+
+fn Display.screen(edit self) -> Text {
+  @session.render((edit provider) => with ui.View = edit provider { show(edit @app) }).text()
+}
+
+fn Display.press(edit self, keys: Str) {
+  @session.send_keys(keys)
+  _ = @screen()
+}
+
+fn Display.wait(edit self, time: Duration) {
+  @session.advance(time)
+  _ = @screen()
+}
+
+// Whether these words are next to each other on the screen, however they're spaced.
+fn Display.shows(edit self, words: Str) -> Bool {
+  @screen().words().list().join(" ").contains(words)
+}
+
+test "the first climber is called, and the clock waits for Space" {
+  var display = Display.new()
+  display.wait(1h)
+  expect display.shows("Ready") and display.shows("Rotation 1 of 5")
+  expect display.shows("Climb Go now Next") and display.shows("1 Slab 11 Ana 12 Bo")
+  expect display.shows("2 Roof - -")
+}
+
+test "the calls follow the clock to the end of the round" {
+  var display = Display.new()
+  display.press(" ")
+  expect display.shows("CHANGE OVER")
+  display.wait(150s)
+  expect display.shows("CLIMB") and display.shows("Rotation 3 of 5")
+  expect display.shows("1 Slab 13 Chidi -") and display.shows("2 Roof 11 Ana 12 Bo")
+  display.wait(200s)
+  expect display.shows("Round over") and display.shows("2 Roof - -")
+}
+
+test "paused time doesn't count" {
+  var display = Display.new()
+  display.press(" ")
+  display.wait(20s)
+  display.press(" ")
+  display.wait(1h)
+  expect display.shows("PAUSED")
+  display.press(" ")
+  display.wait(1s)
+  expect display.app.round.elapsed_ms == 21_000
+}
+
+test "it can be drawn at any size" (columns: u8, rows: u8) {
+  var display = Display.new((columns, rows))
+  display.press(" ")
+  display.wait(15s)
+  if columns >= 80 and rows >= 24 { expect display.shows("1 Slab 11 Ana 12 Bo") }
+}
