@@ -46,6 +46,11 @@ fn Round.phase_end_ms(self) -> Int {
 // The time that's left in the current changeover or turn.
 pub fn Round.remaining_ms(self) -> Int { @phase_end_ms() - @elapsed_ms }
 
+// The time until a turn in this rotation starts.
+pub fn Round.ms_until(self, rotation: Size) -> Int {
+  1000 * @timing.turn_start(rotation) - @elapsed_ms
+}
+
 // Lets time pass. The clock stops when the last turn ends.
 pub fn Round.advance(edit self, ms: Size) {
   claim @timing == old @timing

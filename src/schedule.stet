@@ -198,6 +198,15 @@ pub fn Schedule.climber_on(self, climb: Size, rotation: Size) -> Size? {
   )?.climber
 }
 
+// The whole turn that this climber has on this climb.
+pub fn Schedule.turn_of(self, climber: Size, climb: Size) -> Turn {
+  require climber < @climbers, climb < @climbs
+
+  @turns.first_where(
+    turn => turn.climber == climber and turn.climb == climb and not turn.is_cut_short
+  ) else panic("everyone has a turn on every climb")
+}
+
 // The number of rotations that the round takes, unless more turns are moved.
 pub fn Schedule.rotation_count(self) -> Int { (@turns.map(turn => turn.rotation + 1).max() else 0) }
 

@@ -10,17 +10,36 @@ pub fn show(edit app: App) {
   ui.with_size((columns, rows) => {
     ui.label(app.setup.title, Style { bold: true }, align: :center)
     wall_view.show(app, scale: if columns >= 130 and rows >= 36 { 2 } else { 1 })
+    wall_view.show_interruptions(app)
     ui.spacer()
-    ui.key_help()
+    show_keys(app)
   })
+}
+
+fn show_keys(app: App) {
+  if app.asking_to_reopen is some(climb) {
+    question = "Is it safe? y reopens, n keeps it suspended: {climb + 1} {app.setup.climbs[climb]}"
+    ui.label(question, Style { color: :yellow, bold: true, reverse: true })
+  } else {
+    clock_action = if app.is_running() { "pause" } else { "start" }
+    help = "Space {clock_action}   1-{app.setup.climbs.size} suspend or reopen a climb   q quit"
+    ui.label(help, Style { dim: true })
+  }
 }
 
 fn handle_events(edit app: App) {
   now = ui.elapsed()
   if ui.every("tick", 100ms) { app.tick(now) }
-  if ui.is_pressed(:char(' '), help: if app.is_running() { "pause" } else { "start" }) {
-    app.start_or_pause(now)
+  if ui.is_pressed(:char(' ')) { app.start_or_pause(now) }
+  for climb in 0..app.setup.climbs.size {
+    if ui.is_pressed(:char(Char("123456789"[climb]))) { app.press_climb_key(climb, now) }
   }
 
-  if ui.is_pressed(:char('q'), help: "quit") { ui.quit() }
+  // The question isn't a dialog, since that would block the key that suspends another climb.
+  if ui.is_pressed(:char('y')) { app.answer_reopening(is_confirmed: true, now) }
+  if ui.is_pressed(:char('n')) or ui.is_pressed(:escape) {
+    app.answer_reopening(is_confirmed: false, now)
+  }
+
+  if ui.is_pressed(:char('q')) { ui.quit() }
 }

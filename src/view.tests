@@ -60,6 +60,35 @@ test "paused time doesn't count" {
   expect display.app.round.elapsed_ms == 21_000
 }
 
+test "a digit suspends its climb, and the climber on it is told of their new turn" {
+  var display = Display.new()
+  display.press(" ")
+  display.wait(20s)
+  display.press("1")
+  expect display.shows("1 Slab SUSPENDED 12 Bo") and display.shows("Rotation 1 of 5")
+  expect display.shows("11 Ana: come down. Your new turn on Slab is in 4:30.")
+
+  display.wait(70s)  // Bo's turn falls due, and is moved.
+  expect display.shows("1 Slab SUSPENDED 13 Chidi") and display.shows("Rotation 2 of 6")
+  expect not display.shows("come down")
+}
+
+test "a climb reopens only when that's confirmed" {
+  var display = Display.new()
+  display.press("1111")
+  expect display.shows("SUSPENDED") and display.shows("Is it safe?")
+  display.press("ny")
+  expect display.shows("SUSPENDED") and not display.shows("Is it safe?")
+  display.press("1y")
+  expect display.shows("1 Slab 11 Ana 12 Bo")
+}
+
+test "another climb can be suspended while the question is open" {
+  var display = Display.new()
+  display.press("112y3")
+  expect display.app.round.schedule.suspended == Set.of([0, 1])
+}
+
 test "it can be drawn at any size" (columns: u8, rows: u8) {
   var display = Display.new((columns, rows))
   display.press(" ")

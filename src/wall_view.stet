@@ -73,12 +73,34 @@ fn show_calls(app: App) {
 }
 
 fn show_call(app: App, climb: Size) {
-  rotation = app.round.schedule.rotation
+  schedule = app.round.schedule
   ui.row(gap: 1, () => {
     ui.label("{climb + 1} {app.setup.climbs[climb]}", width: :weighted(2))
-    ui.label(who_is_on(app, climb, rotation), Style { bold: true }, width: :weighted(3))
-    ui.label(who_is_on(app, climb, rotation + 1), width: :weighted(3))
+    if schedule.suspended.has(climb) {
+      ui.label("SUSPENDED", Style { color: :red, bold: true, reverse: true }, width: :weighted(3))
+
+      // This is who will climb if it reopens before the next turn starts.
+      next_rotation = schedule.rotation + Int(schedule.is_climbing)
+      ui.label(who_is_on(app, climb, next_rotation), Style { dim: true }, width: :weighted(3))
+    } else {
+      ui.label(who_is_on(app, climb, schedule.rotation), Style { bold: true }, width: :weighted(3))
+      ui.label(who_is_on(app, climb, schedule.rotation + 1), width: :weighted(3))
+    }
   })
+}
+
+// Tells each climber whose turn has just been cut short when they'll get a new one.
+pub fn show_interruptions(app: App) {
+  schedule = app.round.schedule
+  for turn in schedule.turns {
+    if turn.is_cut_short and turn.rotation == schedule.rotation {
+      name = app.climber_name(turn.climber)
+      wait =
+        digits.countdown(app.round.ms_until(schedule.turn_of(turn.climber, turn.climb).rotation))
+      message = "{name}: come down. Your new turn on {app.setup.climbs[turn.climb]} is in {wait}."
+      ui.label(message, Style { color: :red, bold: true }, align: :center)
+    }
+  }
 }
 
 fn who_is_on(app: App, climb: Size, rotation: Size) -> Text {
