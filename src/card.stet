@@ -1,0 +1,67 @@
+// What the judges have recorded of one climber on one climb.
+
+// `attempt` begins an attempt. `zone` (the midpoint hold) and `top` belong to the latest attempt.
+// `done` says that the climber has stopped.
+pub type Mark = attempt | zone | top | done
+
+// `zone` and `top` are the attempts on which they were first reached.
+pub type Card {
+  pub readonly attempts: Size = 0,
+  pub readonly zone: Size? = none,
+  pub readonly top: Size? = none,
+  pub readonly is_done: Bool = false,
+}
+  claim if @top is not none { @zone is not none }
+
+pub type BadMark = no_attempt | already_topped
+
+pub fn Card.new() -> Card { Card {} }
+
+// Whether the card's score is final.
+pub fn Card.is_closed(self) -> Bool { @is_done or @top is not none }
+
+// Whether the rest of the round could turn one card into the other: what has been reached is kept,
+// and nothing new is reached on an attempt that's already over.
+pub spec fn can_become(card: Card, later: Card) -> Bool {
+  if later.attempts < card.attempts { return false }
+  if card.is_closed() {
+    return later.is_closed() and later.zone == card.zone and later.top == card.top
+  }
+
+  can_reach(card.zone, later.zone, card.attempts) and can_reach(card.top, later.top, card.attempts)
+}
+
+spec fn can_reach(reached: Size?, later: Size?, attempts: Int) -> Bool {
+  if reached is not none { return later == reached }
+  if later is some(attempt) { attempt >= 1 and attempt >= attempts } else { true }
+}
+
+pub proof fn many_marks_are_like_one(first: Card, second: Card, third: Card) {
+  claim if can_become(first, second) and can_become(second, third) { can_become(first, third) }
+}
+
+// A mark after `done` opens the card again, as when a climber gets a new turn.
+pub fn Card.add(edit self, mark: Mark) {
+  claim if not (old self).is_done { can_become(old self, self) }
+  claim if fails { self == old self }
+
+  if mark is not :done and @top is not none { fail BadMark.already_topped }
+  if mark is :zone | :top and @attempts == 0 { fail BadMark.no_attempt }
+  match mark {
+    :attempt => @attempts += 1
+    :zone => @zone = @zone else @attempts
+    :top => (@zone, @top) = (@zone else @attempts, @attempts)
+    :done => {}
+  }
+
+  @is_done = mark is :done
+}
+
+// The card after a perfect finish. The latest attempt may still be under way, so it tops on that.
+pub fn Card.finished_perfectly(self) -> Card {
+  claim can_become(self, result)
+
+  if @is_closed() { return self }
+  attempt = max(@attempts, 1)
+  Card { attempts: attempt, zone: @zone else attempt, top: attempt }
+}

@@ -1,0 +1,32 @@
+fn card_after(marks: [Mark]) -> Card {
+  var card = Card.new()
+  for mark in marks { card.add(mark) }
+  card
+}
+
+test "a zone and a top count the attempt on which they were first reached" {
+  card = card_after([:attempt, :attempt, :zone, :attempt, :zone, :attempt, :top])
+  expect card == Card { attempts: 4, zone: 2, top: 4 }
+}
+
+test "a top includes the zone" {
+  expect card_after([:attempt, :top]) == Card { attempts: 1, zone: 1, top: 1 }
+}
+
+test "a top or done closes the card, and a new attempt after done opens it again" {
+  expect not card_after([:attempt, :zone]).is_closed()
+  expect card_after([:done]).is_closed() and card_after([:attempt, :top, :done]).is_closed()
+  expect not card_after([:attempt, :done, :attempt]).is_closed()
+}
+
+test "marks that can't have happened are refused" {
+  expect card_after([each(Mark.zone, Mark.top)]) fails BadMark.no_attempt
+  expect card_after([:attempt, :top, :attempt]) fails BadMark.already_topped
+}
+
+test "a perfect finish tops on the attempt that's under way" {
+  expect Card.new().finished_perfectly() == card_after([:attempt, :top])
+  expect card_after([:attempt, :zone, :attempt]).finished_perfectly()
+    == Card { attempts: 2, zone: 1, top: 2 }
+  expect card_after([:attempt, :done]).finished_perfectly().top is none
+}
