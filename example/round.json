@@ -4,6 +4,7 @@
   "turn_seconds": 30,
   "changeover_seconds": 5,
   "rest_seconds": 30,
+  "order": ["tops", "zones", "top_attempts", "zone_attempts"],
   "entrants": [
     {"bib": 11, "name": "Ana Ruiz"},
     {"bib": 12, "name": "Bo Lindqvist"},

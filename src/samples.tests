@@ -1,4 +1,5 @@
 // A small round that several modules' tests share.
+import ./card { Card, Mark }
 
 // A rotation takes 70 seconds, and the rest takes one rotation.
 pub const round_json = """
@@ -8,6 +9,7 @@ pub const round_json = """
     "turn_seconds": 60,
     "changeover_seconds": 10,
     "rest_seconds": 60,
+    "order": ["tops", "zones", "top_attempts", "zone_attempts"],
     "entrants": [
       \{"bib": 11, "name": "Ana"},
       \{"bib": 12, "name": "Bo"},
@@ -15,3 +17,15 @@ pub const round_json = """
     ]
   }
   """
+
+// Reads one climber's marks, with a comma between climbs.
+pub fn cards_of(marks: Str) -> List<Card> {
+  var cards = List<Card>()
+  for climb in marks.split(',') {
+    var card = Card.new()
+    for word in climb.words() { card.add(Mark.from_name(word) else panic("not a mark")) }
+    cards.push(card)
+  }
+
+  cards
+}

@@ -1,5 +1,6 @@
 // What the gym decides before the round, as it's written in round.json.
 import json { Json }
+import ./score { Order }
 
 // Each climb is suspended by its own digit key.
 pub const max_climbs = 9
@@ -23,6 +24,7 @@ pub data Setup {
   turn_seconds: TurnSeconds,
   changeover_seconds: Seconds,
   rest_seconds: Seconds,
+  order: Order,
   entrants: Entrants,
 }
 

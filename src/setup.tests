@@ -19,6 +19,7 @@ test "a round that can't be run is refused, with the reason" {
   expect refusal(`"Slab", `, `"Slab", `.repeat(9)).contains("needs 1 to 9 climbs")
   expect refusal(`"turn_seconds": 60`, `"turn_seconds": 0`).contains("turn_seconds")
   expect refusal(`"rest_seconds": 60`, `"rest_seconds": -1`).contains("rest_seconds")
+  expect refusal(`"tops", `, "").contains("tops before top_attempts")
   expect refusal(`"title"`, `"colour": "red", "title"`).contains("line 2: the name at column 3")
 }
 
