@@ -1,0 +1,121 @@
+// Everyone's place, and the best and worst place that they can still take. `cards` always has a
+// list for each climber, with a card for each climb.
+import ./card { Card }
+import ./score { Order, Score, can_all_become, exact_best_score, exact_score }
+
+pub data Standing { place: Size, best: Size, worst: Size }
+
+// A secure place can't be lost, though it may still be improved on.
+pub fn Standing.is_secure(self) -> Bool { @worst == @place }
+
+// Returns each climber's standing, in the order of `cards`.
+pub fn rank(cards: [List<Card>], order: Order) -> List<Standing> {
+  claim result.size == cards.size
+  claim every climber, standing in result {
+    standing.place == place_in(cards, order, climber)
+      and standing.best == best_place_in(cards, order, climber)
+      and standing.worst == worst_place_in(cards, order, climber)
+  }
+
+  scores = cards.map(own => score.score(own, order))
+  best_scores = cards.map(own => score.best_score(own, order))
+  List.filled_by(cards.size, climber => Standing {
+    place: place_among(scores, climber, scores[climber]),
+    best: place_among(scores, climber, best_scores[climber]),
+    worst: place_among(best_scores, climber, scores[climber]),
+  })
+}
+
+// The place that this climber would take with the score `own`, if their rivals had these scores.
+fn place_among(scores: [Score], climber: Size, own: Score) -> Size {
+  claim result
+    == 1 + range_list(0, scores.size).count(rival => rival != climber and scores[rival] > own)
+
+  var place = 1
+  for rival, other in scores {
+    if rival != climber and other > own { place += 1 }
+  }
+
+  place
+}
+
+// A place is one more than the number of climbers who are ahead.
+spec fn place_in(cards: [List<Card>], order: Order, climber: Int) -> Int {
+  1 + count_ahead(cards, order, climber, among: cards.size)
+}
+
+spec fn count_ahead(cards: [List<Card>], order: Order, climber: Int, among: Int) -> Int {
+  range_list(0, among)
+    .count(rival => exact_score(cards[rival], order) > exact_score(cards[climber], order))
+}
+
+// The climber finishes perfectly, and no rival gains anything.
+spec fn best_place_in(cards: [List<Card>], order: Order, climber: Int) -> Int {
+  1 + range_list(0, cards.size).count(
+    rival => rival != climber
+      and exact_score(cards[rival], order) > exact_best_score(cards[climber], order)
+  )
+}
+
+// Every rival finishes perfectly, and the climber gains nothing.
+spec fn worst_place_in(cards: [List<Card>], order: Order, climber: Int) -> Int {
+  1 + range_list(0, cards.size).count(
+    rival => rival != climber
+      and exact_best_score(cards[rival], order) > exact_score(cards[climber], order)
+  )
+}
+
+// However the round goes on, nobody ends outside their bounds, or below a place that was secure.
+pub proof fn bounds_hold(cards: [List<Card>], ending: [List<Card>], order: Order, climber: Size) {
+  require climber < cards.size, ending.size == cards.size
+  require every i in 0..cards.size { can_all_become(cards[i], ending[i]) }
+
+  spec now = rank(cards, order)[climber]
+  spec final_place = rank(ending, order)[climber].place
+  claim now.best <= final_place <= now.worst
+  claim if now.is_secure() { final_place <= now.place }
+
+  prove every i in 0..cards.size {
+    exact_score(cards[i], order)
+      <= exact_score(ending[i], order)
+      <= exact_best_score(cards[i], order)
+  } by {
+    score.score_stays_in_bounds(cards[i], ending[i], order)
+  }
+}
+
+// Equal records share a place, and a better record always has a better place.
+pub proof fn places_follow_records(cards: [List<Card>], order: Order, a: Size, b: Size) {
+  require a < cards.size, b < cards.size
+
+  claim if order.all(
+    criterion => score.total(cards[a], criterion) == score.total(cards[b], criterion)
+  ) {
+    rank(cards, order)[a].place == rank(cards, order)[b].place
+  }
+
+  claim if exact_score(cards[a], order) > exact_score(cards[b], order) {
+    rank(cards, order)[a].place < rank(cards, order)[b].place
+  }
+
+  more_are_ahead_of_a_lower_score(cards, order, a, b, cards.size)
+}
+
+// Among the first `count` climbers, all who are ahead of `a` are ahead of `b`, and so is `a`.
+proof fn more_are_ahead_of_a_lower_score(
+  cards: [List<Card>],
+  order: Order,
+  a: Size,
+  b: Size,
+  count: Size,
+) {
+  require a < cards.size, b < cards.size, count <= cards.size
+
+  claim if exact_score(cards[a], order) > exact_score(cards[b], order) {
+    count_ahead(cards, order, a, count) + Int(a < count) <= count_ahead(cards, order, b, count)
+  }
+
+  if count > 0 {
+    more_are_ahead_of_a_lower_score(cards, order, a, b, count - 1)
+  }
+}
