@@ -57,6 +57,9 @@ pub fn Card.add(edit self, mark: Mark) {
   @is_done = mark is :done
 }
 
+// Takes back a `done`.
+pub fn Card.reopen(edit self) { @is_done = false }
+
 // The card after a perfect finish. The latest attempt may still be under way, so it tops on that.
 pub fn Card.finished_perfectly(self) -> Card {
   claim can_become(self, result)

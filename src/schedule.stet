@@ -108,6 +108,11 @@ pub fn Schedule.is_due(self, turn: Turn) -> Bool {
   turn.rotation == @rotation and not turn.is_cut_short
 }
 
+// Whether this is a whole turn that hasn't ended yet.
+pub fn Schedule.is_owed(self, turn: Turn) -> Bool {
+  turn.rotation >= @rotation and not turn.is_cut_short
+}
+
 // Ends the changeover. A turn that's due on a suspended climb is postponed.
 pub fn Schedule.start_climbing(edit self) {
   require not @is_climbing
