@@ -1,24 +1,59 @@
 // The state of the display, and what the operator can do to it. This module knows nothing about
 // the screen or the files. Each `now` is how long the program has been running.
+import ./board { Board }
+import ./judges { Results }
 import ./round { Round }
 import ./setup { Setup }
 
 pub type App {
   pub readonly setup: Setup,
   pub readonly round: Round,
+  pub readonly results: Results,  // as the judges' file last read
+  pub readonly board: Board,
+  pub page: Int = 0,  // which page of the standings is shown, counted round and round
   pub readonly asking_to_reopen: Size? = none,  // the climb that the operator is being asked about
   ticked_at: Duration? = none,  // when the clock last moved, or none while it's paused
 }
 
-pub fn App.new(take setup: Setup) -> App { App { round: Round.new(setup), setup } }
+pub fn App.new(take setup: Setup) -> App {
+  round = Round.new(setup)
+  results = judges.parse("", setup)
+  App { board: Board.new(results.cards, round.schedule, setup.order), round, results, setup }
+}
+
+// Ranking is too slow to repeat for every frame, so this is called when the results change, and
+// when a rotation ends. Nothing else changes which turns are owed.
+fn App.update_board(edit self) {
+  @board = Board.new(@results.cards, @round.schedule, @setup.order)
+}
+
+// Takes the whole of the judges' file each time, so that they can correct any line.
+pub fn App.read_judges(edit self, source: [u8]) {
+  results = judges.parse(source, @setup)
+  if results != @results {
+    @results = results
+    @update_board()
+  }
+}
+
+// Last place is all that's certain for someone who can still climb out of it, which isn't news.
+pub fn App.calls_secure(self, climber: Size) -> Bool {
+  claim if result { @board.standings[climber].is_secure() }
+
+  standing = @board.standings[climber]
+  standing.is_secure()
+    and (standing.place < @setup.entrants.size or standing.best == standing.place)
+}
 
 pub fn App.is_running(self) -> Bool { @ticked_at is not none }
 
 // Brings the round up to the present.
 pub fn App.tick(edit self, now: Duration) {
   if @ticked_at is some(before) {
+    rotation = @round.schedule.rotation
     @round.advance(now.ms() - before.ms())
     @ticked_at = now
+    if @round.schedule.rotation != rotation { @update_board() }
   }
 }
 

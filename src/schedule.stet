@@ -212,6 +212,11 @@ pub fn Schedule.turn_of(self, climber: Size, climb: Size) -> Turn {
   ) else panic("everyone has a turn on every climb")
 }
 
+// The turn that this climber is on, or else their next.
+pub fn Schedule.next_turn_of(self, climber: Size) -> Turn? {
+  @turns.filter(turn => turn.climber == climber and @is_owed(turn)).min_by(turn => turn.rotation)
+}
+
 // The number of rotations that the round takes, unless more turns are moved.
 pub fn Schedule.rotation_count(self) -> Int { (@turns.map(turn => turn.rotation + 1).max() else 0) }
 

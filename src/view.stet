@@ -2,7 +2,11 @@
 import extra/term_ui as ui
 import extra/tui { Style }
 import ./app { App }
+import ./standings_view
 import ./wall_view
+
+// Nobody stands at a display, so it turns the pages of the standings by itself.
+const page_time = 8s
 
 // This runs again after every key or timer, so it changes the state only inside a handler.
 pub fn show(edit app: App) {
@@ -11,7 +15,7 @@ pub fn show(edit app: App) {
     ui.label(app.setup.title, Style { bold: true }, align: :center)
     wall_view.show(app, scale: if columns >= 130 and rows >= 36 { 2 } else { 1 })
     wall_view.show_interruptions(app)
-    ui.spacer()
+    standings_view.show(app)
     show_keys(app)
   })
 }
@@ -22,7 +26,7 @@ fn show_keys(app: App) {
     ui.label(question, Style { color: :yellow, bold: true, reverse: true })
   } else {
     clock_action = if app.is_running() { "pause" } else { "start" }
-    help = "Space {clock_action}   1-{app.setup.climbs.size} suspend or reopen a climb   q quit"
+    help = "Space {clock_action}   1-{app.setup.climbs.size} suspend or reopen a climb   ↑↓ page   q quit"
     ui.label(help, Style { dim: true })
   }
 }
@@ -41,5 +45,7 @@ fn handle_events(edit app: App) {
     app.answer_reopening(is_confirmed: false, now)
   }
 
+  if ui.is_pressed(:down) or ui.after("page {app.page}", page_time) { app.page += 1 }
+  if ui.is_pressed(:up) { app.page -= 1 }
   if ui.is_pressed(:char('q')) { ui.quit() }
 }

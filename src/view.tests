@@ -89,6 +89,52 @@ test "another climb can be suspended while the question is open" {
   expect display.app.round.schedule.suspended == Set.of([0, 1])
 }
 
+test "the standings show each record, its bounds and the next turn" {
+  var display = Display.new()
+  display.press(" ")
+  display.wait(90s)
+  display.app.read_judges("11 1 attempt zone done\n12 1 attempt attempt top")
+  expect display.shows("# Climber 1 2 T Z AT AZ Range Next")
+  expect display.shows("1 12 Bo T2 · 1 1 2 2 1-3 on Slab")
+  expect display.shows("2 11 Ana Z1 · 0 1 0 1 1-3 Roof in 1:00")
+  expect display.shows("3 13 Chidi · · 0 0 0 0 1-3 Slab in 1:00")
+}
+
+test "a place becomes secure when the last threat's turn ends" {
+  var display = Display.new()
+  display.app.read_judges("""
+    11 1 attempt top
+    11 2 attempt attempt top
+    12 1 done
+    12 2 done
+    13 1 attempt done
+    """)
+  display.press(" ")
+  display.wait(209s)
+  expect display.shows("1 11 Ana T1 T2 2 2 3 3 1-2 on Roof")
+  display.wait(1s)
+  expect display.shows("1 11 Ana T1 T2 2 2 3 3 1 secure finished")
+}
+
+test "a card that the judges haven't closed is marked" {
+  var display = Display.new()
+  display.app.read_judges("11 1 attempt attempt")
+  display.press(" ")
+  display.wait(70s)
+  expect display.shows("11 Ana x2? ·")
+}
+
+test "standings that don't fit are shown a page at a time" {
+  var display = Display.new((80, 15))
+  expect display.shows("page 1 of 2") and not display.shows("13 Chidi")
+  display.wait(page_time)
+  expect display.shows("page 2 of 2") and display.shows("13 Chidi")
+  display.press("\x1b[B")
+  expect display.shows("page 1 of 2")
+  display.press("\x1b[A\x1b[A\x1b[A")
+  expect display.shows("page 2 of 2")
+}
+
 test "it can be drawn at any size" (columns: u8, rows: u8) {
   var display = Display.new((columns, rows))
   display.press(" ")

@@ -1,0 +1,166 @@
+// The table of places, records and bounds.
+import extra/term_ui as ui
+import extra/tui { Run, Style }
+import ./app { App }
+import ./card { Card }
+import ./digits
+import ./score
+import ./standings { Standing }
+
+// What the table has room for. A narrow one gives each card one letter, and a wide one draws each
+// climber's range of places as a bar.
+data Layout { place_width: Size, card_width: Size, bar_width: Size }
+
+const min_name_width = 16
+const total_width = 2
+const next_width = 15
+const bar_width = 24
+
+fn layout_for(app: App, columns: Size) -> Layout {
+  place_width = "{app.setup.entrants.size}".size
+  others = place_width
+    + min_name_width
+    + app.setup.order.size * (total_width + 1)
+    + range_width(place_width)
+    + next_width
+    + 3
+  spare = columns - others - app.setup.climbs.size * 4
+  Layout {
+    place_width,
+    card_width: if spare >= 0 { 3 } else { 1 },
+    bar_width: if spare > bar_width + 8 { bar_width } else { 0 },
+  }
+}
+
+// There's room for "10-12 secure".
+fn range_width(place_width: Size) -> Size { 2 * place_width + 8 }
+
+pub fn show(app: App) {
+  ui.with_size((columns, rows) => {
+    climbers = app.board.by_place
+    page_size = max(rows - 3, 1)  // The border and the headings take three rows.
+    pages = climbers.size.ceil_div(page_size)
+    page = app.page.floor_mod(pages)
+    title = if pages == 1 { "Standings" } else { "Standings, page {page + 1} of {pages}" }
+    layout = layout_for(app, max(columns - 4, 0))
+    ui.panel(title, height: :fill, padding: (1, 0), () => {
+      show_headings(app, layout)
+      for climber in climbers[page * page_size..].first_items(page_size) {
+        show_climber(app, climber, layout)
+      }
+    })
+  })
+}
+
+fn show_headings(app: App, layout: Layout) {
+  ui.row(gap: 1, style: Style { dim: true }, () => {
+    ui.label("#", align: :right, width: :fixed(layout.place_width))
+    ui.label("Climber", width: :weighted(2))
+    for climb in 0..app.setup.climbs.size {
+      ui.label("{climb + 1}", width: :fixed(layout.card_width))
+    }
+
+    for criterion in app.setup.order {
+      ui.label(criterion.heading, align: :right, width: :fixed(total_width))
+    }
+
+    ui.label("Range", width: :fixed(range_width(layout.place_width)))
+    if layout.bar_width > 0 { ui.label("", width: :fixed(layout.bar_width)) }
+    ui.label("Next", width: :fixed(next_width))
+  })
+}
+
+fn show_climber(app: App, climber: Size, layout: Layout) {
+  standing = app.board.standings[climber]
+  cards = app.board.cards[climber]
+  is_secure = app.calls_secure(climber)
+  range_style = if is_secure { Style { color: :green, bold: true } } else { Style { color: :cyan } }
+  ui.row(gap: 1, () => {
+    ui.label(
+      "{standing.place}",
+      Style { bold: true },
+      align: :right,
+      width: :fixed(layout.place_width),
+    )
+    ui.label(app.climber_name(climber), width: :weighted(2))
+    for climb, card in cards {
+      is_unjudged = app.board.unjudged.any(turn => turn.climber == climber and turn.climb == climb)
+      show_card(card, is_unjudged, layout.card_width)
+    }
+
+    for criterion in app.setup.order {
+      ui.label("{score.total(cards, criterion)}", align: :right, width: :fixed(total_width))
+    }
+
+    ui.label(
+      range_text(standing, is_secure),
+      range_style,
+      width: :fixed(range_width(layout.place_width)),
+    )
+    if layout.bar_width > 0 {
+      ui.styled_text(
+        range_bar(standing, app.setup.entrants.size, range_style),
+        wraps: false,
+        width: :fixed(layout.bar_width),
+      )
+    }
+
+    ui.label(next_text(app, climber), width: :fixed(next_width))
+  })
+}
+
+// The letter says how far the climber has got, and the number how many attempts that took.
+fn show_card(card: Card, is_unjudged: Bool, width: Size) {
+  (letter, attempts, color) = match (card.top, card.zone) {
+    (some(attempt), _) => ("T", attempt, tui.Color.green)
+    (none, some(attempt)) => ("Z", attempt, tui.Color.yellow)
+    else =>
+      (if card.attempts > 0 or card.is_done { "x" } else { "·" }, card.attempts, tui.Color.usual)
+  }
+
+  doubt = if is_unjudged { "?" } else { "" }
+  full = if attempts > 0 { "{letter}{attempts}{doubt}" } else { "{letter}{doubt}" }
+  brief = if is_unjudged { "?" } else { letter }
+  ui.label(
+    if tui.display_width(full) <= width { full } else { brief },
+    Style { color },
+    width: :fixed(width),
+  )
+}
+
+fn range_text(standing: Standing, is_secure: Bool) -> Text {
+  range = if standing.best == standing.worst {
+    "{standing.best}"
+  } else {
+    "{standing.best}-{standing.worst}"
+  }
+
+  if is_secure { "{range} secure" } else { range }
+}
+
+// First place is at the left. The ends are rounded outward, so the bar never understates the range.
+fn range_bar(standing: Standing, places: Size, style: Style) -> List<Run> {
+  start = (standing.best - 1) * bar_width / places
+  end = (standing.worst * bar_width).ceil_div(places)
+  [
+    Run { text: "·".repeat(start), style: Style { dim: true } },
+    Run { text: "━".repeat(end - start), style },
+    Run { text: "·".repeat(bar_width - end), style: Style { dim: true } },
+  ]
+}
+
+fn next_text(app: App, climber: Size) -> Text {
+  schedule = app.round.schedule
+  turn = schedule.next_turn_of(climber) else return "finished"
+  climb = app.setup.climbs[turn.climb]
+  if schedule.is_climbing and schedule.is_due(turn) { return "on {climb}" }
+
+  // The time on a suspended climb can't be promised.
+  ending = if schedule.suspended.has(turn.climb) {
+    " on hold"
+  } else {
+    " in {digits.countdown(app.round.ms_until(turn.rotation))}"
+  }
+
+  tui.truncate(climb, max(next_width - ending.size, 1)) + ending
+}
