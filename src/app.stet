@@ -8,7 +8,8 @@ import ./setup { Setup }
 pub type App {
   pub readonly setup: Setup,
   pub readonly round: Round,
-  pub readonly results: Results,  // as the judges' file last read
+  pub readonly results: Results,            // as the judges' file last read
+  pub readonly read_problem: Text? = none,  // why it can't be read now
   pub readonly board: Board,
   pub page: Int = 0,  // which page of the standings is shown, counted round and round
   pub readonly asking_to_reopen: Size? = none,  // the climb that the operator is being asked about
@@ -29,6 +30,7 @@ fn App.update_board(edit self) {
 
 // Takes the whole of the judges' file each time, so that they can correct any line.
 pub fn App.read_judges(edit self, source: [u8]) {
+  @read_problem = none
   results = judges.parse(source, @setup)
   if results != @results {
     @results = results
@@ -36,10 +38,16 @@ pub fn App.read_judges(edit self, source: [u8]) {
   }
 }
 
-// Last place is all that's certain for someone who can still climb out of it, which isn't news.
+// The last results stay on the screen.
+pub fn App.lose_judges(edit self, problem: Str) { @read_problem = problem }
+
+// What couldn't be read may change any place, so none is called secure until it has been. Nor is
+// last place, for someone who can still climb out of it.
 pub fn App.calls_secure(self, climber: Size) -> Bool {
   claim if result { @board.standings[climber].is_secure() }
+  claim if result { @read_problem is none and @results.bad_lines.is_empty() }
 
+  if @read_problem is not none or not @results.bad_lines.is_empty() { return false }
   standing = @board.standings[climber]
   standing.is_secure()
     and (standing.place < @setup.entrants.size or standing.best == standing.place)

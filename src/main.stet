@@ -13,13 +13,15 @@ import ./view
 
 // Runs a bouldering round: calls the turns, and ranks the climbers.
 data Options {
-  folder: cli.File,  // the folder that holds round.json
+  folder: cli.File,  // the folder that holds round.json and judges.txt
 }
 
 Options is cli.Cli { folder as "FOLDER" }
 
 // How long the program has to finish after a signal such as SIGTERM.
 const time_to_stop = 5s
+
+const judges_interval = 500ms
 
 type Failure { message: LogLine }
 
@@ -32,10 +34,17 @@ fn load_setup(folder: Path) -> Setup {
   }
 }
 
+fn follow_judges(folder: Path, edit app: App) {
+  source = io.read("{folder}/judges.txt") catch e { return app.lose_judges("{e}") }
+  app.read_judges(source)
+}
+
 fn run(folder: Path) -> ui.Ending {
   var app = App.new(load_setup(folder))
+  follow_judges(folder, edit app)
   (ending, received) = terminal.full_screen(time_to_stop, screen => with ScreenIo = screen.io() {
     ui.run(edit app, (edit draft, edit provider) => with ui.View = edit provider {
+      if ui.every("judges", judges_interval) { follow_judges(folder, edit draft) }
       view.show(edit draft)
     })
   }) catch e {

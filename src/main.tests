@@ -1,6 +1,8 @@
 // These tests run the real main on a simulated machine, where waiting takes no time.
 import extra/tui
-import server/scenarios { HostProcess, becomes_true, run_command, start_command, write_file }
+import server/scenarios {
+  HostProcess, becomes_true, remove_file, run_command, start_command, write_file,
+}
 import ./samples { round_json }
 
 fn screen(display: HostProcess) -> Text {
@@ -23,6 +25,7 @@ fn start_display() -> HostProcess {
 fn at_the_gym(script: fn()) {
   scenarios.run(main, autostart: false, () => {
     write_file("comp/round.json", round_json)
+    write_file("comp/judges.txt", "")
     script()
   })
 }
@@ -33,6 +36,36 @@ test "it calls the first climbers until q is pressed" with scenarios {
     expect shows(display, "11 Ana")
     display.type_text("q")
     expect display.wait_for_exit(1s) == 0
+  })
+}
+
+const perfect_ana = "11 1 attempt top\n11 2 attempt top\n"
+
+test "it follows the judges' file, corrections included" with scenarios {
+  at_the_gym(() => {
+    display = start_display()
+    write_file("comp/judges.txt", perfect_ana)
+    expect shows(display, "T1  T1") and shows(display, "1 secure")
+    write_file("comp/judges.txt", "11 1 attempt zone\n")
+    expect shows(display, "Z1") and not screen(display).contains("T1")
+  })
+}
+
+test "no place is called secure while a line, or the file, can't be read" with scenarios {
+  at_the_gym(() => {
+    display = start_display()
+    write_file("comp/judges.txt", perfect_ana + "21 1 attempt top\n12 1 topp\n")
+    expect shows(display, "Judges' line 3 is ignored: nobody has that bib (and 1 more)")
+    expect shows(display, "T1  T1") and not screen(display).contains("secure")
+
+    write_file("comp/judges.txt", perfect_ana)
+    expect shows(display, "1 secure")
+    remove_file("comp/judges.txt")
+    expect shows(display, "Can't read the judges' file")
+    expect shows(display, "T1  T1") and not screen(display).contains("secure")
+
+    write_file("comp/judges.txt", perfect_ana)
+    expect shows(display, "1 secure") and not screen(display).contains("Can't read")
   })
 }
 

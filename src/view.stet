@@ -16,8 +16,30 @@ pub fn show(edit app: App) {
     wall_view.show(app, scale: if columns >= 130 and rows >= 36 { 2 } else { 1 })
     wall_view.show_interruptions(app)
     standings_view.show(app)
+    show_warnings(app)
     show_keys(app)
   })
+}
+
+fn show_warnings(app: App) {
+  error_style = Style { color: :red, bold: true }
+  if app.read_problem is some(problem) {
+    ui.label("Can't read the judges' file: {problem}", error_style)
+  }
+
+  if app.results.bad_lines.first() is some(bad) {
+    others = app.results.bad_lines.size - 1
+    more = if others > 0 { " (and {others} more)" } else { "" }
+    ui.label("Judges' line {bad.number} is ignored: {bad.fault.message}{more}", error_style)
+  }
+
+  if not app.board.unjudged.is_empty() {
+    cards = app.board.unjudged.first_items(20)
+      .map(turn => "{app.setup.entrants[turn.climber].bib} on {app.setup.climbs[turn.climb]}")
+    ui.label("Waiting for a top or done ({app.board.unjudged.size}): {cards.join(", ")}", Style {
+      color: :yellow,
+    })
+  }
 }
 
 fn show_keys(app: App) {

@@ -116,12 +116,23 @@ test "a place becomes secure when the last threat's turn ends" {
   expect display.shows("1 11 Ana T1 T2 2 2 3 3 1 secure finished")
 }
 
+test "last place is called secure only when it's settled" {
+  var display = Display.new()
+  display.app.read_judges("11 1 attempt zone\n12 1 attempt zone")
+  expect display.shows("3 13 Chidi · · 0 0 0 0 1-3 Slab")
+  display.app.read_judges(
+    "11 1 attempt top\n11 2 attempt top\n12 1 attempt top\n12 2 attempt top\n13 1 attempt attempt"
+  )
+  expect display.shows("3 13 Chidi x2 · 0 0 0 0 3 secure")
+}
+
 test "a card that the judges haven't closed is marked" {
   var display = Display.new()
   display.app.read_judges("11 1 attempt attempt")
   display.press(" ")
   display.wait(70s)
   expect display.shows("11 Ana x2? ·")
+  expect display.shows("Waiting for a top or done (1): 11 on Slab")
 }
 
 test "standings that don't fit are shown a page at a time" {
