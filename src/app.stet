@@ -11,13 +11,14 @@ pub type App {
   pub readonly results: Results,            // as the judges' file last read
   pub readonly read_problem: Text? = none,  // why it can't be read now
   pub readonly board: Board,
+  pub save_problem: Text? = none,
   pub page: Int = 0,  // which page of the standings is shown, counted round and round
   pub readonly asking_to_reopen: Size? = none,  // the climb that the operator is being asked about
   ticked_at: Duration? = none,  // when the clock last moved, or none while it's paused
 }
 
-pub fn App.new(take setup: Setup) -> App {
-  round = Round.new(setup)
+// The clock starts paused.
+pub fn App.new(take setup: Setup, take round: Round) -> App {
   results = judges.parse("", setup)
   App { board: Board.new(results.cards, round.schedule, setup.order), round, results, setup }
 }

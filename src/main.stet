@@ -8,6 +8,8 @@ import screen_io { ScreenIo }
 import terminal
 import extra/term_ui as ui
 import ./app { App }
+import ./round { Round }
+import ./saved { Saved }
 import ./setup { Setup }
 import ./view
 
@@ -22,8 +24,12 @@ Options is cli.Cli { folder as "FOLDER" }
 const time_to_stop = 5s
 
 const judges_interval = 500ms
+const save_interval = 500ms
 
 type Failure { message: LogLine }
+
+// `saved` is what a restart would carry on from.
+type State { app: App, saved: Saved }
 
 fn load_setup(folder: Path) -> Setup {
   setup.parse(io.read("{folder}/round.json")) catch e {
@@ -34,18 +40,61 @@ fn load_setup(folder: Path) -> Setup {
   }
 }
 
+fn load_round(folder: Path, setup: Setup) -> Round {
+  source = io.read("{folder}/clock.json") catch e {
+    if e.reason is :missing { return Round.new(setup) }
+    fail Failure { message: "can't read the clock: {e}" }
+  }
+
+  json.decode_saved<Saved>(source).restore(setup) catch e {
+    reason: LogLine = match e {
+      json.Error(problem) => "{problem}"
+      saved.Mismatch(mismatch) => mismatch.message
+    }
+
+    fail Failure { message: "can't carry on from clock.json: {reason}. Remove it to start again." }
+  }
+}
+
+fn save_clock(folder: Path, edit state: State) {
+  current = Saved.new(state.app.round, state.app.setup)
+  if current != state.saved {
+    io.save("{folder}/clock.json", json.encode(current))
+    state.saved = current
+  }
+}
+
+// The climbers won't wait for a full disk, so the round goes on, and the save is tried again.
+fn autosave(folder: Path, edit state: State) {
+  state.app.save_problem = none
+  save_clock(folder, edit state) catch e { state.app.save_problem = "{e}" }
+}
+
 fn follow_judges(folder: Path, edit app: App) {
   source = io.read("{folder}/judges.txt") catch e { return app.lose_judges("{e}") }
   app.read_judges(source)
 }
 
 fn run(folder: Path) -> ui.Ending {
-  var app = App.new(load_setup(folder))
-  follow_judges(folder, edit app)
+  setup = load_setup(folder)
+
+  // Two displays would call different turns, and overwrite each other's suspensions.
+  _lock = io.lock("{folder}/", 0s) catch e {
+    if e.reason is :busy {
+      fail Failure { message: "another display is running this round" }
+    }
+
+    fail Failure { message: "can't lock the folder: {e}" }
+  }
+
+  round = load_round(folder, setup)
+  var state = State { saved: Saved.new(round, setup), app: App.new(setup, round) }
+  follow_judges(folder, edit state.app)
   (ending, received) = terminal.full_screen(time_to_stop, screen => with ScreenIo = screen.io() {
-    ui.run(edit app, (edit draft, edit provider) => with ui.View = edit provider {
-      if ui.every("judges", judges_interval) { follow_judges(folder, edit draft) }
-      view.show(edit draft)
+    ui.run(edit state, (edit draft, edit provider) => with ui.View = edit provider {
+      if ui.every("judges", judges_interval) { follow_judges(folder, edit draft.app) }
+      view.show(edit draft.app)
+      if ui.every("save", save_interval) { autosave(folder, edit draft) }
     })
   }) catch e {
     fail Failure { message: "can't use the terminal: {e}" }
@@ -53,6 +102,7 @@ fn run(folder: Path) -> ui.Ending {
 
   // If a signal stopped the program, it exits by that signal once main has returned.
   if received is some(signal) { Signals.exit_with_signal(signal) }
+  save_clock(folder, edit state) catch e { fail Failure { message: "can't save the clock: {e}" } }
   ending
 }
 

@@ -1,7 +1,8 @@
 // These tests run the real main on a simulated machine, where waiting takes no time.
 import extra/tui
 import server/scenarios {
-  HostProcess, becomes_true, remove_file, run_command, start_command, write_file,
+  HostProcess, becomes_true, power_loss, read_file, set_disk_fault, wait, remove_file, run_command,
+  start_command, write_file,
 }
 import ./samples { round_json }
 
@@ -66,6 +67,57 @@ test "no place is called secure while a line, or the file, can't be read" with s
 
     write_file("comp/judges.txt", perfect_ana)
     expect shows(display, "1 secure") and not screen(display).contains("Can't read")
+  })
+}
+
+test "however it's stopped, the round carries on paused, with its suspensions" with scenarios {
+  at_the_gym(() => {
+    first = start_display()
+    first.type_text(" ")
+    wait(20s)
+    first.type_text("1")
+    wait(1s)
+    match each("q", "term", "kill", "power") {
+      "q" => first.type_text("q")
+      "term" => first.signal(:term)
+      "kill" => first.signal(:kill)
+      else => power_loss()
+    }
+
+    wait(1m)
+    second = start_display()
+    expect shows(second, "PAUSED") and shows(second, "SUSPENDED")
+    expect shows(second, "Your new turn on Slab is in 4:")
+  })
+}
+
+test "a second display can't run the same round" with scenarios {
+  at_the_gym(() => {
+    _ = start_display()
+    second = run_command("comp")
+    expect second.exit_code == 1 and second.stderr.contains("another display is running")
+  })
+}
+
+test "the round goes on while the disk is full, and is saved afterward" with scenarios {
+  at_the_gym(() => {
+    display = start_display()
+    set_disk_fault(:full)
+    display.type_text(" ")
+    wait(11s)
+    expect shows(display, "The clock isn't saved") and shows(display, "CLIMB")
+    set_disk_fault(:ok)
+    wait(1s)
+    expect read_file("comp/clock.json") is not none and not screen(display).contains("isn't saved")
+  })
+}
+
+test "a damaged clock.json is left alone" with scenarios {
+  at_the_gym(() => {
+    write_file("comp/clock.json", "shopping list")
+    result = run_command("comp")
+    expect result.exit_code == 1 and result.stderr.contains("can't carry on from clock.json")
+    expect read_file("comp/clock.json") == "shopping list"
   })
 }
 

@@ -4,10 +4,14 @@ import ./schedule { Schedule }
 import ./setup { Setup }
 import ./timing { Timing }
 
+// A climb was suspended or reopened at this time.
+pub data Change { at_ms: Size, climb: Size, is_suspended: Bool }
+
 pub type Round {
   pub readonly timing: Timing,
   pub readonly schedule: Schedule,
   pub readonly elapsed_ms: Size = 0,
+  pub readonly changes: List<Change> = [],
 }
   claim @schedule.spacing == @timing.spacing()
   // The schedule is always in the phase that the clock says.
@@ -59,6 +63,9 @@ pub fn Round.advance(edit self, ms: Size) {
   claim old @elapsed_ms <= @elapsed_ms <= old @elapsed_ms + ms
   claim @elapsed_ms == old @elapsed_ms + ms or @schedule.is_finished()
 
+  // Otherwise a round with no changeover would begin its first turn before the clock had started.
+  if ms == 0 { return }
+
   target_ms = @elapsed_ms + ms
   while not @schedule.is_finished() {
     phase_end_ms = @phase_end_ms()
@@ -76,12 +83,14 @@ pub fn Round.suspend(edit self, climb: Size) {
   claim @schedule.suspended.has(climb) and @elapsed_ms == old @elapsed_ms
 
   @schedule.suspend(climb)
+  @changes.push(Change { at_ms: @elapsed_ms, climb, is_suspended: true })
 }
 
 pub fn Round.reopen(edit self, climb: Size) {
   claim not @schedule.suspended.has(climb) and @elapsed_ms == old @elapsed_ms
 
   @schedule.reopen(climb)
+  @changes.push(Change { at_ms: @elapsed_ms, climb, is_suspended: false })
 }
 
 // From the end of any turn to the start of the same climber's next, the whole rest passes.

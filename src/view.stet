@@ -23,6 +23,7 @@ pub fn show(edit app: App) {
 
 fn show_warnings(app: App) {
   error_style = Style { color: :red, bold: true }
+  if app.save_problem is some(problem) { ui.label("The clock isn't saved: {problem}", error_style) }
   if app.read_problem is some(problem) {
     ui.label("Can't read the judges' file: {problem}", error_style)
   }

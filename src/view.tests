@@ -1,3 +1,4 @@
+import ./round { Round }
 import ./samples { round_json }
 import ./setup
 
@@ -5,7 +6,8 @@ import ./setup
 type Display { app: App, session: ui.Session }
 
 fn Display.new(size: (Int, Int) = (80, 24)) -> Display {
-  var display = Display { app: App.new(setup.parse(round_json)), session: ui.Session.new(size) }
+  sample = setup.parse(round_json)
+  var display = Display { app: App.new(sample, Round.new(sample)), session: ui.Session.new(size) }
   _ = display.screen()
   display
 }

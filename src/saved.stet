@@ -1,0 +1,56 @@
+// What clock.json holds, so that a round can carry on after a restart. It has no turns in it. They
+// are worked out again from the suspensions, so no file can put a clash into the schedule.
+import json { Json }
+import ./round { Change, Round }
+import ./setup { Setup }
+
+// The parts of the setup that the schedule depends on. Names and the scoring order may change.
+pub data Plan {
+  bibs: List<Size>,
+  climbs: Size,
+  turn_seconds: Size,
+  changeover_seconds: Size,
+  rest_seconds: Size,
+}
+
+pub data Saved { plan: Plan, elapsed_ms: Size, changes: List<Change> }
+
+pub Saved is Json { is_saved = true }
+
+pub table Mismatch | message: LogLine {
+  other_plan       | "it's for other entrants, climbs or times than round.json now has"
+  impossible       | "its times and suspensions can't have happened"
+}
+
+fn plan_of(setup: Setup) -> Plan {
+  Plan {
+    bibs: setup.entrants.map(entrant => entrant.bib),
+    climbs: setup.climbs.size,
+    turn_seconds: setup.turn_seconds,
+    changeover_seconds: setup.changeover_seconds,
+    rest_seconds: setup.rest_seconds,
+  }
+}
+
+pub fn Saved.new(round: Round, setup: Setup) -> Saved {
+  Saved { plan: plan_of(setup), elapsed_ms: round.elapsed_ms, changes: round.changes }
+}
+
+pub fn Saved.restore(self, setup: Setup) -> Round {
+  if @plan != plan_of(setup) { fail Mismatch.other_plan }
+
+  var round = Round.new(setup)
+  for change in @changes {
+    if change.climb >= setup.climbs.size { fail Mismatch.impossible }
+    advance_to(edit round, change.at_ms)
+    if change.is_suspended { round.suspend(change.climb) } else { round.reopen(change.climb) }
+  }
+
+  advance_to(edit round, @elapsed_ms)
+  round
+}
+
+fn advance_to(edit round: Round, elapsed_ms: Size) {
+  round.advance(Size.of(elapsed_ms - round.elapsed_ms) else fail Mismatch.impossible)
+  if round.elapsed_ms != elapsed_ms { fail Mismatch.impossible }
+}
