@@ -1,0 +1,77 @@
+// Runs the built program, PROGRAM, on a terminal of its own, with a far larger round than a gym's:
+// 1,000 entrants on 9 climbs, and 45,000 lines from the judges.
+import exec
+import io
+import net
+import settings
+import tasks
+import extra/tui
+
+const entrants = 1000
+
+fn round_json() -> Text {
+  list = List.filled_by(entrants, i => `{"bib": ` + "{i + 1}" + `, "name": "Climber"}`).join(",")
+  `{"title": "Big day", "climbs": ["A", "B", "C", "D", "E", "F", "G", "H", "I"],`
+    + `"turn_seconds": 240, "changeover_seconds": 1, "rest_seconds": 240,`
+    + `"order": ["tops", "zones", "top_attempts", "zone_attempts"], "entrants": [`
+    + list
+    + "]}"
+}
+
+// Everyone tops every climb on their third attempt, apart from the last entrant, who flashes them.
+fn judges_text() -> Text {
+  var text = ""
+  for climb in 1..=9 {
+    for bib in 1..entrants {
+      for mark in ["attempt", "attempt", "zone", "attempt", "top"] {
+        text.add("{bib} {climb} {mark}\n")
+      }
+    }
+
+    text.add("{entrants} {climb} attempt top\n")
+  }
+
+  text
+}
+
+// Feeds the program's output to `screen` until that shows these words, however they're spaced.
+fn await_words(terminal: net.Conn, edit screen: tui.Pane, words: Str) {
+  deadline = Clock.monotonic() + 30s
+  while not screen.frame(0).text().words().list().join(" ").contains(words) {
+    if Clock.monotonic() > deadline { panic("no {words} in:\n{screen.frame(0).text()}") }
+    _ = screen.push(tasks.limit_waits(30s, () => terminal.next()) else panic("it ended early"))
+  }
+}
+
+fn main() {
+  io.make_folders("comp")
+  io.save("comp/round.json", round_json())
+
+  program = settings.program("PROGRAM") else panic("PROGRAM isn't set")
+  options = exec.Start {
+    input: :terminal,
+    output: :terminal,
+    rows: 30,
+    columns: 120,
+    input_permit: exec.any_input(),
+  }
+
+  :started(child) = exec.start("{program} comp", options) else panic("it didn't start")
+  terminal = Exec.stream(child, :input) else panic("it has no terminal")
+  var screen = tui.Pane.new(120, 30, 0)
+  await_words(terminal, edit screen, "Rotation 1 of 1016")
+
+  io.save("comp/judges.txt", judges_text())
+  await_words(terminal, edit screen, "1 1000 Climber T1 T1 T1 T1 T1 T1 T1 T1 T1 9 9 9 9 1 secure")
+
+  terminal.add(" ".bytes)
+  await_words(terminal, edit screen, "Climb Climbing Next")
+  terminal.add("1".bytes)
+  await_words(terminal, edit screen, "1 Climber: come down")
+
+  // The program can't end while its output is waiting to be read.
+  terminal.add("q".bytes)
+  while tasks.limit_waits(30s, () => terminal.next()) is not none {}
+  if not exec.wait_for_end(child) is :exited(0) { panic("it didn't end cleanly") }
+  if not io.read_text("comp/clock.json").contains(`"is_suspended":true`) { panic("it didn't save") }
+}
