@@ -9,26 +9,31 @@ import ./standings { Standing }
 
 // What the table has room for. A narrow one gives each card one letter, and a wide one draws each
 // climber's range of places as a bar.
-data Layout { place_width: Size, card_width: Size, bar_width: Size }
+data Layout { place_width: Size, card_width: Size, total_width: Size, bar_width: Size }
 
 const min_name_width = 16
-const total_width = 2
+const roomy_name_width = 28
 const next_width = 15
-const bar_width = 24
+const min_bar_width = 12
 
-fn layout_for(app: App, columns: Size) -> Layout {
+fn layout_for(app: App, climbers: [Size], columns: Size) -> Layout {
   place_width = "{app.setup.entrants.size}".size
-  others = place_width
-    + min_name_width
-    + app.setup.order.size * (total_width + 1)
-    + range_width(place_width)
-    + next_width
-    + 3
-  spare = columns - others - app.setup.climbs.size * 4
+  var total_width = 2
+  for climber in climbers {
+    for criterion in app.setup.order {
+      total_width = max(total_width, "{score.total(app.board.cards[climber], criterion)}".size)
+    }
+  }
+
+  // Each column is followed by a gap, and a card in full takes three cells.
+  totals = app.setup.order.size * (total_width + 1)
+  fixed = place_width + totals + range_width(place_width) + next_width + 3
+  spare = columns - fixed - app.setup.climbs.size * 4
   Layout {
     place_width,
-    card_width: if spare >= 0 { 3 } else { 1 },
-    bar_width: if spare > bar_width + 8 { bar_width } else { 0 },
+    card_width: if spare >= min_name_width { 3 } else { 1 },
+    total_width,
+    bar_width: if spare >= roomy_name_width + min_bar_width { spare - roomy_name_width } else { 0 },
   }
 }
 
@@ -42,12 +47,11 @@ pub fn show(app: App) {
     pages = climbers.size.ceil_div(page_size)
     page = app.page.floor_mod(pages)
     title = if pages == 1 { "Standings" } else { "Standings, page {page + 1} of {pages}" }
-    layout = layout_for(app, max(columns - 4, 0))
+    shown = climbers[page * page_size..].first_items(page_size)
+    layout = layout_for(app, shown, max(columns - 4, 0))
     ui.panel(title, height: :fill, padding: (1, 0), () => {
       show_headings(app, layout)
-      for climber in climbers[page * page_size..].first_items(page_size) {
-        show_climber(app, climber, layout)
-      }
+      for climber in shown { show_climber(app, climber, layout) }
     })
   })
 }
@@ -55,13 +59,13 @@ pub fn show(app: App) {
 fn show_headings(app: App, layout: Layout) {
   ui.row(gap: 1, style: Style { dim: true }, () => {
     ui.label("#", align: :right, width: :fixed(layout.place_width))
-    ui.label("Climber", width: :weighted(2))
+    ui.label("Climber", width: :fill)
     for climb in 0..app.setup.climbs.size {
       ui.label("{climb + 1}", width: :fixed(layout.card_width))
     }
 
     for criterion in app.setup.order {
-      ui.label(criterion.heading, align: :right, width: :fixed(total_width))
+      ui.label(criterion.heading, align: :right, width: :fixed(layout.total_width))
     }
 
     ui.label("Range", width: :fixed(range_width(layout.place_width)))
@@ -82,14 +86,14 @@ fn show_climber(app: App, climber: Size, layout: Layout) {
       align: :right,
       width: :fixed(layout.place_width),
     )
-    ui.label(app.climber_name(climber), width: :weighted(2))
+    ui.label(app.climber_name(climber), width: :fill)
     for climb, card in cards {
       is_unjudged = app.board.unjudged.any(turn => turn.climber == climber and turn.climb == climb)
       show_card(card, is_unjudged, layout.card_width)
     }
 
     for criterion in app.setup.order {
-      ui.label("{score.total(cards, criterion)}", align: :right, width: :fixed(total_width))
+      ui.label("{score.total(cards, criterion)}", align: :right, width: :fixed(layout.total_width))
     }
 
     ui.label(
@@ -99,7 +103,7 @@ fn show_climber(app: App, climber: Size, layout: Layout) {
     )
     if layout.bar_width > 0 {
       ui.styled_text(
-        range_bar(standing, app.setup.entrants.size, range_style),
+        range_bar(standing, app.setup.entrants.size, layout.bar_width, range_style),
         wraps: false,
         width: :fixed(layout.bar_width),
       )
@@ -139,7 +143,7 @@ fn range_text(standing: Standing, is_secure: Bool) -> Text {
 }
 
 // First place is at the left. The ends are rounded outward, so the bar never understates the range.
-fn range_bar(standing: Standing, places: Size, style: Style) -> List<Run> {
+fn range_bar(standing: Standing, places: Size, bar_width: Size, style: Style) -> List<Run> {
   start = (standing.best - 1) * bar_width / places
   end = (standing.worst * bar_width).ceil_div(places)
   [

@@ -137,6 +137,20 @@ test "a card that the judges haven't closed is marked" {
   expect display.shows("Waiting for a top or done (1): 11 on Slab")
 }
 
+test "a total of three digits is shown whole" {
+  var display = Display.new()
+  display.app.read_judges("11 1 attempt\n".repeat(100) + "11 1 top")
+  expect display.shows("11 Ana T · 1 1 100 100")
+}
+
+test "a wide screen draws each range as a bar" {
+  var display = Display.new((120, 24))
+  display.app.read_judges("11 1 attempt top\n11 2 attempt top\n12 1 attempt attempt")
+  third = 13
+  expect display.shows("1 secure {"━".repeat(third)}{"·".repeat(2 * third)} Slab")
+  expect display.shows("2-3 {"·".repeat(third)}{"━".repeat(2 * third)} Slab")
+}
+
 test "standings that don't fit are shown a page at a time" {
   var display = Display.new((80, 15))
   expect display.shows("page 1 of 2") and not display.shows("13 Chidi")
