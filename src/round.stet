@@ -59,6 +59,15 @@ pub fn Round.ms_until(self, rotation: Size) -> Int {
 pub fn Round.advance(edit self, ms: Size) {
   claim @timing == old @timing
 
+  // No climb reopens by itself, and only turns still to come on a suspended climb move.
+  claim identical(@schedule.suspended, old @schedule.suspended)
+  claim @schedule.turns.size == (old @schedule.turns).size
+  claim every i, turn in old @schedule.turns {
+    if turn.rotation < old @schedule.rotation or not @schedule.suspended.has(turn.climb) {
+      @schedule.turns[i] == turn
+    }
+  }
+
   // The clock never runs fast, and it only falls behind once the round is over.
   claim old @elapsed_ms <= @elapsed_ms <= old @elapsed_ms + ms
   claim @elapsed_ms == old @elapsed_ms + ms or @schedule.is_finished()
