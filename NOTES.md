@@ -15,3 +15,22 @@
 5. Nobody finishes outside the best and worst place shown, unless the judges correct their file.
 6. A place is called secure only if it survives every rival finishing perfectly.
 7. Equal records share a rank.
+
+## Other rules
+- A round has at most 9 climbs, one for each digit key, and each of its times is at most a day.
+- A rest is rounded up to whole rotations, and changeovers count toward it. After a turn that's cut
+  short, it counts from when that turn would have ended.
+- The clock can't be skipped forward, since that would shorten a rest.
+- A climb that reopens during a changeover keeps that rotation's climber. One that reopens during a
+  turn stays empty until the next.
+- The schedule never depends on the judges' file. A climber who had already topped is still given a
+  new turn after an interruption, and needn't take it.
+- Attempts before an interruption still count, unless the judges remove them from their file.
+- A mark after `done` opens the card again. Only `done` may follow a `top`.
+- A line of the judges' file that can't be understood counts for nothing, and is reported. While
+  there's such a line, or the file can't be read, no place is called secure.
+- Last place isn't called secure while the climber can still improve on it.
+- After a tie, places are skipped: 1, 1, 3. Tied climbers are listed in starting order.
+- round.json is read at startup. Once clock.json exists, only names, the title and the scoring order
+  may change, so nobody can be added to a round that has begun.
+- Only one display at a time can run a folder. If saving fails, it says so and the round goes on.
