@@ -49,8 +49,6 @@ pub fn Schedule.new(climbers: Size, climbs: Size, spacing: Size) -> Schedule {
 
   var turns = List<Turn>()
   for climber in 0..climbers {
-    invariant is_laid_out(turns, climbs, spacing, climber, 0)
-
     for climb in 0..climbs {
       invariant is_laid_out(turns, climbs, spacing, climber, climb)
 
