@@ -1,4 +1,4 @@
-// A small round that several modules' tests share.
+// Small rounds that several modules' tests share.
 import ./card { Card, Mark }
 
 // A rotation takes 70 seconds, and the rest takes one rotation.
@@ -15,6 +15,19 @@ pub const round_json = """
       \{"bib": 12, "name": "Bo"},
       \{"bib": 13, "name": "Chidi"}
     ]
+  }
+  """
+
+// The same times, with only Ana and Bo on Slab. Bo's turn runs from 80 seconds to 140.
+pub const slab_json = """
+  \{
+    "title": "Winter Bloc",
+    "climbs": ["Slab"],
+    "turn_seconds": 60,
+    "changeover_seconds": 10,
+    "rest_seconds": 60,
+    "order": ["tops", "zones", "top_attempts", "zone_attempts"],
+    "entrants": [\{"bib": 11, "name": "Ana"}, \{"bib": 12, "name": "Bo"}]
   }
   """
 

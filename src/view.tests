@@ -1,12 +1,12 @@
 import ./round { Round }
-import ./samples { round_json }
+import ./samples { round_json, slab_json }
 import ./setup
 
 // The sample round's display, with no terminal.
 type Display { app: App, session: ui.Session }
 
-fn Display.new(size: (Int, Int) = (80, 24)) -> Display {
-  sample = setup.parse(round_json)
+fn Display.new(size: (Int, Int) = (80, 24), plan: Str = round_json) -> Display {
+  sample = setup.parse(plan)
   var display = Display { app: App.new(sample, Round.new(sample)), session: ui.Session.new(size) }
   _ = display.screen()
   display
@@ -135,6 +135,45 @@ test "a card that the judges haven't closed is marked" {
   display.wait(70s)
   expect display.shows("11 Ana x2? ·")
   expect display.shows("Waiting for a top or done (1): 11 on Slab")
+}
+
+// Runs the clock on to this many seconds into the round.
+fn Display.wait_until(edit self, seconds: Size) {
+  @wait(Duration.from_ms(1000 * seconds - @app.round.elapsed_ms))
+}
+
+fn Display.suspend_slab(edit self, from: Size, until: Size) {
+  @wait_until(from)
+  @press("1")
+  @wait_until(until)
+  @press("1y")
+}
+
+// Ana has a zone on Slab and is done, and Bo has these marks, a line for each.
+fn Display.judge_bo(edit self, lines: [Str]) {
+  @app.read_judges("11 1 attempt zone done\n" + lines.map(marks => "12 1 {marks}\n").join(""))
+}
+
+// Bo's turn on Slab is cut short, and his new one runs from 220 seconds to 280.
+fn after_loose_hold(marks: Str) -> Display {
+  var display = Display.new(plan: slab_json)
+  display.press(" ")
+  display.suspend_slab(from: 100, until: 110)
+  display.judge_bo([marks])
+  display
+}
+
+test "the done of a turn that was cut short doesn't stand for the new turn" {
+  var display = after_loose_hold("attempt done")
+  display.wait_until(280)
+  expect not display.shows("secure")
+  expect display.shows("1 11 Ana Z1 0 1 0 1 1-2 finished")
+  expect display.shows("2 12 Bo x1? 0 0 0 0 1-2 finished")
+  expect display.shows("Waiting for a top or done (1): 12 on Slab")
+
+  display.judge_bo(["attempt done", "attempt top"])
+  expect display.shows("1 12 Bo T2 1 1 2 2 1 secure")
+  expect display.shows("2 11 Ana Z1 0 1 0 1 2 secure") and not display.shows("Waiting")
 }
 
 test "a total of three digits is shown whole" {
