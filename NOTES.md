@@ -1,8 +1,6 @@
 # Notes
 
 ## Open questions
-- **When is a climb over for scoring?** Judges write later than things happen, so the clock alone
-  never closes a card. It takes a `top`, or a `done` once the climber's turn has been climbed.
 - **Can a secure place still improve?** Yes. Secure means that the climber can't fall below it.
 - **What if a climb can't be mended?** The spec only suspends climbs, so the round waits for it.
   A climb can't be struck from the round.
@@ -15,6 +13,8 @@
 5. Nobody finishes outside the best and worst place shown, unless the judges correct their file.
 6. A place is called secure only if it survives every rival finishing perfectly.
 7. Equal records share a rank.
+8. Writing up a turn late never takes away a secure place, or puts anyone outside the range shown,
+   however often turns were cut short.
 
 ## Other rules
 - A round has at most 9 climbs, one for each digit key, and each of its times is at most a day.

@@ -12,7 +12,7 @@ pub data Board {
 }
 
 pub fn Board.new(judged: [List<Card>], schedule: Schedule, order: Order) -> Board {
-  cards = with_owed_turns_open(judged, schedule)
+  cards = with_unfinished_cards_open(judged, schedule)
   ranked = standings.rank(cards, order)
   by_place =
     List.filled_by(cards.size, climber => Size(climber)).sorted_by(climber => ranked[climber].place)
@@ -25,13 +25,20 @@ pub fn Board.new(judged: [List<Card>], schedule: Schedule, order: Order) -> Boar
   Board { cards, standings: ranked, by_place, unjudged }
 }
 
-// A climber who is still owed a turn can still score on it, even if a judge has written `done`, as
-// one might when a loose hold stops the climber.
-fn with_owed_turns_open(judged: [List<Card>], schedule: Schedule) -> List<List<Card>> {
+// The judges' lines have no times, so only the number of `done` marks shows that every turn has
+// been written up. A card needs one for its whole turn, and one for each that was cut short.
+fn dones_needed(turn: Turn, cut_short: [Turn]) -> Size {
+  1 + cut_short.count(other => other.climber == turn.climber and other.climb == turn.climb)
+}
+
+// A card can still gain a score while its climber is owed a turn, or while a turn hasn't been
+// written up, even if its last mark is `done`.
+fn with_unfinished_cards_open(judged: [List<Card>], schedule: Schedule) -> List<List<Card>> {
   claim every turn in schedule.turns {
     if schedule.is_owed(turn) { not result[turn.climber][turn.climb].is_done }
   }
 
+  cut_short = schedule.turns.filter(turn => turn.is_cut_short)
   var cards = copy judged
   for at, turn in schedule.turns {
     invariant every seen in schedule.turns[..at] {
@@ -42,7 +49,8 @@ fn with_owed_turns_open(judged: [List<Card>], schedule: Schedule) -> List<List<C
       }
     }
 
-    if schedule.is_owed(turn) { cards[turn.climber][turn.climb].reopen() }
+    edit card = cards[turn.climber][turn.climb]
+    if schedule.is_owed(turn) or card.dones < dones_needed(turn, cut_short) { card.reopen() }
   }
 
   cards

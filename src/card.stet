@@ -9,6 +9,7 @@ pub type Card {
   pub readonly attempts: Size = 0,
   pub readonly zone: Size? = none,
   pub readonly top: Size? = none,
+  pub readonly dones: Size = 0,  // how many times `done` has been written
   pub readonly is_done: Bool = false,
 }
   claim if @top is not none { @zone is not none }
@@ -51,13 +52,13 @@ pub fn Card.add(edit self, mark: Mark) {
     :attempt => @attempts += 1
     :zone => @zone = @zone else @attempts
     :top => (@zone, @top) = (@zone else @attempts, @attempts)
-    :done => {}
+    :done => @dones += 1
   }
 
   @is_done = mark is :done
 }
 
-// Takes back a `done`.
+// Opens the card in spite of its last `done`, which still counts among `dones`.
 pub fn Card.reopen(edit self) { @is_done = false }
 
 // The card after a perfect finish. The latest attempt may still be under way, so it tops on that.

@@ -19,6 +19,11 @@ test "a top or done closes the card, and a new attempt after done opens it again
   expect not card_after([:attempt, :done, :attempt]).is_closed()
 }
 
+test "every done is counted, even one that's written twice" {
+  expect card_after([:attempt, :done, :attempt]).dones == 1
+  expect card_after([:attempt, :done, :done]).dones == 2
+}
+
 test "marks that can't have happened are refused" {
   expect card_after([each(Mark.zone, Mark.top)]) fails BadMark.no_attempt
   expect card_after([:attempt, :top, :attempt]) fails BadMark.already_topped

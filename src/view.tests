@@ -176,6 +176,75 @@ test "the done of a turn that was cut short doesn't stand for the new turn" {
   expect display.shows("2 11 Ana Z1 0 1 0 1 2 secure") and not display.shows("Waiting")
 }
 
+// Whether either of them could still win, and Bo's card looks like this.
+fn Display.shows_open_race(edit self, bos_card: Str) -> Bool {
+  @shows("1 11 Ana Z1 0 1 0 1 1-2")
+    and @shows("2 12 Bo {bos_card} 0 0 0 0 1-2")
+    and not @shows("secure")
+}
+
+fn Display.shows_ana_won(edit self, bos_card: Str) -> Bool {
+  @shows("1 11 Ana Z1 0 1 0 1 1 secure")
+    and @shows("2 12 Bo {bos_card} 0 0 0 0 2 secure")
+    and not @shows("Waiting")
+}
+
+test "a second done closes a card that had a turn cut short" {
+  (marks, bos_card) = each(("attempt done", "x2"), ("done", "x1"))
+  var display = after_loose_hold("attempt done")
+  display.wait_until(280)
+  display.judge_bo(["attempt done", marks])
+  expect display.shows_ana_won(bos_card)
+}
+
+test "a turn that was cut short needs its done, even after the new turn has one" {
+  var display = after_loose_hold("attempt")
+  display.wait_until(280)
+  display.judge_bo(["attempt", "attempt done"])
+  expect display.shows_open_race("x2?")
+  display.judge_bo(["attempt", "attempt done", "done"])
+  expect display.shows_ana_won("x2")
+}
+
+test "a card with every done stays open until the new turn is over" {
+  var display = after_loose_hold("attempt done")
+  display.wait_until(250)
+  display.judge_bo(["attempt done", "attempt done"])
+  display.wait_until(279)
+  expect display.shows_open_race("x2") and not display.shows("Waiting")
+  display.wait_until(280)
+  expect display.shows_ana_won("x2")
+}
+
+test "a card with two turns cut short needs three dones" {
+  var display = after_loose_hold("attempt done")
+  display.suspend_slab(from: 240, until: 250)
+  display.judge_bo(["attempt done", "attempt done"])
+  display.wait_until(420)
+  expect display.shows("Round over") and display.shows_open_race("x2?")
+  display.judge_bo(["attempt done", "attempt done", "done"])
+  expect display.shows_ana_won("x2")
+}
+
+test "a turn that was moved before it began needs no done" {
+  var display = Display.new(plan: slab_json)
+  display.press(" ")
+  display.suspend_slab(from: 75, until: 100)
+  display.judge_bo(["attempt done"])
+  display.wait_until(209)
+  expect display.shows_open_race("x1")
+  display.wait_until(210)
+  expect display.shows_ana_won("x1")
+}
+
+test "a top closes a card at once, whatever was cut short" {
+  var display = after_loose_hold("attempt top")
+  expect display.shows("1 12 Bo T1 1 1 1 1 1 secure")
+  expect display.shows("2 11 Ana Z1 0 1 0 1 2 secure")
+  display.wait_until(280)
+  expect display.shows("1 12 Bo T1 1 1 1 1 1 secure") and not display.shows("Waiting")
+}
+
 test "a total of three digits is shown whole" {
   var display = Display.new()
   display.app.read_judges("11 1 attempt\n".repeat(100) + "11 1 top")
