@@ -27,6 +27,8 @@
   new turn after an interruption, and needn't take it.
 - Attempts before an interruption still count, unless the judges remove them from their file.
 - A mark after `done` opens the card again. Only `done` may follow a `top`.
+- The waiting list is one line, and is cut off at the screen's edge. Cards with a count of missing
+  `done` marks come first in it.
 - A line of the judges' file that can't be understood counts for nothing, and is reported. While
   there's such a line, or the file can't be read, no place is called secure.
 - Last place isn't called secure while the climber can still improve on it.

@@ -4,11 +4,15 @@ import ./schedule { Schedule, Turn }
 import ./score { Order }
 import ./standings { Standing }
 
+// A card that the judges haven't closed, though its whole turn is over. `missing_dones` is 0 unless
+// it had a turn cut short.
+pub data Unjudged { climber: Size, climb: Size, missing_dones: Size = 0 }
+
 pub data Board {
   cards: List<List<Card>>,
   standings: List<Standing>,
   by_place: List<Size>,  // the climbers from first to last, and in starting order within a tie
-  unjudged: List<Turn>,  // turns that are over, but whose cards the judges haven't closed
+  unjudged: List<Unjudged>,
 }
 
 pub fn Board.new(judged: [List<Card>], schedule: Schedule, order: Order) -> Board {
@@ -16,13 +20,23 @@ pub fn Board.new(judged: [List<Card>], schedule: Schedule, order: Order) -> Boar
   ranked = standings.rank(cards, order)
   by_place =
     List.filled_by(cards.size, climber => Size(climber)).sorted_by(climber => ranked[climber].place)
-  unjudged = schedule.turns.filter(turn => {
-    not turn.is_cut_short
-      and not schedule.is_owed(turn)
-      and not cards[turn.climber][turn.climb].is_closed()
-  })
+  Board { unjudged: find_unjudged(cards, schedule), cards, standings: ranked, by_place }
+}
 
-  Board { cards, standings: ranked, by_place, unjudged }
+// The screen may have room for only a few. Those that are missing a `done` come first, since their
+// judges may think that they've finished.
+fn find_unjudged(cards: [List<Card>], schedule: Schedule) -> List<Unjudged> {
+  cut_short = schedule.turns.filter(turn => turn.is_cut_short)
+  var unjudged = List<Unjudged>()
+  for turn in schedule.turns {
+    card = cards[turn.climber][turn.climb]
+    if turn.is_cut_short or schedule.is_owed(turn) or card.is_closed() { continue }
+    needed = dones_needed(turn, cut_short)
+    missing_dones = if needed > 1 { max(needed - card.dones, 0) } else { 0 }
+    unjudged.push(Unjudged { climber: turn.climber, climb: turn.climb, missing_dones })
+  }
+
+  unjudged.sorted_by(card => card.missing_dones == 0)
 }
 
 // The judges' lines have no times, so only the number of `done` marks shows that every turn has

@@ -40,5 +40,5 @@ test "the clock doesn't close a card, since the judges may be late" {
   schedule.climb_rotations(2)
   board = Board.new([cards_of("attempt"), cards_of("attempt zone done")], schedule, [:tops, :zones])
   expect board.by_place == [1, 0] and not board.standings[1].is_secure()
-  expect board.unjudged == [Turn { climber: 0, climb: 0, rotation: 0 }]
+  expect board.unjudged == [Unjudged { climber: 0, climb: 0 }]
 }

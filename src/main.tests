@@ -4,7 +4,7 @@ import server/scenarios {
   HostProcess, becomes_true, power_loss, read_file, set_disk_fault, wait, remove_file, run_command,
   start_command, write_file,
 }
-import ./samples { round_json }
+import ./samples { round_json, slab_json }
 
 fn screen(display: HostProcess) -> Text {
   var pane = tui.Pane.new(80, 24, 0)
@@ -88,6 +88,41 @@ test "however it's stopped, the round carries on paused, with its suspensions" w
     second = start_display()
     expect shows(second, "PAUSED") and shows(second, "SUSPENDED")
     expect shows(second, "Your new turn on Slab is in 4:")
+  })
+}
+
+// Whether Ana leads, but Bo's new turn could still beat her.
+fn waits_for_bo(display: HostProcess) -> Bool {
+  if not shows(display, "Waiting for a top or done (1): 12 on Slab (1 done missing)") {
+    return false
+  }
+
+  words = screen(display).words().list().join(" ")
+  words.contains("1 11 Ana Z1 0 1 0 1 1-2")
+    and words.contains("2 12 Bo x1? 0 0 0 0 1-2")
+    and not words.contains("secure")
+}
+
+test "a done that's missing after a loose hold is still missing after a restart" with scenarios {
+  at_the_gym(() => {
+    judged = "11 1 attempt zone done\n12 1 attempt done\n"
+    write_file("comp/round.json", slab_json)
+    first = start_display()
+    first.type_text(" ")
+    wait(100s)
+    first.type_text("1")
+    write_file("comp/judges.txt", judged)
+    wait(10s)
+    first.type_text("1y")
+    wait(170s)
+    expect waits_for_bo(first)
+    first.type_text("q")
+    expect first.wait_for_exit(1s) == 0
+
+    second = start_display()
+    expect waits_for_bo(second)
+    write_file("comp/judges.txt", judged + "12 1 attempt top\n")
+    expect shows(second, "T2") and shows(second, "1 secure") and shows(second, "2 secure")
   })
 }
 

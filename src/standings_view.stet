@@ -88,7 +88,7 @@ fn show_climber(app: App, climber: Size, layout: Layout) {
     )
     ui.label(app.climber_name(climber), width: :fill)
     for climb, card in cards {
-      is_unjudged = app.board.unjudged.any(turn => turn.climber == climber and turn.climb == climb)
+      is_unjudged = app.board.unjudged.any(open => open.climber == climber and open.climb == climb)
       show_card(card, is_unjudged, layout.card_width)
     }
 

@@ -2,6 +2,7 @@
 import extra/term_ui as ui
 import extra/tui { Style }
 import ./app { App }
+import ./board { Unjudged }
 import ./standings_view
 import ./wall_view
 
@@ -35,12 +36,16 @@ fn show_warnings(app: App) {
   }
 
   if not app.board.unjudged.is_empty() {
-    cards = app.board.unjudged.first_items(20)
-      .map(turn => "{app.setup.entrants[turn.climber].bib} on {app.setup.climbs[turn.climb]}")
+    cards = app.board.unjudged.first_items(20).map(card => unjudged_text(app, card))
     ui.label("Waiting for a top or done ({app.board.unjudged.size}): {cards.join(", ")}", Style {
       color: :yellow,
     })
   }
+}
+
+fn unjudged_text(app: App, card: Unjudged) -> Text {
+  name = "{app.setup.entrants[card.climber].bib} on {app.setup.climbs[card.climb]}"
+  if card.missing_dones > 0 { "{name} ({card.missing_dones} done missing)" } else { name }
 }
 
 fn show_keys(app: App) {

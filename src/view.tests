@@ -134,7 +134,7 @@ test "a card that the judges haven't closed is marked" {
   display.press(" ")
   display.wait(70s)
   expect display.shows("11 Ana x2? ·")
-  expect display.shows("Waiting for a top or done (1): 11 on Slab")
+  expect display.shows("Waiting for a top or done (1): 11 on Slab") and not display.shows("missing")
 }
 
 // Runs the clock on to this many seconds into the round.
@@ -169,7 +169,7 @@ test "the done of a turn that was cut short doesn't stand for the new turn" {
   expect not display.shows("secure")
   expect display.shows("1 11 Ana Z1 0 1 0 1 1-2 finished")
   expect display.shows("2 12 Bo x1? 0 0 0 0 1-2 finished")
-  expect display.shows("Waiting for a top or done (1): 12 on Slab")
+  expect display.shows("Waiting for a top or done (1): 12 on Slab (1 done missing)")
 
   display.judge_bo(["attempt done", "attempt top"])
   expect display.shows("1 12 Bo T2 1 1 2 2 1 secure")
@@ -201,7 +201,7 @@ test "a turn that was cut short needs its done, even after the new turn has one"
   var display = after_loose_hold("attempt")
   display.wait_until(280)
   display.judge_bo(["attempt", "attempt done"])
-  expect display.shows_open_race("x2?")
+  expect display.shows_open_race("x2?") and display.shows("12 on Slab (1 done missing)")
   display.judge_bo(["attempt", "attempt done", "done"])
   expect display.shows_ana_won("x2")
 }
@@ -222,6 +222,7 @@ test "a card with two turns cut short needs three dones" {
   display.judge_bo(["attempt done", "attempt done"])
   display.wait_until(420)
   expect display.shows("Round over") and display.shows_open_race("x2?")
+  expect display.shows("12 on Slab (1 done missing)")
   display.judge_bo(["attempt done", "attempt done", "done"])
   expect display.shows_ana_won("x2")
 }
@@ -243,6 +244,28 @@ test "a top closes a card at once, whatever was cut short" {
   expect display.shows("2 11 Ana Z1 0 1 0 1 2 secure")
   display.wait_until(280)
   expect display.shows("1 12 Bo T1 1 1 1 1 1 secure") and not display.shows("Waiting")
+}
+
+test "the waiting list says how many dones are missing, if any are" {
+  (marks, remark) = each(
+    ("attempt", "(2 done missing) "),
+    ("attempt done attempt", "(1 done missing) "),
+    ("done done attempt", ""),
+    ("done done done attempt", ""),
+  )
+  var display = after_loose_hold(marks)
+  display.wait_until(279)
+  expect not display.shows("Waiting")
+  display.wait_until(280)
+  expect display.shows("Waiting for a top or done (1): 12 on Slab {remark}Space")
+}
+
+test "a missing done isn't crowded out of a long waiting list" {
+  var display = Display.new()
+  display.press(" ")
+  display.suspend_slab(from: 20, until: 30)
+  display.wait_until(350)
+  expect display.shows("(6): 11 on Slab (2 done missing), 11 on Roof, 12 on")
 }
 
 test "a total of three digits is shown whole" {
