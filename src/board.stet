@@ -1,5 +1,5 @@
 // The scoreboard, which is where the judges' cards meet the schedule.
-import ./card { Card }
+import ./card { Card, can_grow_into }
 import ./schedule { Schedule, Turn }
 import ./score { Order }
 import ./standings { Standing }
@@ -16,6 +16,9 @@ pub data Board {
 }
 
 pub fn Board.new(judged: [List<Card>], schedule: Schedule, order: Order) -> Board {
+  claim result.cards == with_unfinished_cards_open(judged, schedule)
+  claim result.standings == standings.rank(result.cards, order)
+
   cards = with_unfinished_cards_open(judged, schedule)
   ranked = standings.rank(cards, order)
   by_place =
@@ -48,18 +51,30 @@ fn dones_needed(turn: Turn, cut_short: [Turn]) -> Size {
 // A card can still gain a score while its climber is owed a turn, or while a turn hasn't been
 // written up, even if its last mark is `done`.
 fn with_unfinished_cards_open(judged: [List<Card>], schedule: Schedule) -> List<List<Card>> {
-  claim every turn in schedule.turns {
-    if schedule.is_owed(turn) { not result[turn.climber][turn.climb].is_done }
+  require has_every_card(judged, schedule)
+
+  claim has_every_card(result, schedule)
+  claim every climber, own in judged {
+    every climb, card in own {
+      is_kept(card, result[climber][climb])
+        and result[climber][climb].is_done
+          == (card.is_done and not has_more_to_write(card, climber, climb, schedule))
+    }
   }
 
   cut_short = schedule.turns.filter(turn => turn.is_cut_short)
   var cards = copy judged
   for at, turn in schedule.turns {
-    invariant every seen in schedule.turns[..at] {
-      if schedule.is_owed(seen) {
-        seen.climber < cards.size
-          and seen.climb < cards[seen.climber].size
-          and not cards[seen.climber][seen.climb].is_done
+    invariant has_every_card(cards, schedule)
+    invariant every climber, own in judged {
+      every climb, card in own {
+        is_kept(card, cards[climber][climb])
+          and cards[climber][climb].is_done
+            == (card.is_done and every seen in schedule.turns[..at] {
+              if seen.climber == climber and seen.climb == climb {
+                not schedule.is_owed(seen) and card.dones >= dones_needed(seen, cut_short)
+              }
+            })
       }
     }
 
@@ -67,5 +82,80 @@ fn with_unfinished_cards_open(judged: [List<Card>], schedule: Schedule) -> List<
     if schedule.is_owed(turn) or card.dones < dones_needed(turn, cut_short) { card.reopen() }
   }
 
+  prove every climber in 0..schedule.climbers {
+    every climb in 0..schedule.climbs {
+      schedule.turns.count(turn => turn.climber == climber and turn.climb == climb)
+        == 1 + cut_short.count(turn => turn.climber == climber and turn.climb == climb)
+    }
+  } by {
+    turns_are_whole_or_cut_short(schedule.turns, climber, climb)
+  }
+
   cards
+}
+
+proof fn turns_are_whole_or_cut_short(turns: [Turn], climber: Int, climb: Int) {
+  claim turns.count(turn => turn.climber == climber and turn.climb == climb)
+    == turns.count(
+      turn => turn.climber == climber and turn.climb == climb and not turn.is_cut_short
+    )
+      + turns
+        .filter(turn => turn.is_cut_short)
+        .count(turn => turn.climber == climber and turn.climb == climb)
+
+  if turns.size > 0 {
+    turns_are_whole_or_cut_short(turns[..turns.size - 1], climber, climb)
+  }
+}
+
+fn has_every_card(cards: [List<Card>], schedule: Schedule) -> Bool {
+  cards.size == schedule.climbers and cards.all(own => own.size == schedule.climbs)
+}
+
+spec fn is_kept(card: Card, shown: Card) -> Bool {
+  (shown.attempts, shown.zone, shown.top, shown.dones)
+    == (card.attempts, card.zone, card.top, card.dones)
+}
+
+// Whether the judges can add to a card without correcting it: a turn is still to be climbed, or
+// there are more turns than `done` marks.
+spec fn has_more_to_write(card: Card, climber: Int, climb: Int, schedule: Schedule) -> Bool {
+  schedule.turns.any(
+    turn => turn.climber == climber
+      and turn.climb == climb
+      and turn.rotation >= schedule.rotation
+      and not turn.is_cut_short
+  ) or card.dones < schedule.turns.count(turn => turn.climber == climber and turn.climb == climb)
+}
+
+// However late the judges write up a turn, and however many were cut short, nobody ends outside the
+// bounds that the board showed, or below a place that was secure.
+pub proof fn late_marks_keep_the_bounds(
+  judged: [List<Card>],
+  ending: [List<Card>],
+  schedule: Schedule,
+  order: Order,
+  who: Size,
+) {
+  require has_every_card(judged, schedule), has_every_card(ending, schedule), who < judged.size
+  require every climber, own in judged {
+    every climb, card in own {
+      ending[climber][climb] == card
+        or (has_more_to_write(card, climber, climb, schedule)
+          and can_grow_into(card, ending[climber][climb]))
+    }
+  }
+
+  claim if Board.new(judged, schedule, order) returns board {
+    if standings.rank(ending, order) returns final {
+      shown = board.standings[who]
+      shown.best <= final[who].place <= shown.worst
+        and (not shown.is_secure() or final[who].place <= shown.place)
+    }
+  }
+
+  if Board.new(judged, schedule, order) returns board {
+    prove every i in 0..judged.size { score.can_all_become(board.cards[i], ending[i]) }
+    standings.bounds_hold(board.cards, ending, order, who)
+  }
 }

@@ -24,12 +24,18 @@ pub fn Card.is_closed(self) -> Bool { @is_done or @top is not none }
 // Whether the rest of the round could turn one card into the other: what has been reached is kept,
 // and nothing new is reached on an attempt that's already over.
 pub spec fn can_become(card: Card, later: Card) -> Bool {
-  if later.attempts < card.attempts { return false }
-  if card.is_closed() {
-    return later.is_closed() and later.zone == card.zone and later.top == card.top
-  }
+  if not card.is_closed() { return can_grow_into(card, later) }
+  later.attempts >= card.attempts
+    and later.is_closed()
+    and later.zone == card.zone
+    and later.top == card.top
+}
 
-  can_reach(card.zone, later.zone, card.attempts) and can_reach(card.top, later.top, card.attempts)
+// The same, if the judges may write more even after a `done`.
+pub spec fn can_grow_into(card: Card, later: Card) -> Bool {
+  later.attempts >= card.attempts
+    and can_reach(card.zone, later.zone, card.attempts)
+    and can_reach(card.top, later.top, card.attempts)
 }
 
 spec fn can_reach(reached: Size?, later: Size?, attempts: Int) -> Bool {
@@ -39,11 +45,19 @@ spec fn can_reach(reached: Size?, later: Size?, attempts: Int) -> Bool {
 
 pub proof fn many_marks_are_like_one(first: Card, second: Card, third: Card) {
   claim if can_become(first, second) and can_become(second, third) { can_become(first, third) }
+  claim if can_grow_into(first, second) and can_grow_into(second, third) {
+    can_grow_into(first, third)
+  }
 }
 
 // A mark after `done` opens the card again, as when a climber gets a new turn.
 pub fn Card.add(edit self, mark: Mark) {
   claim if not (old self).is_done { can_become(old self, self) }
+  claim can_grow_into(old self, self)
+  claim if succeeds {
+    @dones == old @dones + Int(mark is :done) and @is_done == (mark is :done)
+  }
+
   claim if fails { self == old self }
 
   if mark is not :done and @top is not none { fail BadMark.already_topped }
