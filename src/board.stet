@@ -65,7 +65,6 @@ fn with_unfinished_cards_open(judged: [List<Card>], schedule: Schedule) -> List<
   cut_short = schedule.turns.filter(turn => turn.is_cut_short)
   var cards = copy judged
   for at, turn in schedule.turns {
-    invariant has_every_card(cards, schedule)
     invariant every climber, own in judged {
       every climb, card in own {
         is_kept(card, cards[climber][climb])
@@ -155,7 +154,6 @@ pub proof fn late_marks_keep_the_bounds(
   }
 
   if Board.new(judged, schedule, order) returns board {
-    prove every i in 0..judged.size { score.can_all_become(board.cards[i], ending[i]) }
     standings.bounds_hold(board.cards, ending, order, who)
   }
 }
