@@ -1,6 +1,9 @@
 # Notes
 
 ## Open questions
+- **What if a card's turns are written up out of order?** The marks count in the file's order, and a
+  top closes the card at once. So an earlier turn's `attempt` is refused after the `top`, and putting
+  it above marks that are already there is a correction, which can change a secure place.
 - **Can a secure place still improve?** Yes. Secure means that the climber can't fall below it.
 - **What if a climb can't be mended?** The spec only suspends climbs, so the round waits for it.
   A climb can't be struck from the round.
