@@ -1,5 +1,6 @@
 // Small rounds that several modules' tests share.
 import ./card { Card, Mark }
+import ./setup { Entrant, Setup }
 
 // A rotation takes 70 seconds, and the rest takes one rotation.
 pub const round_json = """
@@ -30,6 +31,16 @@ pub const slab_json = """
     "entrants": [\{"bib": 11, "name": "Ana"}, \{"bib": 12, "name": "Bo"}]
   }
   """
+
+// The same times with no rest, so that every climb is soon busy. Bibs begin at 1001.
+pub fn busy_setup(entrants: Size, climbs: Size) -> Setup {
+  Setup {
+    ..setup.parse(round_json),
+    climbs: List.filled_by(climbs, climb => "Wall{climb + 1}"),
+    rest_seconds: 0,
+    entrants: List.filled_by(entrants, climber => Entrant { bib: 1001 + climber, name: "Kim" }),
+  }
+}
 
 // Reads one climber's marks, with a comma between climbs.
 pub fn cards_of(marks: Str) -> List<Card> {

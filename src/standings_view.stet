@@ -11,6 +11,9 @@ import ./standings { Standing }
 // climber's range of places as a bar.
 data Layout { place_width: Size, card_width: Size, total_width: Size, bar_width: Size }
 
+const frame_rows = 3  // the border and the headings
+pub const min_rows = frame_rows + 1
+
 const min_name_width = 16
 const roomy_name_width = 28
 const next_width = 15
@@ -43,7 +46,7 @@ fn range_width(place_width: Size) -> Size { 2 * place_width + 8 }
 pub fn show(app: App) {
   ui.with_size((columns, rows) => {
     climbers = app.board.by_place
-    page_size = max(rows - 3, 1)  // The border and the headings take three rows.
+    page_size = max(rows - frame_rows, 1)
     pages = climbers.size.ceil_div(page_size)
     page = app.page.floor_mod(pages)
     title = if pages == 1 { "Standings" } else { "Standings, page {page + 1} of {pages}" }

@@ -15,8 +15,11 @@ pub fn show(edit app: App) {
   ui.with_size((columns, rows) => {
     ui.label(app.setup.title, Style { bold: true }, align: :center)
     wall_view.show(app, scale: if columns >= 130 and rows >= 36 { 2 } else { 1 })
-    wall_view.show_interruptions(app)
-    standings_view.show(app)
+    ui.with_size((_, rows_left) => {
+      wall_view.show_interruptions(app, max_rows: max(rows_left - standings_view.min_rows, 0))
+      standings_view.show(app)
+    })
+
     show_warnings(app)
     show_keys(app)
   })

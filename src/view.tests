@@ -1,13 +1,16 @@
 import ./round { Round }
-import ./samples { round_json, slab_json }
-import ./setup
+import ./samples { busy_setup, round_json, slab_json }
+import ./setup { Setup }
 
 // The sample round's display, with no terminal.
 type Display { app: App, session: ui.Session }
 
 fn Display.new(size: (Int, Int) = (80, 24), plan: Str = round_json) -> Display {
-  sample = setup.parse(plan)
-  var display = Display { app: App.new(sample, Round.new(sample)), session: ui.Session.new(size) }
+  Display.of(setup.parse(plan), size)
+}
+
+fn Display.of(plan: Setup, size: (Int, Int) = (80, 24)) -> Display {
+  var display = Display { app: App.new(plan, Round.new(plan)), session: ui.Session.new(size) }
   _ = display.screen()
   display
 }
@@ -26,10 +29,11 @@ fn Display.wait(edit self, time: Duration) {
   _ = @screen()
 }
 
+// The screen, with one space between its words.
+fn Display.words(edit self) -> Text { @screen().words().list().join(" ") }
+
 // Whether these words are next to each other on the screen, however they're spaced.
-fn Display.shows(edit self, words: Str) -> Bool {
-  @screen().words().list().join(" ").contains(words)
-}
+fn Display.shows(edit self, words: Str) -> Bool { @words().contains(words) }
 
 test "the first climber is called, and the clock waits for Space" {
   var display = Display.new()
@@ -298,4 +302,85 @@ test "it can be drawn at any size" (columns: u8, rows: u8) {
   display.press(" ")
   display.wait(15s)
   if columns >= 80 and rows >= 24 { expect display.shows("1 Slab 11 Ana 12 Bo") }
+}
+
+// Every climb is busy, and then the turns on the first few are cut short.
+fn after_loose_holds(plan: Setup, count: Size, size: (Int, Int) = (80, 24)) -> Display {
+  var display = Display.of(plan, size)
+  display.press(" ")
+  period = plan.changeover_seconds + plan.turn_seconds
+  display.wait_until((plan.climbs.size - 1) * period + plan.changeover_seconds)
+  display.press("123456789"[..count])
+  display
+}
+
+test "six turns cut short in one rotation leave room for the standings" {
+  var display = after_loose_holds(busy_setup(entrants: 9, climbs: 9), 6)
+  display.app.page = 0
+  expect display.shows("Come down from climbs 1, 2, 3, 4, 5, 6.")
+  expect display.shows("1004 Kim: come down. Your new turn on Wall6 is in 7:00.")
+  expect display.shows("│ 1 1001 Kim ? ? ? ? ? ? ? ? · 0 0 0 0 1-9 on Wall9 │")
+  display.press(down)
+  expect display.shows("Come down from climbs 1, 2, 3, 4, 5, 6.")
+  expect display.shows("1009 Kim: come down. Your new turn on Wall1 is in 10:30.")
+}
+
+const down = "\x1b[B"
+
+// Expects the calls, the keys and every warning on each page, and on some page, each climber's
+// standing and each new turn. Nine climbers start, so the last is on the first climb.
+fn expect_readable(climbs: Size, cut_short: Size, has_warnings: Bool, size: (Int, Int)) {
+  var display = after_loose_holds(busy_setup(entrants: 9, climbs), cut_short, size)
+  if has_warnings {
+    display.app.read_judges("nonsense")
+    display.app.lose_judges("no such file")
+    display.app.save_problem = "the disk is full"
+  }
+
+  var pages = ""
+  for _ in 0..9 {
+    page = display.words()
+    for climb in 1..=climbs {
+      bib = 1001 + climbs - climb
+      call = if climb <= cut_short { "SUSPENDED" } else { "{bib} Kim" }
+      expect page.contains("│ {climb} Wall{climb} {call}")
+    }
+
+    numbers = List.filled_by(cut_short, climb => "{climb + 1}").join(", ")
+    expect page.count(": come down.") == cut_short or page.contains("from climbs {numbers}.")
+    expect page.contains("q quit") and page.contains("Waiting for") == (climbs > 1)
+    for warning in ["isn't saved", "Can't read", "is ignored"] {
+      expect page.contains(warning) == has_warnings
+    }
+
+    pages.add(page)
+    display.press(down)
+  }
+
+  for bib in 1001..=1009 { expect pages.contains("│ 1 {bib} Kim") }
+  for climb in 1..=cut_short {
+    expect pages.contains("{1001 + climbs - climb} Kim: come down. Your new turn on Wall{climb} is")
+  }
+}
+
+test "the smallest screens can be read, however many turns are cut short" {
+  expect_readable(climbs: 9, each(0..10), each(false, true), each((80, 24), (130, 36)))
+}
+
+type Columns = Int where 80 <= it <= 255
+type Rows = Int where 24 <= it <= 60
+type ClimbCount = Int where 1 <= it <= 9
+
+test "every screen that's large enough can be read" (
+  size: (Columns, Rows),
+  climbs: ClimbCount,
+  cut_short: ClimbCount,
+  has_warnings: Bool,
+) {
+  expect_readable(climbs, min(cut_short, climbs), has_warnings, (size.0, size.1))
+}
+
+test "a crowded round can be drawn at any size" (columns: u8, rows: u8, cut_short: ClimbCount) {
+  display = after_loose_holds(busy_setup(entrants: 9, climbs: 9), cut_short, (columns, rows))
+  expect display.app.round.schedule.suspended.size == cut_short
 }

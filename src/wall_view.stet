@@ -3,9 +3,12 @@ import extra/term_ui as ui
 import extra/tui { Style }
 import ./app { App }
 import ./digits
+import ./schedule { Turn }
 
 // The countdown turns red when a turn has this long to go.
 const last_call_ms = 10_000
+
+const alarm_style = Style { color: :red, bold: true }
 
 table Phase  | title: Str    | color: tui.Color {
   ready      | "Ready"       | :cyan
@@ -89,18 +92,33 @@ fn show_call(app: App, climb: Size) {
   })
 }
 
-// Tells each climber whose turn has just been cut short when they'll get a new one.
-pub fn show_interruptions(app: App) {
+// Tells each climber whose turn has just been cut short when they'll get a new one. If there isn't
+// a row for each, one line calls them all down, and their new turns are shown a page at a time.
+pub fn show_interruptions(app: App, max_rows: Size) {
   schedule = app.round.schedule
-  for turn in schedule.turns {
-    if turn.is_cut_short and turn.rotation == schedule.rotation {
-      name = app.climber_name(turn.climber)
-      wait =
-        digits.countdown(app.round.ms_until(schedule.turn_of(turn.climber, turn.climb).rotation))
-      message = "{name}: come down. Your new turn on {app.setup.climbs[turn.climb]} is in {wait}."
-      ui.label(message, Style { color: :red, bold: true }, align: :center)
-    }
+  turns = schedule.turns.filter(turn => turn.is_cut_short and turn.rotation == schedule.rotation)
+  if turns.size <= max_rows {
+    for turn in turns { show_new_turn(app, turn) }
+    return
   }
+
+  climbs = turns.map(turn => turn.climb + 1).sorted().map(number => "{number}")
+  page_size = max(max_rows - 1, 1)
+  page = app.page.floor_mod(turns.size.ceil_div(page_size))
+
+  // A short last page keeps its height, or the standings' pages would change size and skip people.
+  ui.column(height: :fixed(max_rows), () => {
+    ui.label("Come down from climbs {climbs.join(", ")}.", alarm_style, align: :center)
+    for turn in turns[page * page_size..].first_items(page_size) { show_new_turn(app, turn) }
+  })
+}
+
+fn show_new_turn(app: App, cut_short: Turn) {
+  name = app.climber_name(cut_short.climber)
+  climb = app.setup.climbs[cut_short.climb]
+  new_turn = app.round.schedule.turn_of(cut_short.climber, cut_short.climb)
+  wait = digits.countdown(app.round.ms_until(new_turn.rotation))
+  ui.label("{name}: come down. Your new turn on {climb} is in {wait}.", alarm_style, align: :center)
 }
 
 fn who_is_on(app: App, climb: Size, rotation: Size) -> Text {
