@@ -9,20 +9,27 @@ import ./standings { Standing }
 
 // What the table has room for. A narrow one gives each card one letter, and a wide one draws each
 // climber's range of places as a bar.
-data Layout { place_width: Size, card_width: Size, total_width: Size, bar_width: Size }
+data Layout {
+  place_width: Size,
+  card_width: Size,
+  total_width: Size,
+  bar_width: Size,
+  next_width: Size,
+}
 
 const frame_rows = 3  // the border and the headings
 pub const min_rows = frame_rows + 1
 
 const min_name_width = 16
 const roomy_name_width = 28
-const next_width = 15
+const usual_next_width = 15
 const min_bar_width = 12
 
 fn layout_for(app: App, climbers: [Size], columns: Size) -> Layout {
   place_width = "{app.setup.entrants.size}".size
-  var total_width = 2
+  var total_width = 2, bib_width = 0
   for climber in climbers {
+    bib_width = max(bib_width, "{app.setup.entrants[climber].bib} …".char_count())
     for criterion in app.setup.order {
       total_width = max(total_width, "{score.total(app.board.cards[climber], criterion)}".size)
     }
@@ -30,13 +37,17 @@ fn layout_for(app: App, climbers: [Size], columns: Size) -> Layout {
 
   // Each column is followed by a gap, and a card in full takes three cells.
   totals = app.setup.order.size * (total_width + 1)
-  fixed = place_width + totals + range_width(place_width) + next_width + 3
+  fixed = place_width + totals + range_width(place_width) + usual_next_width + 3
   spare = columns - fixed - app.setup.climbs.size * 4
+
+  // The last column gives way, if the names would otherwise be too narrow even for the bibs.
+  shortfall = max(bib_width - (columns - fixed - app.setup.climbs.size * 2), 0)
   Layout {
     place_width,
     card_width: if spare >= min_name_width { 3 } else { 1 },
     total_width,
     bar_width: if spare >= roomy_name_width + min_bar_width { spare - roomy_name_width } else { 0 },
+    next_width: max(usual_next_width - shortfall, 0),
   }
 }
 
@@ -73,7 +84,7 @@ fn show_headings(app: App, layout: Layout) {
 
     ui.label("Range", width: :fixed(range_width(layout.place_width)))
     if layout.bar_width > 0 { ui.label("", width: :fixed(layout.bar_width)) }
-    ui.label("Next", width: :fixed(next_width))
+    ui.label("Next", width: :fixed(layout.next_width))
   })
 }
 
@@ -112,7 +123,7 @@ fn show_climber(app: App, climber: Size, layout: Layout) {
       )
     }
 
-    ui.label(next_text(app, climber), width: :fixed(next_width))
+    ui.label(next_text(app, climber, layout.next_width), width: :fixed(layout.next_width))
   })
 }
 
@@ -156,7 +167,7 @@ fn range_bar(standing: Standing, places: Size, bar_width: Size, style: Style) ->
   ]
 }
 
-fn next_text(app: App, climber: Size) -> Text {
+fn next_text(app: App, climber: Size, width: Size) -> Text {
   schedule = app.round.schedule
   turn = schedule.next_turn_of(climber) else return "finished"
   climb = app.setup.climbs[turn.climb]
@@ -169,5 +180,5 @@ fn next_text(app: App, climber: Size) -> Text {
     " in {digits.countdown(app.round.ms_until(turn.rotation))}"
   }
 
-  tui.truncate(climb, max(next_width - ending.size, 1)) + ending
+  tui.truncate(climb, max(width - ending.size, 1)) + ending
 }

@@ -16,7 +16,8 @@ pub fn show(edit app: App) {
     ui.label(app.setup.title, Style { bold: true }, align: :center)
     wall_view.show(app, scale: if columns >= 130 and rows >= 36 { 2 } else { 1 })
     ui.with_size((_, rows_left) => {
-      wall_view.show_interruptions(app, max_rows: max(rows_left - standings_view.min_rows, 0))
+      spare_rows = max(rows_left - standings_view.min_rows, 0)
+      wall_view.show_interruptions(app, columns, max_rows: spare_rows)
       standings_view.show(app)
     })
 

@@ -1,6 +1,6 @@
 import ./round { Round }
 import ./samples { busy_setup, round_json, slab_json }
-import ./setup { Setup }
+import ./setup { Entrant, Setup }
 
 // The sample round's display, with no terminal.
 type Display { app: App, session: ui.Session }
@@ -383,4 +383,33 @@ test "every screen that's large enough can be read" (
 test "a crowded round can be drawn at any size" (columns: u8, rows: u8, cut_short: ClimbCount) {
   display = after_loose_holds(busy_setup(entrants: 9, climbs: 9), cut_short, (columns, rows))
   expect display.app.round.schedule.suspended.size == cut_short
+}
+
+test "long names don't hide who has to come down, or when they climb again" {
+  name = "Maximiliane Featherstonehaugh-Cholmondeley of the Upper Valley Climbing Club"
+  plan = Setup {
+    ..busy_setup(entrants: 1, climbs: 1),
+    climbs: ["The long traverse under the mezzanine, sitting start"],
+    entrants: [Entrant { bib: 1001, name }],
+  }
+
+  var display = after_loose_holds(plan, 1)
+  expect display.shows("│ 1 The long") and display.shows("SUSPENDED 1001 Maximiliane")
+  expect display.shows(": come down. Your new turn on The long") and display.shows("is in 1:10.")
+  expect display.shows("│ 1 1001 Maximiliane") and display.shows("1 secure The lo… on hold │")
+}
+
+test "the longest turn leaves room for the calls" {
+  plan = Setup { ..busy_setup(entrants: 2, climbs: 9), turn_seconds: 86_400 }
+  size = each((80, 24), (130, 36))
+  var display = Display.of(plan, size)
+  display.press("2")
+  wall = if size == (80, 24) { "Wal…" } else { "Wall1" }
+  expect display.shows("│ 1 {wall} 1001 Kim 1002 Kim │") and display.shows("SUSPENDED - │")
+}
+
+test "the widest standings still show each bib" {
+  var display = Display.of(busy_setup(entrants: 1000, climbs: 9))
+  display.app.read_judges("2000 1 attempt\n".repeat(each(1, 100)) + "2000 1 top")
+  expect display.shows("│ 1 2000 ") and display.shows(" 1-1000 ")
 }

@@ -94,11 +94,11 @@ fn show_call(app: App, climb: Size) {
 
 // Tells each climber whose turn has just been cut short when they'll get a new one. If there isn't
 // a row for each, one line calls them all down, and their new turns are shown a page at a time.
-pub fn show_interruptions(app: App, max_rows: Size) {
+pub fn show_interruptions(app: App, columns: Size, max_rows: Size) {
   schedule = app.round.schedule
   turns = schedule.turns.filter(turn => turn.is_cut_short and turn.rotation == schedule.rotation)
   if turns.size <= max_rows {
-    for turn in turns { show_new_turn(app, turn) }
+    for turn in turns { show_new_turn(app, turn, columns) }
     return
   }
 
@@ -109,16 +109,26 @@ pub fn show_interruptions(app: App, max_rows: Size) {
   // A short last page keeps its height, or the standings' pages would change size and skip people.
   ui.column(height: :fixed(max_rows), () => {
     ui.label("Come down from climbs {climbs.join(", ")}.", alarm_style, align: :center)
-    for turn in turns[page * page_size..].first_items(page_size) { show_new_turn(app, turn) }
+    for turn in turns[page * page_size..].first_items(page_size) {
+      show_new_turn(app, turn, columns)
+    }
   })
 }
 
-fn show_new_turn(app: App, cut_short: Turn) {
-  name = app.climber_name(cut_short.climber)
-  climb = app.setup.climbs[cut_short.climb]
+// Long names are shortened, so that they can't push the rest of the message off the screen.
+fn show_new_turn(app: App, cut_short: Turn, columns: Size) {
   new_turn = app.round.schedule.turn_of(cut_short.climber, cut_short.climb)
   wait = digits.countdown(app.round.ms_until(new_turn.rotation))
-  ui.label("{name}: come down. Your new turn on {climb} is in {wait}.", alarm_style, align: :center)
+  room = max(columns - new_turn_text("", "", wait).size, 0)
+  name = app.climber_name(cut_short.climber)
+  climb_room = max(room - tui.display_width(name), room / 2)
+  climb = tui.truncate(app.setup.climbs[cut_short.climb], climb_room)
+  message = new_turn_text(tui.truncate(name, room - tui.display_width(climb)), climb, wait)
+  ui.label(message, alarm_style, align: :center)
+}
+
+fn new_turn_text(name: Str, climb: Str, wait: Str) -> Text {
+  "{name}: come down. Your new turn on {climb} is in {wait}."
 }
 
 fn who_is_on(app: App, climb: Size, rotation: Size) -> Text {
