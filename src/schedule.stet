@@ -89,15 +89,43 @@ fn clash(a: Turn, b: Turn, spacing: Size) -> Bool {
   shares_climb or cuts_rest
 }
 
+// Whether the climb is free in this rotation, and the climber has a whole rest before and after it.
+spec fn has_room(missed: Turn, rotation: Int, booked: [Turn], spacing: Int) -> Bool {
+  every other in booked {
+    (other.climb != missed.climb or other.rotation != rotation)
+      and (other.climber != missed.climber
+        or other.rotation + spacing <= rotation
+        or rotation + spacing <= other.rotation)
+  }
+}
+
+// Whether `turn` makes up for `missed`, in the first later rotation that has room for it.
+spec fn is_first_chance(turn: Turn, missed: Turn, booked: [Turn], spacing: Int) -> Bool {
+  (turn.climber, turn.climb, turn.is_cut_short) == (missed.climber, missed.climb, false)
+    and turn.rotation > missed.rotation
+    and has_room(missed, turn.rotation, booked, spacing)
+    and every sooner in missed.rotation + 1..turn.rotation {
+      not has_room(missed, sooner, booked, spacing)
+    }
+}
+
 // Returns the first later turn for this climber on this climb that clashes with none of `booked`.
 fn next_free_turn(missed: Turn, booked: [Turn], spacing: Size) -> Turn {
   claim result.climber == missed.climber and result.climb == missed.climb
   claim result.rotation > missed.rotation and not result.is_cut_short
   claim every other in booked { not clash(result, other, spacing) }
+  claim is_first_chance(result, missed, booked, spacing)
 
   related = booked.filter(other => other.climb == missed.climb or other.climber == missed.climber)
   var turn = Turn { ..missed, rotation: missed.rotation + 1, is_cut_short: false }
-  while related.any(other => clash(turn, other, spacing)) { turn.rotation += 1 }
+  while related.any(other => clash(turn, other, spacing)) {
+    invariant every sooner in missed.rotation + 1..turn.rotation {
+      not has_room(missed, sooner, booked, spacing)
+    }
+
+    turn.rotation += 1
+  }
+
   turn
 }
 
@@ -125,6 +153,13 @@ pub fn Schedule.start_climbing(edit self) {
         and identical(@turns[i], Turn { ..turn, rotation: @turns[i].rotation })
     } else {
       @turns[i] == turn
+    }
+  }
+
+  // Each moves no further than it has to.
+  claim every i, turn in old @turns {
+    if @is_due(turn) and @suspended.has(turn.climb) {
+      is_first_chance(@turns[i], turn, (old @turns).filter(other => other != turn), @spacing)
     }
   }
 
@@ -164,6 +199,14 @@ pub fn Schedule.suspend(edit self, climb: Size) {
       before = (old @turns)[i]
       is_interrupted = @is_climbing and @is_due(before) and before.climb == climb
       turn == if is_interrupted { Turn { ..before, is_cut_short: true } } else { before }
+    }
+  }
+
+  // The new turn is as soon as it can be.
+  claim every turn in old @turns {
+    if @is_climbing and @is_due(turn) and turn.climb == climb {
+      @turns.size == (old @turns).size + 1
+        and is_first_chance(@turns[@turns.size - 1], turn, old @turns, @spacing)
     }
   }
 
