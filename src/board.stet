@@ -18,6 +18,8 @@ pub data Board {
 pub fn Board.new(judged: [List<Card>], schedule: Schedule, order: Order) -> Board {
   claim result.cards == with_unfinished_cards_open(judged, schedule)
   claim result.standings == standings.rank(result.cards, order)
+  claim lists_by_place(result.by_place, result.standings)
+  claim lists_open_cards(result.unjudged, result.cards, schedule)
 
   cards = with_unfinished_cards_open(judged, schedule)
   ranked = standings.rank(cards, order)
@@ -26,12 +28,59 @@ pub fn Board.new(judged: [List<Card>], schedule: Schedule, order: Order) -> Boar
   Board { unjudged: find_unjudged(cards, schedule), cards, standings: ranked, by_place }
 }
 
+// Everyone is listed once, from first place to last, and in starting order within a tie.
+spec fn lists_by_place(by_place: [Size], ranked: [Standing]) -> Bool {
+  by_place.size == ranked.size
+    and by_place.all(climber => climber < ranked.size)
+    and every climber in 0..ranked.size { by_place.any(listed => listed == climber) }
+    and every i, a in by_place {
+      every j, b in by_place {
+        if i < j { (ranked[a].place, a) < (ranked[b].place, b) }
+      }
+    }
+}
+
+// The waiting list has just the open cards whose whole turn is over, with the right counts.
+spec fn lists_open_cards(unjudged: [Unjudged], cards: [List<Card>], schedule: Schedule) -> Bool {
+  are_all_listed = every climber, own in cards {
+    every climb, card in own {
+      if not schedule.owes(climber, climb) and not card.is_closed() {
+        unjudged.any(listed => listed.climber == climber and listed.climb == climb)
+      }
+    }
+  }
+
+  are_all_listed and every listed in unjudged { is_awaited(listed, cards, schedule) }
+}
+
+spec fn is_awaited(listed: Unjudged, cards: [List<Card>], schedule: Schedule) -> Bool {
+  own = cards.get(listed.climber) else return false
+  card = own.get(listed.climb) else return false
+  turns = schedule.turn_count(listed.climber, listed.climb)
+  not schedule.owes(listed.climber, listed.climb)
+    and not card.is_closed()
+    and listed.missing_dones == if turns > 1 { max(turns - card.dones, 0) } else { 0 }
+}
+
 // The screen may have room for only a few. Those that are missing a `done` come first, since their
 // judges may think that they've finished.
 fn find_unjudged(cards: [List<Card>], schedule: Schedule) -> List<Unjudged> {
+  proved require has_every_card(cards, schedule)
+
+  claim lists_open_cards(result, cards, schedule)
+
   cut_short = schedule.turns.filter(turn => turn.is_cut_short)
+  proof every_turn_needs_a_done(schedule)
   var unjudged = List<Unjudged>()
-  for turn in schedule.turns {
+  for at, turn in schedule.turns {
+    invariant every listed in unjudged { is_awaited(listed, cards, schedule) }
+    invariant every seen in schedule.turns[..at] {
+      seen.is_cut_short
+        or schedule.is_owed(seen)
+        or cards[seen.climber][seen.climb].is_closed()
+        or unjudged.any(listed => listed.climber == seen.climber and listed.climb == seen.climb)
+    }
+
     card = cards[turn.climber][turn.climb]
     if turn.is_cut_short or schedule.is_owed(turn) or card.is_closed() { continue }
     needed = dones_needed(turn, cut_short)
@@ -81,16 +130,21 @@ fn with_unfinished_cards_open(judged: [List<Card>], schedule: Schedule) -> List<
     if schedule.is_owed(turn) or card.dones < dones_needed(turn, cut_short) { card.reopen() }
   }
 
-  prove every climber in 0..schedule.climbers {
+  proof every_turn_needs_a_done(schedule)
+  cards
+}
+
+// A card's turns are its one whole turn, and those that were cut short.
+proof fn every_turn_needs_a_done(schedule: Schedule) {
+  spec cut_short = schedule.turns.filter(turn => turn.is_cut_short)
+  claim every climber in 0..schedule.climbers {
     every climb in 0..schedule.climbs {
-      schedule.turns.count(turn => turn.climber == climber and turn.climb == climb)
+      schedule.turn_count(climber, climb)
         == 1 + cut_short.count(turn => turn.climber == climber and turn.climb == climb)
     }
   } by {
     turns_are_whole_or_cut_short(schedule.turns, climber, climb)
   }
-
-  cards
 }
 
 proof fn turns_are_whole_or_cut_short(turns: [Turn], climber: Int, climb: Int) {
@@ -119,12 +173,7 @@ spec fn is_kept(card: Card, shown: Card) -> Bool {
 // Whether the judges can add to a card without correcting it: a turn is still to be climbed, or
 // there are more turns than `done` marks.
 spec fn has_more_to_write(card: Card, climber: Int, climb: Int, schedule: Schedule) -> Bool {
-  schedule.turns.any(
-    turn => turn.climber == climber
-      and turn.climb == climb
-      and turn.rotation >= schedule.rotation
-      and not turn.is_cut_short
-  ) or card.dones < schedule.turns.count(turn => turn.climber == climber and turn.climb == climb)
+  schedule.owes(climber, climb) or card.dones < schedule.turn_count(climber, climb)
 }
 
 // However late the judges write up a turn, and however many were cut short, nobody ends outside the

@@ -14,6 +14,7 @@ pub type Schedule {
   pub readonly is_climbing: Bool = false,  // false during the rotation's changeover
 }
   claim @spacing >= 1
+  claim every turn in @turns { turn.climber < @climbers and turn.climb < @climbs }
   // No climb has two people on it.
   claim every i, a in @turns {
     every j, b in @turns {
@@ -40,6 +41,14 @@ pub type Schedule {
       @turns.count(
         turn => turn.climber == climber and turn.climb == climb and not turn.is_cut_short
       ) == 1
+    }
+  }
+  // That implies this, which is easier for proofs to use.
+  claim every i, a in @turns {
+    every j, b in @turns {
+      if i != j and a.climber == b.climber and a.climb == b.climb {
+        a.is_cut_short or b.is_cut_short
+      }
     }
   }
 
@@ -137,6 +146,21 @@ pub fn Schedule.is_due(self, turn: Turn) -> Bool {
 // Whether this is a whole turn that hasn't ended yet.
 pub fn Schedule.is_owed(self, turn: Turn) -> Bool {
   turn.rotation >= @rotation and not turn.is_cut_short
+}
+
+// Whether this climber's whole turn on this climb hasn't ended yet.
+pub spec fn Schedule.owes(self, climber: Int, climb: Int) -> Bool {
+  @turns.any(
+    turn => turn.climber == climber
+      and turn.climb == climb
+      and turn.rotation >= @rotation
+      and not turn.is_cut_short
+  )
+}
+
+// How many turns this climber has on this climb, with those that were cut short.
+pub spec fn Schedule.turn_count(self, climber: Int, climb: Int) -> Int {
+  @turns.count(turn => turn.climber == climber and turn.climb == climb)
 }
 
 // Ends the changeover. A turn that's due on a suspended climb is postponed.
