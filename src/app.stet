@@ -16,17 +16,14 @@ pub type App {
   pub readonly asking_to_reopen: Size? = none,  // the climb that the operator is being asked about
   ticked_at: Duration? = none,  // when the clock last moved, or none while it's paused
 }
+  // Ranking is too slow to repeat for every frame, so a new board is only made when the results
+  // change, and when a rotation ends. That's enough for it never to be stale.
+  claim @board.is_for(@results.cards, @round.schedule, @setup.order)
 
 // The clock starts paused.
 pub fn App.new(take setup: Setup, take round: Round) -> App {
   results = judges.parse("", setup)
   App { board: Board.new(results.cards, round.schedule, setup.order), round, results, setup }
-}
-
-// Ranking is too slow to repeat for every frame, so this is called when the results change, and
-// when a rotation ends. Nothing else changes which turns are owed.
-fn App.update_board(edit self) {
-  @board = Board.new(@results.cards, @round.schedule, @setup.order)
 }
 
 // Takes the whole of the judges' file each time, so that they can correct any line.
@@ -35,7 +32,7 @@ pub fn App.read_judges(edit self, source: [u8]) {
   results = judges.parse(source, @setup)
   if results != @results {
     @results = results
-    @update_board()
+    @board = Board.new(@results.cards, @round.schedule, @setup.order)
   }
 }
 
@@ -62,7 +59,9 @@ pub fn App.tick(edit self, now: Duration) {
     rotation = @round.schedule.rotation
     @round.advance(now.ms() - before.ms())
     @ticked_at = now
-    if @round.schedule.rotation != rotation { @update_board() }
+    if @round.schedule.rotation != rotation {
+      @board = Board.new(@results.cards, @round.schedule, @setup.order)
+    }
   }
 }
 
@@ -78,7 +77,13 @@ pub fn App.press_climb_key(edit self, climb: Size, now: Duration) {
 
   @tick(now)
   @asking_to_reopen = if @round.schedule.suspended.has(climb) { climb } else { none }
-  if @asking_to_reopen is none { @round.suspend(climb) }
+  if @asking_to_reopen is none {
+    spec before = @round.schedule
+    @round.suspend(climb)
+
+    // This keeps the proof's search short.
+    proof board.outlasts_rescheduling(@board, @results.cards, before, @round.schedule, @setup.order)
+  }
 }
 
 pub fn App.answer_reopening(edit self, is_confirmed: Bool, now: Duration) {

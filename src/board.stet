@@ -18,14 +18,38 @@ pub data Board {
 pub fn Board.new(judged: [List<Card>], schedule: Schedule, order: Order) -> Board {
   claim result.cards == with_unfinished_cards_open(judged, schedule)
   claim result.standings == standings.rank(result.cards, order)
-  claim lists_by_place(result.by_place, result.standings)
-  claim lists_open_cards(result.unjudged, result.cards, schedule)
+  claim result.is_for(judged, schedule, order)
 
   cards = with_unfinished_cards_open(judged, schedule)
   ranked = standings.rank(cards, order)
   by_place =
     List.filled_by(cards.size, climber => Size(climber)).sorted_by(climber => ranked[climber].place)
   Board { unjudged: find_unjudged(cards, schedule), cards, standings: ranked, by_place }
+}
+
+// Whether every part of the board is right for these cards and this schedule.
+pub spec fn Board.is_for(self, judged: [List<Card>], schedule: Schedule, order: Order) -> Bool {
+  shows_cards(@cards, judged, schedule)
+    and standings.is_ranking(@standings, @cards, order)
+    and lists_by_place(@by_place, @standings)
+    and lists_open_cards(@unjudged, @cards, schedule)
+}
+
+// The cards are the judges', except that a `done` doesn't close one that has more to be written.
+spec fn shows_cards(cards: [List<Card>], judged: [List<Card>], schedule: Schedule) -> Bool {
+  covers_everyone(judged, schedule)
+    and covers_everyone(cards, schedule)
+    and every climber, own in judged {
+      every climb, card in own {
+        is_kept(card, cards[climber][climb])
+          and cards[climber][climb].is_done
+            == (card.is_done and not has_more_to_write(card, climber, climb, schedule))
+      }
+    }
+}
+
+pub spec fn covers_everyone(cards: [List<Card>], schedule: Schedule) -> Bool {
+  cards.size == schedule.climbers and every own in cards { own.size == schedule.climbs }
 }
 
 // Everyone is listed once, from first place to last, and in starting order within a tie.
@@ -102,14 +126,7 @@ fn dones_needed(turn: Turn, cut_short: [Turn]) -> Size {
 fn with_unfinished_cards_open(judged: [List<Card>], schedule: Schedule) -> List<List<Card>> {
   require has_every_card(judged, schedule)
 
-  claim has_every_card(result, schedule)
-  claim every climber, own in judged {
-    every climb, card in own {
-      is_kept(card, result[climber][climb])
-        and result[climber][climb].is_done
-          == (card.is_done and not has_more_to_write(card, climber, climb, schedule))
-    }
-  }
+  claim shows_cards(result, judged, schedule)
 
   cut_short = schedule.turns.filter(turn => turn.is_cut_short)
   var cards = copy judged
@@ -205,4 +222,17 @@ pub proof fn late_marks_keep_the_bounds(
   if Board.new(judged, schedule, order) returns board {
     standings.bounds_hold(board.cards, ending, order, who)
   }
+}
+
+// Turns can be moved or cut short without a new board, as long as none ends.
+pub proof fn outlasts_rescheduling(
+  board: Board,
+  judged: [List<Card>],
+  before: Schedule,
+  after: Schedule,
+  order: Order,
+) {
+  require board.is_for(judged, before, order), after.has_same_ended_turns(before)
+
+  claim board.is_for(judged, after, order)
 }

@@ -68,6 +68,12 @@ pub fn Round.advance(edit self, ms: Size) {
     }
   }
 
+  // A turn only ends with its rotation.
+  claim @schedule.climbers == old @schedule.climbers and @schedule.climbs == old @schedule.climbs
+  claim if @schedule.rotation == old @schedule.rotation {
+    @schedule.has_same_ended_turns(old @schedule)
+  }
+
   // The clock never runs fast, and it only falls behind once the round is over.
   claim old @elapsed_ms <= @elapsed_ms <= old @elapsed_ms + ms
   claim @elapsed_ms == old @elapsed_ms + ms or @schedule.is_finished()
@@ -77,6 +83,11 @@ pub fn Round.advance(edit self, ms: Size) {
 
   target_ms = @elapsed_ms + ms
   while not @schedule.is_finished() {
+    invariant @schedule.rotation >= old @schedule.rotation
+    invariant if @schedule.rotation == old @schedule.rotation {
+      @schedule.has_same_ended_turns(old @schedule)
+    }
+
     phase_end_ms = @phase_end_ms()
     if target_ms < phase_end_ms {
       @elapsed_ms = target_ms

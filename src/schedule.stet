@@ -163,11 +163,23 @@ pub spec fn Schedule.turn_count(self, climber: Int, climb: Int) -> Int {
   @turns.count(turn => turn.climber == climber and turn.climb == climb)
 }
 
+// Whether the same whole turns have ended in both, each after as many that were cut short.
+pub spec fn Schedule.has_same_ended_turns(self, other: Schedule) -> Bool {
+  @climbers == other.climbers and @climbs == other.climbs and every climber in 0..@climbers {
+    every climb in 0..@climbs {
+      @owes(climber, climb) == other.owes(climber, climb)
+        and (@owes(climber, climb)
+          or @turn_count(climber, climb) == other.turn_count(climber, climb))
+    }
+  }
+}
+
 // Ends the changeover. A turn that's due on a suspended climb is postponed.
 pub fn Schedule.start_climbing(edit self) {
   require not @is_climbing
 
   claim identical(self, Schedule { ..old self, turns: @turns, is_climbing: true })
+  claim @has_same_ended_turns(old self)
 
   // No other turn moves, and these only move later.
   claim @turns.size == (old @turns).size
@@ -210,6 +222,7 @@ pub fn Schedule.stop_climbing(edit self) {
 // Closes a climb. Whoever is climbing it comes down, and gets a whole new turn later.
 pub fn Schedule.suspend(edit self, climb: Size) {
   claim identical(self, Schedule { ..old self, turns: @turns, suspended: @suspended })
+  claim @has_same_ended_turns(old self)
   claim every other: Size {
     @suspended.has(other) == (other == climb or (old @suspended).has(other))
   }

@@ -10,15 +10,23 @@ pub fn Standing.is_secure(self) -> Bool { @worst == @place }
 
 // Returns each climber's standing, in the order of `cards`.
 pub fn rank(cards: [List<Card>], order: Order) -> List<Standing> {
-  claim result.size == cards.size
-  claim every climber, standing in result {
-    standing.place == place_in(cards, order, climber)
-      and standing.best == best_place_in(cards, order, climber)
-      and standing.worst == worst_place_in(cards, order, climber)
-  }
+  claim is_ranking(result, cards, order)
 
   scores = cards.map(own => score.score(own, order))
   best_scores = cards.map(own => score.best_score(own, order))
+
+  // These steps keep the proof's search short.
+  spec everyone = range_list(0, cards.size)
+  prove every i in 0..cards.size {
+    scores[i] == exact_score(cards[i], order)
+      and best_scores[i] == exact_best_score(cards[i], order)
+  }
+
+  prove every climber in 0..cards.size {
+    place_in(cards, order, climber)
+      == 1 + everyone.count(rival => rival != climber and scores[rival] > scores[climber])
+  }
+
   List.filled_by(cards.size, climber => Standing {
     place: place_among(scores, climber, scores[climber]),
     best: place_among(scores, climber, best_scores[climber]),
@@ -37,6 +45,14 @@ fn place_among(scores: [Score], climber: Size, own: Score) -> Size {
   }
 
   place
+}
+
+pub spec fn is_ranking(ranked: [Standing], cards: [List<Card>], order: Order) -> Bool {
+  ranked.size == cards.size and every climber, standing in ranked {
+    standing.place == place_in(cards, order, climber)
+      and standing.best == best_place_in(cards, order, climber)
+      and standing.worst == worst_place_in(cards, order, climber)
+  }
 }
 
 // A place is one more than the number of climbers who are ahead.
