@@ -1,9 +1,11 @@
 // The state of the display, and what the operator can do to it. This module knows nothing about
 // the screen or the files. Each `now` is how long the program has been running.
 import ./board { Board }
+import ./card { Card }
 import ./judges { Results }
 import ./round { Round }
 import ./setup { Setup }
+import ./standings { Standing, place_in }
 
 pub type App {
   pub readonly setup: Setup,
@@ -45,10 +47,56 @@ pub fn App.calls_secure(self, climber: Size) -> Bool {
   claim if result { @board.standings[climber].is_secure() }
   claim if result { @read_problem is none and @results.bad_lines.is_empty() }
 
+  // It holds back nothing else.
+  claim if @has_read_everything() and @board.standings[climber] is Standing { place, best, worst } {
+    result == (worst == place and (place < @setup.entrants.size or best == place))
+  }
+
   if @read_problem is not none or not @results.bad_lines.is_empty() { return false }
   standing = @board.standings[climber]
   standing.is_secure()
     and (standing.place < @setup.entrants.size or standing.best == standing.place)
+}
+
+spec fn App.has_read_everything(self) -> Bool {
+  @read_problem is none and @results.bad_lines.is_empty()
+}
+
+// Whatever the judges still have to write, nobody ends outside the range on the display, or below a
+// place that it calls secure.
+pub proof fn promises_are_kept(app: App, ending: [List<Card>], climber: Size) {
+  require board.can_end_as(app.results.cards, ending, app.round.schedule)
+  require climber < app.results.cards.size
+
+  spec shown = app.board.standings[climber]
+  spec final_place = place_in(ending, app.setup.order, climber)
+  claim shown.best <= final_place <= shown.worst
+  claim if app.calls_secure(climber) { final_place <= shown.place }
+
+  board.late_marks_keep_the_bounds(
+    app.board, app.results.cards, ending, app.round.schedule, app.setup.order, climber,
+  )
+}
+
+// Unless it's last, a place is called secure exactly when it survives every rival finishing
+// perfectly. When every card is closed, so is last place.
+pub proof fn safe_places_are_called_secure(app: App, climber: Size) {
+  require app.has_read_everything(), climber < app.board.cards.size
+
+  spec place = app.board.standings[climber].place
+  spec ending = standings.with_perfect_finishes(app.board.cards, who => who != climber)
+  claim if place < app.setup.entrants.size {
+    app.calls_secure(climber) == (place_in(ending, app.setup.order, climber) == place)
+  }
+
+  claim if app.board.cards.all(own => own.all(card => card.is_closed())) {
+    app.calls_secure(climber)
+  }
+
+  standings.bounds_are_reached(app.board.standings, app.board.cards, app.setup.order, climber)
+  standings.closed_cards_settle_places(
+    app.board.standings, app.board.cards, app.setup.order, climber,
+  )
 }
 
 pub fn App.is_running(self) -> Bool { @ticked_at is not none }

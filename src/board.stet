@@ -1,5 +1,5 @@
 // The scoreboard, which is where the judges' cards meet the schedule.
-import ./card { Card, can_grow_into }
+import ./card { Card, can_become, can_grow_into }
 import ./schedule { Schedule, Turn }
 import ./score { Order }
 import ./standings { Standing }
@@ -193,35 +193,39 @@ spec fn has_more_to_write(card: Card, climber: Int, climb: Int, schedule: Schedu
   schedule.owes(climber, climb) or card.dones < schedule.turn_count(climber, climb)
 }
 
+// Whether the judges' cards can end like this with no correction. They may add to any card that's
+// open, and to one that's marked `done` if there's more to write.
+pub spec fn can_end_as(judged: [List<Card>], ending: [List<Card>], schedule: Schedule) -> Bool {
+  covers_everyone(judged, schedule)
+    and covers_everyone(ending, schedule)
+    and every climber, own in judged {
+      every climb, card in own {
+        can_become(card, ending[climber][climb])
+          or (has_more_to_write(card, climber, climb, schedule)
+            and can_grow_into(card, ending[climber][climb]))
+      }
+    }
+}
+
 // However late the judges write up a turn, and however many were cut short, nobody ends outside the
 // bounds that the board showed, or below a place that was secure.
 pub proof fn late_marks_keep_the_bounds(
+  board: Board,
   judged: [List<Card>],
   ending: [List<Card>],
   schedule: Schedule,
   order: Order,
   who: Size,
 ) {
-  require has_every_card(judged, schedule), has_every_card(ending, schedule), who < judged.size
-  require every climber, own in judged {
-    every climb, card in own {
-      ending[climber][climb] == card
-        or (has_more_to_write(card, climber, climb, schedule)
-          and can_grow_into(card, ending[climber][climb]))
-    }
-  }
+  require board.is_for(judged, schedule, order), can_end_as(judged, ending, schedule)
+  require who < judged.size
 
-  claim if Board.new(judged, schedule, order) returns board {
-    if standings.rank(ending, order) returns final {
-      shown = board.standings[who]
-      shown.best <= final[who].place <= shown.worst
-        and (not shown.is_secure() or final[who].place <= shown.place)
-    }
-  }
+  spec shown = board.standings[who]
+  spec final_place = standings.place_in(ending, order, who)
+  claim shown.best <= final_place <= shown.worst
+  claim if shown.is_secure() { final_place <= shown.place }
 
-  if Board.new(judged, schedule, order) returns board {
-    standings.bounds_hold(board.cards, ending, order, who)
-  }
+  standings.bounds_hold(board.standings, board.cards, ending, order, who)
 }
 
 // Turns can be moved or cut short without a new board, as long as none ends.

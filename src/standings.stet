@@ -56,7 +56,7 @@ pub spec fn is_ranking(ranked: [Standing], cards: [List<Card>], order: Order) ->
 }
 
 // A place is one more than the number of climbers who are ahead.
-spec fn place_in(cards: [List<Card>], order: Order, climber: Int) -> Int {
+pub spec fn place_in(cards: [List<Card>], order: Order, climber: Int) -> Int {
   1 + count_ahead(cards, order, climber, among: cards.size)
 }
 
@@ -82,12 +82,18 @@ spec fn worst_place_in(cards: [List<Card>], order: Order, climber: Int) -> Int {
 }
 
 // However the round goes on, nobody ends outside their bounds, or below a place that was secure.
-pub proof fn bounds_hold(cards: [List<Card>], ending: [List<Card>], order: Order, climber: Size) {
-  require climber < cards.size, ending.size == cards.size
+pub proof fn bounds_hold(
+  ranked: [Standing],
+  cards: [List<Card>],
+  ending: [List<Card>],
+  order: Order,
+  climber: Size,
+) {
+  require is_ranking(ranked, cards, order), climber < cards.size, ending.size == cards.size
   require every i in 0..cards.size { can_all_become(cards[i], ending[i]) }
 
-  spec now = rank(cards, order)[climber]
-  spec final_place = rank(ending, order)[climber].place
+  spec now = ranked[climber]
+  spec final_place = place_in(ending, order, climber)
   claim now.best <= final_place <= now.worst
   claim if now.is_secure() { final_place <= now.place }
 
@@ -97,6 +103,47 @@ pub proof fn bounds_hold(cards: [List<Card>], ending: [List<Card>], order: Order
       <= exact_best_score(cards[i], order)
   } by {
     score.score_stays_in_bounds(cards[i], ending[i], order)
+  }
+}
+
+// The cards at the end, if the chosen climbers finish perfectly and the others gain nothing.
+pub spec fn with_perfect_finishes(cards: [List<Card>], is_chosen: fn(Int) -> Bool) -> [List<Card>] {
+  range_list(0, cards.size).map(who => if is_chosen(who) {
+    cards[who].map(card => card.finished_perfectly())
+  } else {
+    cards[who]
+  })
+}
+
+// A range is no wider than it has to be, since both of its ends can happen.
+pub proof fn bounds_are_reached(
+  ranked: [Standing],
+  cards: [List<Card>],
+  order: Order,
+  climber: Size,
+) {
+  require is_ranking(ranked, cards, order), climber < cards.size
+
+  spec best_ending = with_perfect_finishes(cards, who => who == climber)
+  spec worst_ending = with_perfect_finishes(cards, who => who != climber)
+  claim place_in(best_ending, order, climber) == ranked[climber].best
+  claim place_in(worst_ending, order, climber) == ranked[climber].worst
+}
+
+pub proof fn closed_cards_settle_places(
+  ranked: [Standing],
+  cards: [List<Card>],
+  order: Order,
+  climber: Size,
+) {
+  require is_ranking(ranked, cards, order), climber < cards.size
+
+  claim if cards.all(own => own.all(card => card.is_closed())) {
+    ranked[climber].best == ranked[climber].place and ranked[climber].worst == ranked[climber].place
+  }
+
+  prove every own in cards {
+    if own.all(card => card.is_closed()) { own.map(card => card.finished_perfectly()) == own }
   }
 }
 
