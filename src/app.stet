@@ -21,9 +21,21 @@ pub type App {
   // Ranking is too slow to repeat for every frame, so a new board is only made when the results
   // change, and when a rotation ends. That's enough for it never to be stale.
   claim @board.is_for(@results.cards, @round.schedule, @setup.order)
+  // The rests that the round keeps are the ones that the gym asked for.
+  claim @round.follows(@setup)
+  // Only the operator's answer can reopen a climb.
+  claim every method except [answer_reopening] {
+    every climb: Size {
+      if (old @round.schedule.suspended).has(climb) { @round.schedule.suspended.has(climb) }
+    }
+  }
 
 // The clock starts paused.
 pub fn App.new(take setup: Setup, take round: Round) -> App {
+  proved require round.follows(setup)
+
+  claim not result.is_running()
+
   results = judges.parse("", setup)
   App { board: Board.new(results.cards, round.schedule, setup.order), round, results, setup }
 }
@@ -103,6 +115,12 @@ pub fn App.is_running(self) -> Bool { @ticked_at is not none }
 
 // Brings the round up to the present.
 pub fn App.tick(edit self, now: Duration) {
+  // The round's clock keeps pace with `now` until the round is over, and stands still in a pause.
+  spec passed_ms = if old @ticked_at is some(before) { now.ms() - before.ms() } else { 0 }
+  claim @round.elapsed_ms <= old @round.elapsed_ms + passed_ms
+  claim @round.elapsed_ms == old @round.elapsed_ms + passed_ms or @round.schedule.is_finished()
+  claim @ticked_at == if (old self).is_running() { now } else { none }
+
   if @ticked_at is some(before) {
     rotation = @round.schedule.rotation
     @round.advance(now.ms() - before.ms())
@@ -135,6 +153,12 @@ pub fn App.press_climb_key(edit self, climb: Size, now: Duration) {
 }
 
 pub fn App.answer_reopening(edit self, is_confirmed: Bool, now: Duration) {
+  claim every climb: Size {
+    is_reopened = is_confirmed and old @asking_to_reopen == climb
+    @round.schedule.suspended.has(climb)
+      == ((old @round.schedule.suspended).has(climb) and not is_reopened)
+  }
+
   @tick(now)
   if @asking_to_reopen.take() is some(climb) and is_confirmed { @round.reopen(climb) }
 }

@@ -41,6 +41,8 @@ fn load_setup(folder: Path) -> Setup {
 }
 
 fn load_round(folder: Path, setup: Setup) -> Round {
+  claim if succeeds { result.follows(setup) }
+
   source = io.read("{folder}/clock.json") catch e {
     if e.reason is :missing { return Round.new(setup) }
     fail Failure { message: "can't read the clock: {e}" }

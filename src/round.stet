@@ -16,6 +16,19 @@ pub type Round {
   claim @schedule.spacing == @timing.spacing()
   // The schedule is always in the phase that the clock says.
   claim is_in_phase(@timing, @schedule.rotation, @schedule.is_climbing, @elapsed_ms)
+  // The changes, which are all that's saved of the schedule, say which climbs are suspended.
+  claim every climb: Size {
+    @schedule.suspended.has(climb) == is_left_suspended(climb, @changes)
+  }
+
+spec fn is_left_suspended(climb: Int, changes: [Change]) -> Bool {
+  last = changes.last() else return false
+  if last.climb == climb {
+    last.is_suspended
+  } else {
+    is_left_suspended(climb, changes[..changes.size - 1])
+  }
+}
 
 spec fn is_in_phase(timing: Timing, rotation: Int, is_climbing: Bool, elapsed_ms: Int) -> Bool {
   into_rotation = elapsed_ms - rotation * (timing.changeover + timing.turn) * 1000
@@ -26,10 +39,15 @@ spec fn is_in_phase(timing: Timing, rotation: Int, is_climbing: Bool, elapsed_ms
   }
 }
 
+// Whether the round has the gym's own entrants, climbs and times.
+pub spec fn Round.follows(self, setup: Setup) -> Bool {
+  (@schedule.climbers, @schedule.climbs) == (setup.entrants.size, setup.climbs.size)
+    and (@timing.changeover, @timing.turn, @timing.rest)
+      == (setup.changeover_seconds, setup.turn_seconds, setup.rest_seconds)
+}
+
 pub fn Round.new(setup: Setup) -> Round {
-  claim result.timing.rest == setup.rest_seconds and result.timing.turn == setup.turn_seconds
-  claim result.schedule.climbers == setup.entrants.size
-  claim result.schedule.climbs == setup.climbs.size
+  claim result.follows(setup) and result.elapsed_ms == 0 and result.schedule.suspended.is_empty()
 
   timing = Timing {
     changeover: setup.changeover_seconds,
@@ -57,7 +75,7 @@ pub fn Round.ms_until(self, rotation: Size) -> Int {
 
 // Lets time pass. The clock stops when the last turn ends.
 pub fn Round.advance(edit self, ms: Size) {
-  claim @timing == old @timing
+  claim @timing == old @timing and @changes == old @changes
 
   // No climb reopens by itself, and only turns still to come on a suspended climb move.
   claim identical(@schedule.suspended, old @schedule.suspended)

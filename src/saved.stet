@@ -37,10 +37,16 @@ pub fn Saved.new(round: Round, setup: Setup) -> Saved {
 }
 
 pub fn Saved.restore(self, setup: Setup) -> Round {
+  claim if succeeds {
+    result.follows(setup) and result.elapsed_ms == @elapsed_ms and result.changes == @changes
+  }
+
   if @plan != plan_of(setup) { fail Mismatch.other_plan }
 
   var round = Round.new(setup)
-  for change in @changes {
+  for at, change in @changes {
+    invariant round.follows(setup) and round.changes == @changes[..at]
+
     if change.climb >= setup.climbs.size { fail Mismatch.impossible }
     advance_to(edit round, change.at_ms)
     if change.is_suspended { round.suspend(change.climb) } else { round.reopen(change.climb) }
@@ -48,6 +54,14 @@ pub fn Saved.restore(self, setup: Setup) -> Round {
 
   advance_to(edit round, @elapsed_ms)
   round
+}
+
+// A restart loses no time and no suspension, and doesn't suspend a climb that was open.
+pub proof fn restoring_keeps_suspensions(round: Round, setup: Setup, climb: Size) {
+  claim if Saved.new(round, setup).restore(setup) returns restored {
+    restored.elapsed_ms == round.elapsed_ms
+      and restored.schedule.suspended.has(climb) == round.schedule.suspended.has(climb)
+  }
 }
 
 fn advance_to(edit round: Round, elapsed_ms: Size) {
