@@ -50,6 +50,38 @@ pub proof fn many_marks_are_like_one(first: Card, second: Card, third: Card) {
   }
 }
 
+// Whether these marks can be added: a hold takes an attempt, and only `done` may follow a top.
+pub spec fn Card.allows(self, marks: [Mark]) -> Bool {
+  every i, mark in marks {
+    is_topped = @top is not none or marks[..i].has(:top)
+    has_begun = @attempts > 0 or marks[..i].has(:attempt)
+    mark is :done or (not is_topped and (has_begun or mark is :attempt))
+  }
+}
+
+// Whether `later` is this card with these marks added.
+pub spec fn Card.gains(self, marks: [Mark], later: Card) -> Bool {
+  later.attempts == @attempts + marks.count(mark => mark is :attempt)
+    and later.dones == @dones + marks.count(mark => mark is :done)
+    and later.is_done == (if marks.last() is some(last) { last is :done } else { @is_done })
+    and later.zone == (@zone else attempt_reaching(:zone, marks, @attempts))
+    and later.top == (@top else attempt_reaching(:top, marks, @attempts))
+}
+
+// The attempt on which these marks first reach a hold, counting those that were made before them.
+spec fn attempt_reaching(hold: Mark, marks: [Mark], earlier_attempts: Int) -> Int? {
+  at = marks.find_where(mark => mark == hold or mark is :top) else return none
+  earlier_attempts + marks[..at].count(mark => mark is :attempt)
+}
+
+// It makes no difference how marks are divided among lines.
+pub proof fn marks_add_up(first: Card, early: [Mark], second: Card, late: [Mark], third: Card) {
+  require first.allows(early), first.gains(early, second)
+
+  claim first.allows(early + late) == second.allows(late)
+  claim if second.gains(late, third) { first.gains(early + late, third) }
+}
+
 // A mark after `done` opens the card again, as when a climber gets a new turn.
 pub fn Card.add(edit self, mark: Mark) {
   claim if not (old self).is_done { can_become(old self, self) }
@@ -59,6 +91,8 @@ pub fn Card.add(edit self, mark: Mark) {
   }
 
   claim if fails { self == old self }
+  claim succeeds == (old self).allows([mark])
+  claim if succeeds { (old self).gains([mark], self) }
 
   if mark is not :done and @top is not none { fail BadMark.already_topped }
   if mark is :zone | :top and @attempts == 0 { fail BadMark.no_attempt }
