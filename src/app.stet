@@ -23,6 +23,10 @@ pub type App {
   claim @board.is_for(@results.cards, @round.schedule, @setup.order)
   // The rests that the round keeps are the ones that the gym asked for.
   claim @round.follows(@setup)
+  // Only the judges' file changes a result, or clears the problem with reading it.
+  claim every method except [read_judges] {
+    @results == old @results and (old @read_problem is none or @read_problem is not none)
+  }
   // Only the operator's answer can reopen a climb.
   claim every method except [answer_reopening] {
     every climb: Size {
@@ -42,6 +46,8 @@ pub fn App.new(take setup: Setup, take round: Round) -> App {
 
 // Takes the whole of the judges' file each time, so that they can correct any line.
 pub fn App.read_judges(edit self, source: [u8]) {
+  claim @results == judges.parse(source, @setup) and @read_problem is none
+
   @read_problem = none
   results = judges.parse(source, @setup)
   if results != @results {
@@ -51,7 +57,11 @@ pub fn App.read_judges(edit self, source: [u8]) {
 }
 
 // The last results stay on the screen.
-pub fn App.lose_judges(edit self, problem: Str) { @read_problem = problem }
+pub fn App.lose_judges(edit self, problem: Str) {
+  claim @read_problem is not none
+
+  @read_problem = problem
+}
 
 // What couldn't be read may change any place, so none is called secure until it has been. Nor is
 // last place, for someone who can still climb out of it.
