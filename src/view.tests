@@ -1,6 +1,11 @@
+import ./board { Board }
+import ./digits
+import ./judges
 import ./round { Round }
 import ./samples { busy_setup, round_json, slab_json }
+import ./score
 import ./setup { Entrant, Setup }
+import ./standings { Standing }
 
 // The sample round's display, with no terminal.
 type Display { app: App, session: ui.Session }
@@ -412,4 +417,128 @@ test "the widest standings still show each bib" {
   var display = Display.of(busy_setup(entrants: 1000, climbs: 9))
   display.app.read_judges("2000 1 attempt\n".repeat(each(1, 100)) + "2000 1 top")
   expect display.shows("│ 1 2000 ") and display.shows(" 1-1000 ")
+}
+
+type Key = space | slab | roof | yes | no
+type Entry = Int where 0 <= it < 3
+type Step = wait(u8) | press(Key) | mend(Bool) | judge(Entry, Bool, Verdict)
+type Steps = List<Step> where it.size <= 30
+
+table Verdict | marks: Str {
+  fall        | "attempt done"
+  zone        | "attempt zone done"
+  top         | "attempt top"
+  unfinished  | "attempt"
+}
+
+table key_text(key: Key) -> Str {
+  :space => " "
+  :slab  => "1"
+  :roof  => "2"
+  :yes   => "y"
+  :no    => "n"
+}
+
+// What the operator believes, from the keys alone.
+data Operator { is_running: Bool = false, suspended: Set<Size> = Set(), asked: Size? = none }
+
+fn Operator.press(edit self, key: Key) {
+  match key {
+    :space => @is_running = not @is_running
+    :slab | :roof => {
+      climb = Size(Int(key is :roof))
+      @asked = if @suspended.has(climb) { climb } else { none }
+      @suspended.add(climb)
+    }
+    :yes => if @asked.take() is some(climb) { _ = @suspended.swap_remove(climb) }
+    :no => @asked = none
+  }
+}
+
+fn expect_calls(screen: Str, app: App, suspended: Set<Size>) {
+  schedule = app.round.schedule
+  for climb, name in app.setup.climbs {
+    whole_turns = schedule.turns.filter(turn => turn.climb == climb and not turn.is_cut_short)
+    called = [0, 1].map(later => {
+      turn = whole_turns.first_where(turn => turn.rotation == schedule.rotation + later)
+      if turn is some(due) { app.climber_name(due.climber) } else { "-" }
+    })
+
+    row = if suspended.has(climb) {
+      "SUSPENDED {called[Int(schedule.is_climbing)]}"
+    } else {
+      called.join(" ")
+    }
+
+    expect screen.contains("│ {climb + 1} {name} {row} │")
+  }
+
+  cut_short =
+    schedule.turns.filter(turn => turn.is_cut_short and turn.rotation == schedule.rotation)
+  expect screen.count("come down") == cut_short.size
+  for turn in cut_short {
+    expect screen.contains("{app.climber_name(turn.climber)}: come down")
+  }
+}
+
+// The board is made afresh from the file, and the rows have to be in its order.
+fn expect_standings(screen: Str, app: App, file: Str) {
+  results = judges.parse(file, app.setup)
+  fresh = Board.new(results.cards, app.round.schedule, app.setup.order)
+  (_, some(table_text)) = screen.cut_text("Range Next") else panic("there are no standings")
+  rows = table_text.split_text("│ │").list()[1..].map(row => row.words().list())
+  for at, climber in fresh.by_place {
+    Standing { place, best, worst } = fresh.standings[climber]
+    row = rows[at]
+    expect row[..3].join(" ") == "{place} {app.climber_name(climber)}"
+    expect row[5..9].join(" ")
+      == app.setup.order
+        .map(criterion => "{score.total(results.cards[climber], criterion)}")
+        .join(" ")
+    expect row[9] == if best == worst { "{best}" } else { "{best}-{worst}" }
+    is_secure = results.bad_lines.is_empty() and worst == place and (place < 3 or best == 3)
+    expect (row[10] == "secure") == is_secure
+  }
+}
+
+test "whatever is pressed and judged, the screen shows the schedule and the board" (steps: Steps) {
+  var display = Display.new(), operator = Operator {}, file = "", running_ms = 0
+  display.press(" ")
+  operator.press(:space)
+  for step in steps {
+    var keys = List<Key>()
+    match step {
+      :wait(seconds) => {
+        display.wait(Duration.from_seconds(seconds))
+        if operator.is_running { running_ms += 1000 * Int(seconds) }
+      }
+      :press(key) => keys = [key]
+      :mend(is_roof) => keys = [if is_roof { :roof } else { :slab }, :yes]
+      :judge(climber, is_roof, verdict) => {
+        file.add("{11 + climber} {1 + Int(is_roof)} {verdict.marks}\n")
+        display.app.read_judges(file)
+      }
+    }
+
+    for key in keys {
+      display.press(key_text(key))
+      operator.press(key)
+    }
+
+    screen = display.words()
+    expect_calls(screen, display.app, operator.suspended)
+    expect_standings(screen, display.app, file)
+    if not screen.contains("Round over") {
+      // A rotation is 10 seconds of changeover, and then 60 of climbing.
+      into_rotation = running_ms % 70_000
+      left_ms = (if into_rotation < 10_000 { 10_000 } else { 70_000 }) - into_rotation
+      expect screen.contains("Rotation {running_ms / 70_000 + 1} of")
+      phase = if into_rotation < 10_000 { "CHANGE OVER" } else { "CLIMB" }
+      expect screen.contains(phase) == operator.is_running
+      drawn = display.screen()
+      for at, blocks in digits.enlarge(digits.countdown(left_ms), 1) {
+        expect drawn.lines()[2 + at].starts_with("│ {blocks} │")
+      }
+    }
+  }
 }
