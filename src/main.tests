@@ -91,6 +91,34 @@ test "however it's stopped, the round carries on paused, with its suspensions" w
   })
 }
 
+test "whatever fails during a save, an earlier suspension survives" with scenarios {
+  at_the_gym(() => {
+    first = start_display()
+    first.type_text("2")
+    wait(1s)
+    simulate(() => {
+      first.type_text("1")
+      wait(1s)
+    })
+
+    power_loss()
+    expect shows(start_display(), "2 Roof      SUSPENDED")
+  })
+}
+
+test "a key that's pressed just before q is saved, or the failure is reported" with scenarios {
+  at_the_gym(() => {
+    is_disk_full = each(false, true)
+    first = start_display()
+    if is_disk_full { set_disk_fault(:full) }
+    first.type_text("1q")
+    expect first.wait_for_exit(1s) == Int(is_disk_full)
+    expect first.terminal_output().contains("can't save the clock") == is_disk_full
+    set_disk_fault(:ok)
+    expect screen(start_display()).contains("SUSPENDED") == not is_disk_full
+  })
+}
+
 // Whether Ana leads, but Bo's new turn could still beat her.
 fn waits_for_bo(display: HostProcess) -> Bool {
   if not shows(display, "Waiting for a top or done (1): 12 on Slab (1 done missing)") {
@@ -153,6 +181,28 @@ test "a damaged clock.json is left alone" with scenarios {
     result = run_command("comp")
     expect result.exit_code == 1 and result.stderr.contains("can't carry on from clock.json")
     expect read_file("comp/clock.json") == "shopping list"
+  })
+}
+
+// Starting afresh would forget the suspensions, and the rests that are still running.
+test "a clock.json that can't be read doesn't start the round afresh" with scenarios {
+  at_the_gym(() => {
+    write_file("comp/clock.json/notes.txt", "")
+    result = run_command("comp")
+    expect result.exit_code == 1 and result.stderr.contains("can't read the clock")
+  })
+}
+
+test "the rest can't be shortened by editing round.json once the round has begun" with scenarios {
+  at_the_gym(() => {
+    display = start_display()
+    display.type_text(" ")
+    wait(1s)
+    display.type_text("q")
+    expect display.wait_for_exit(1s) == 0
+    write_file("comp/round.json", round_json.replace(`"rest_seconds": 60`, `"rest_seconds": 0`))
+    result = run_command("comp")
+    expect result.exit_code == 1 and result.stderr.contains("other entrants, climbs or times")
   })
 }
 

@@ -36,3 +36,15 @@ test "a history that can't have happened is refused" {
   )
   expect damaged.restore(sample) fails Mismatch.impossible
 }
+
+test "each part of the plan is compared" {
+  sample = setup.parse(round_json)
+  changed = each(
+    Setup { ..sample, entrants: sample.entrants.reversed() },
+    Setup { ..sample, climbs: ["Slab"] },
+    Setup { ..sample, turn_seconds: 61 },
+    Setup { ..sample, changeover_seconds: 11 },
+    Setup { ..sample, rest_seconds: 59 },
+  )
+  expect Saved.new(Round.new(sample), sample).restore(changed) fails Mismatch.other_plan
+}
