@@ -37,6 +37,8 @@ pub fn parse(source: [u8], setup: Setup) -> Results {
   // Some editors begin a file with a byte-order mark.
   for line in (source.strip_prefix("\u{feff}") else source).split('\n') {
     invariant 0 <= number <= lines.size and _rest.remaining() == lines[number..]
+
+    // The results are right for the lines that have been read so far.
     invariant has_good_marks(results.cards, lines[..number], setup)
     invariant results.bad_lines.map(bad => Int(bad.number)) == bad_numbers(lines[..number], setup)
 
@@ -100,13 +102,13 @@ fn with_marks(card: Card, words: [Str]) -> Card {
 
   var marked = card
   for at, word in words {
+    // The copy has the marks that have been read so far.
     invariant are_marks(words[..at]) and card.allows(marks_in(words[..at]))
     invariant card.gains(marks_in(words[..at]), marked)
 
     spec before = marked
     mark = Mark.from_name(word.lower_ascii()) else fail Fault.unknown_mark
     prove mark_named(word) == mark
-    prove marks_in(words[..at + 1]) == marks_in(words[..at]) + [mark]
     proof marks_add_up(card, marks_in(words[..at]), before, [mark], before)
     marked.add(mark) catch BadMark(bad) {
       match bad {

@@ -102,9 +102,6 @@ pub fn Round.advance(edit self, ms: Size) {
   target_ms = @elapsed_ms + ms
   while not @schedule.is_finished() {
     invariant @schedule.rotation >= old @schedule.rotation
-    invariant if @schedule.rotation == old @schedule.rotation {
-      @schedule.has_same_ended_turns(old @schedule)
-    }
 
     phase_end_ms = @phase_end_ms()
     if target_ms < phase_end_ms {

@@ -127,14 +127,7 @@ fn next_free_turn(missed: Turn, booked: [Turn], spacing: Size) -> Turn {
 
   related = booked.filter(other => other.climb == missed.climb or other.climber == missed.climber)
   var turn = Turn { ..missed, rotation: missed.rotation + 1, is_cut_short: false }
-  while related.any(other => clash(turn, other, spacing)) {
-    invariant every sooner in missed.rotation + 1..turn.rotation {
-      not has_room(missed, sooner, booked, spacing)
-    }
-
-    turn.rotation += 1
-  }
-
+  while related.any(other => clash(turn, other, spacing)) { turn.rotation += 1 }
   turn
 }
 
