@@ -82,6 +82,13 @@ pub proof fn marks_add_up(first: Card, early: [Mark], second: Card, late: [Mark]
   claim if second.gains(late, third) { first.gains(early + late, third) }
 }
 
+pub proof fn more_marks_grow_a_card(marks: [Mark], card: Card, longer: [Mark], later: Card) {
+  require marks.is_prefix_of(longer), Card.new().allows(longer)
+  require Card.new().gains(marks, card), Card.new().gains(longer, later)
+
+  claim can_grow_into(card, later)
+}
+
 // A mark after `done` opens the card again, as when a climber gets a new turn.
 pub fn Card.add(edit self, mark: Mark) {
   claim if not (old self).is_done { can_become(old self, self) }

@@ -1,6 +1,6 @@
 // What a judges' file means, for the claims in judges.stet. None of this runs, and it shares
 // nothing with the code that reads the file.
-import ./card { Card, Mark }
+import ./card { Card, Mark, can_grow_into, more_marks_grow_a_card }
 import ./setup { Setup }
 
 pub spec fn lines_of(source: [u8]) -> [List<u8>] {
@@ -73,4 +73,38 @@ pub spec fn bad_numbers(lines: [List<u8>], setup: Setup) -> [Int] {
   last = lines.last() else return []
   earlier = lines[..lines.size - 1]
   bad_numbers(earlier, setup) + if is_bad(last, earlier, setup) { [lines.size] } else { [] }
+}
+
+// Adding lines to the file only adds to the cards: no attempt, zone or top is taken away, and none
+// is put on an attempt that was already over.
+pub proof fn later_lines_only_add(
+  before: [List<Card>],
+  after: [List<Card>],
+  lines: [List<u8>],
+  more: [List<u8>],
+  setup: Setup,
+) {
+  require has_good_marks(before, lines, setup), has_good_marks(after, lines + more, setup)
+
+  claim every climber, own in before {
+    every climb, card in own { can_grow_into(card, after[climber][climb]) }
+  } by {
+    spec bib = setup.entrants[climber].bib
+    good_marks_are_kept(lines, more, bib, climb + 1)
+    more_marks_grow_a_card(
+      good_marks(lines, bib, climb + 1),
+      card,
+      good_marks(lines + more, bib, climb + 1),
+      after[climber][climb],
+    )
+  }
+}
+
+proof fn good_marks_are_kept(lines: [List<u8>], more: [List<u8>], bib: Int, climb_number: Int) {
+  claim good_marks(lines, bib, climb_number)
+    .is_prefix_of(good_marks(lines + more, bib, climb_number))
+
+  if more.size > 0 {
+    good_marks_are_kept(lines, more[..more.size - 1], bib, climb_number)
+  }
 }
