@@ -123,12 +123,20 @@ pub proof fn safe_places_are_called_secure(app: App, climber: Size) {
 
 pub fn App.is_running(self) -> Bool { @ticked_at is not none }
 
+// The round's clock keeps pace with `now` until the round is over, and stands still in a pause. Any
+// climb that was suspended or reopened was changed at the new time, and not at the last tick's.
+spec fn App.has_caught_up(self, before: App, now: Duration) -> Bool {
+  passed_ms = if before.ticked_at is some(then) { now.ms() - then.ms() } else { 0 }
+  due_ms = before.round.elapsed_ms + passed_ms
+  (@round.elapsed_ms == due_ms or (@round.elapsed_ms < due_ms and @round.schedule.is_finished()))
+    and every at, change in @round.changes {
+      at < before.round.changes.size or change.at_ms == @round.elapsed_ms
+    }
+}
+
 // Brings the round up to the present.
 pub fn App.tick(edit self, now: Duration) {
-  // The round's clock keeps pace with `now` until the round is over, and stands still in a pause.
-  spec passed_ms = if old @ticked_at is some(before) { now.ms() - before.ms() } else { 0 }
-  claim @round.elapsed_ms <= old @round.elapsed_ms + passed_ms
-  claim @round.elapsed_ms == old @round.elapsed_ms + passed_ms or @round.schedule.is_finished()
+  claim @has_caught_up(old self, now)
   claim @ticked_at == if (old self).is_running() { now } else { none }
 
   if @ticked_at is some(before) {
@@ -142,6 +150,9 @@ pub fn App.tick(edit self, now: Duration) {
 }
 
 pub fn App.start_or_pause(edit self, now: Duration) {
+  claim @has_caught_up(old self, now)
+  claim @ticked_at == if (old self).is_running() { none } else { now }
+
   @tick(now)
   @ticked_at = if @is_running() { none } else { now }
 }
@@ -150,6 +161,7 @@ pub fn App.start_or_pause(edit self, now: Duration) {
 // twice or held down can't send someone up a broken climb.
 pub fn App.press_climb_key(edit self, climb: Size, now: Duration) {
   claim @round.schedule.suspended.has(climb)
+  claim @has_caught_up(old self, now)
 
   @tick(now)
   @asking_to_reopen = if @round.schedule.suspended.has(climb) { climb } else { none }
@@ -163,6 +175,7 @@ pub fn App.press_climb_key(edit self, climb: Size, now: Duration) {
 }
 
 pub fn App.answer_reopening(edit self, is_confirmed: Bool, now: Duration) {
+  claim @has_caught_up(old self, now)
   claim every climb: Size {
     is_reopened = is_confirmed and old @asking_to_reopen == climb
     @round.schedule.suspended.has(climb)

@@ -285,6 +285,19 @@ pub fn Schedule.turn_of(self, climber: Size, climb: Size) -> Turn {
 
 // The turn that this climber is on, or else their next.
 pub fn Schedule.next_turn_of(self, climber: Size) -> Turn? {
+  claim if result is some(next) {
+    @turns.has(next)
+      and next.climber == climber
+      and next.rotation >= @rotation
+      and not next.is_cut_short
+  }
+
+  claim every turn in @turns {
+    if turn.climber == climber and turn.rotation >= @rotation and not turn.is_cut_short {
+      result is some(next) and next.rotation <= turn.rotation
+    }
+  }
+
   @turns.filter(turn => turn.climber == climber and @is_owed(turn)).min_by(turn => turn.rotation)
 }
 

@@ -94,6 +94,22 @@ test "a climb reopens only when that's confirmed" {
   expect display.shows("1 Slab 11 Ana 12 Bo")
 }
 
+test "Escape keeps a climb suspended" {
+  var display = Display.new()
+  display.press("11")
+  display.press("\x1b")
+  expect not display.shows("Is it safe?")
+  display.press("y")
+  expect display.shows("SUSPENDED")
+}
+
+test "a climber whose turn was moved is sent to the climb that now comes first" {
+  var display = Display.new()
+  display.press(" ")
+  display.suspend_slab(from: 20, until: 30)
+  expect display.shows("1 11 Ana · · 0 0 0 0 1-3 Roof in 2:00")
+}
+
 test "another climb can be suspended while the question is open" {
   var display = Display.new()
   display.press("112y3")
