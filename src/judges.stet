@@ -38,8 +38,10 @@ pub fn parse(source: [u8], setup: Setup) -> Results {
   for line in (source.strip_prefix("\u{feff}") else source).split('\n') {
     invariant 0 <= number <= lines.size and _rest.remaining() == lines[number..]
 
-    // The results are right for the lines that have been read so far.
+    // The cards are right for the lines that have been read so far.
     invariant has_good_marks(results.cards, lines[..number], setup)
+
+    // So is the list of bad lines.
     invariant results.bad_lines.map(bad => Int(bad.number)) == bad_numbers(lines[..number], setup)
 
     spec before = results
@@ -102,8 +104,10 @@ fn with_marks(card: Card, words: [Str]) -> Card {
 
   var marked = card
   for at, word in words {
-    // The copy has the marks that have been read so far.
+    // The words so far are all marks that the card can take.
     invariant are_marks(words[..at]) and card.allows(marks_in(words[..at]))
+
+    // They go on a copy, so that a bad word leaves the card alone.
     invariant card.gains(marks_in(words[..at]), marked)
 
     spec before = marked
