@@ -91,6 +91,20 @@ test "however it's stopped, the round carries on paused, with its suspensions" w
   })
 }
 
+test "a disk that hangs skips nobody's turn" with scenarios {
+  at_the_gym(() => {
+    display = start_display()
+    display.type_text(" ")
+    wait(20s)
+    set_disk_fault(:stalled("comp"))
+    wait(1s)
+    display.type_text("1")
+    wait(150s)
+    set_disk_fault(:ok)
+    expect shows(display, "11 Ana: come down") and shows(display, "Rotation 1 of")
+  })
+}
+
 test "whatever fails during a save, an earlier suspension survives" with scenarios {
   at_the_gym(() => {
     first = start_display()
