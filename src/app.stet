@@ -23,6 +23,8 @@ pub type App {
   claim @board.is_for(@results.cards, @round.schedule, @setup.order)
   // The rests that the round keeps are the ones that the gym asked for.
   claim @round.follows(@setup)
+  // The clock never goes back, or jumps over time that the climbers had no chance to see.
+  claim every method { 0 <= @round.elapsed_ms - old @round.elapsed_ms <= 2000 }
   // Only the judges' file changes a result, or clears the problem with reading it.
   claim every method except [read_judges] {
     @results == old @results and (old @read_problem is none or @read_problem is not none)
