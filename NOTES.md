@@ -23,7 +23,8 @@
 - A round has at most 9 climbs, one for each digit key, and each of its times is at most a day.
 - A rest is rounded up to whole rotations, and changeovers count toward it. After a turn that's cut
   short, it counts from when that turn would have ended.
-- The clock can't be skipped forward, since that would shorten a rest.
+- The clock can't be skipped forward, since that would shorten a rest. So if the program freezes, as
+  when the disk hangs, only two seconds of that count, and the clock then runs on by itself.
 - A climb that reopens during a changeover keeps that rotation's climber. One that reopens during a
   turn stays empty until the next.
 - The schedule never depends on the judges' file. A climber who had already topped is still given a

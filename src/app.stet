@@ -7,6 +7,10 @@ import ./round { Round }
 import ./setup { Setup }
 import ./standings { Standing, place_in }
 
+// Ticks come many times a second. A longer gap than this means that the screen was frozen, as by a
+// disk that hangs, and nobody was being called. So the rest of that gap counts as a pause.
+const max_tick_ms = 2000
+
 pub type App {
   pub readonly setup: Setup,
   pub readonly round: Round,
@@ -125,11 +129,12 @@ pub proof fn safe_places_are_called_secure(app: App, climber: Size) {
 
 pub fn App.is_running(self) -> Bool { @ticked_at is not none }
 
-// The round's clock keeps pace with `now` until the round is over, and stands still in a pause. Any
-// climb that was suspended or reopened was changed at the new time, and not at the last tick's.
+// The round's clock keeps pace with `now` until the round is over, and stands still in a pause or a
+// freeze. Any climb that was suspended or reopened was changed at the new time, and not at the last
+// tick's.
 spec fn App.has_caught_up(self, before: App, now: Duration) -> Bool {
   passed_ms = if before.ticked_at is some(then) { now.ms() - then.ms() } else { 0 }
-  due_ms = before.round.elapsed_ms + passed_ms
+  due_ms = before.round.elapsed_ms + min(passed_ms, 2000)
   (@round.elapsed_ms == due_ms or (@round.elapsed_ms < due_ms and @round.schedule.is_finished()))
     and every at, change in @round.changes {
       at < before.round.changes.size or change.at_ms == @round.elapsed_ms
@@ -143,7 +148,7 @@ pub fn App.tick(edit self, now: Duration) {
 
   if @ticked_at is some(before) {
     rotation = @round.schedule.rotation
-    @round.advance(now.ms() - before.ms())
+    @round.advance(min(now.ms() - before.ms(), max_tick_ms))
     @ticked_at = now
     if @round.schedule.rotation != rotation {
       @board = Board.new(@results.cards, @round.schedule, @setup.order)

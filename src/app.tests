@@ -36,6 +36,13 @@ fn Scene.judged(self, notes: [Note]) -> App {
   app
 }
 
+fn App.run_for(edit self, seconds: Size, edit now: Duration) {
+  for _ in 0..seconds {
+    now += 1s
+    @tick(now)
+  }
+}
+
 // Plays the round to its end, as a judge sees it from the mat: each turn that begins gets its marks
 // and then a `done`. Returns the middle and the end of each rotation.
 fn play(plan: Setup, story: Story) -> List<Scene> {
@@ -43,8 +50,7 @@ fn play(plan: Setup, story: Story) -> List<Scene> {
   var scenes = List<Scene>(), turns_begun = 0, now = 0s
   scene.app.start_or_pause(now)
   while not scene.app.round.schedule.is_finished() {
-    now += 40s
-    scene.app.tick(now)
+    scene.app.run_for(40, edit now)
     rotation = scene.app.round.schedule.rotation
     var on_wall = List<(Size, Size)>()
     for climb in 0..plan.climbs.size {
@@ -69,8 +75,7 @@ fn play(plan: Setup, story: Story) -> List<Scene> {
     }
 
     scenes.push(scene)
-    now += 30s
-    scene.app.tick(now)
+    scene.app.run_for(30, edit now)
     for card in on_wall { scene.note(card, "done") }
     scene.climbed.append(on_wall)
     scenes.push(scene)

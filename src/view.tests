@@ -8,7 +8,7 @@ import ./setup { Entrant, Setup }
 import ./standings { Standing }
 
 // The sample round's display, with no terminal.
-type Display { app: App, session: ui.Session }
+type Display { app: App, session: ui.Session, now: Duration = 0s }
 
 fn Display.new(size: (Int, Int) = (80, 24), plan: Str = round_json) -> Display {
   Display.of(setup.parse(plan), size)
@@ -29,7 +29,15 @@ fn Display.press(edit self, keys: Str) {
   _ = @screen()
 }
 
+// The clock ticks every second, but only the last frame is drawn, which keeps long waits cheap.
 fn Display.wait(edit self, time: Duration) {
+  for second in 1..time.ms().ceil_div(1000) { @app.tick(@now + 1s * second) }
+  @freeze(time)
+}
+
+// Time passes with no tick, until the frame that's drawn at the end.
+fn Display.freeze(edit self, time: Duration) {
+  @now += time
   @session.advance(time)
   _ = @screen()
 }
@@ -69,6 +77,15 @@ test "paused time doesn't count" {
   display.press(" ")
   display.wait(1s)
   expect display.app.round.elapsed_ms == 21_000
+}
+
+test "no more than two seconds of a freeze count, and the clock then runs on" {
+  (freeze, counted_ms) = each((1999ms, 1999), (2s, 2000), (2001ms, 2000), (1h, 2000))
+  var display = Display.new()
+  display.press(" ")
+  display.freeze(freeze)
+  display.wait(5s)
+  expect display.app.round.elapsed_ms == counted_ms + 5000
 }
 
 test "a digit suspends its climb, and the climber on it is told of their new turn" {
