@@ -91,6 +91,18 @@ test "however it's stopped, the round carries on paused, with its suspensions" w
   })
 }
 
+test "a suspension survives a kill that comes just after it's shown" with scenarios {
+  at_the_gym(() => {
+    first = start_display()
+    first.type_text("1")
+    wait(20ms)
+    expect screen(first).contains("SUSPENDED")
+    first.signal(:kill)
+    wait(1s)
+    expect screen(start_display()).contains("SUSPENDED")
+  })
+}
+
 test "a disk that hangs skips nobody's turn" with scenarios {
   at_the_gym(() => {
     display = start_display()
