@@ -103,6 +103,46 @@ test "a suspension survives a kill that comes just after it's shown" with scenar
   })
 }
 
+table Action | keys: Str {
+  space      | " "
+  slab       | "1"
+  roof       | "2"
+  mend_slab  | "1y"
+  mend_roof  | "2y"
+}
+
+type Delay = Int where 1 <= it <= 4000  // in milliseconds
+type Actions = List<(Delay, Action)> where it.size <= 8
+
+// Which climbs are suspended, and whether anyone has been told to come down.
+fn alerts(display: HostProcess) -> List<Bool> {
+  words = screen(display).words().list().join(" ")
+  ["Slab SUSPENDED", "Roof SUSPENDED", "come down"].map(alert => words.contains(alert))
+}
+
+test "whatever is pressed, a crash changes no alert that's on the screen" (
+  actions: Actions,
+  is_power_cut: Bool,
+) with scenarios {
+  at_the_gym(() => {
+    write_file(
+      "comp/round.json",
+      round_json.replace(`"changeover_seconds": 10`, `"changeover_seconds": 0`),
+    )
+    first = start_display()
+    for (delay, action) in actions {
+      wait(Duration.from_ms(delay))
+      first.type_text(action.keys)
+    }
+
+    wait(20ms)
+    shown = alerts(first)
+    if is_power_cut { power_loss() } else { first.signal(:kill) }
+    wait(1s)
+    expect alerts(start_display()) == shown
+  })
+}
+
 test "a disk that hangs skips nobody's turn" with scenarios {
   at_the_gym(() => {
     display = start_display()
