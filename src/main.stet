@@ -96,7 +96,10 @@ fn run(folder: Path) -> ui.Ending {
     ui.run(edit state, (edit draft, edit provider) => with ui.View = edit provider {
       if ui.every("judges", judges_interval) { follow_judges(folder, edit draft.app) }
       view.show(edit draft.app)
-      if ui.every("save", save_interval) { autosave(folder, edit draft) }
+
+      // A suspension or a reopening is saved before it's shown, so that a crash can't undo it.
+      has_new_change = ui.has_changed("changes", "{draft.app.round.changes.size}")
+      if ui.every("save", save_interval) or has_new_change { autosave(folder, edit draft) }
     })
   }) catch e {
     fail Failure { message: "can't use the terminal: {e}" }

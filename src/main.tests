@@ -1,4 +1,5 @@
 // These tests run the real main on a simulated machine, where waiting takes no time.
+import sim
 import extra/tui
 import server/scenarios {
   HostProcess, becomes_true, power_loss, read_file, set_disk_fault, wait, remove_file, run_command,
@@ -103,6 +104,22 @@ test "a suspension survives a kill that comes just after it's shown" with scenar
   })
 }
 
+test "a slow disk holds a suspension back until it's saved, and a full one doesn't" with scenarios {
+  at_the_gym(() => {
+    display = start_display()
+    set_disk_fault(:slow(200ms))
+    display.type_text("1")
+    wait(100ms)
+    expect not screen(display).contains("SUSPENDED") and shows(display, "SUSPENDED")
+
+    set_disk_fault(:full)
+    display.type_text("2")
+    wait(20ms)
+    expect screen(display).count("SUSPENDED") == 2 and screen(display).contains("isn't saved")
+    set_disk_fault(:ok)
+  })
+}
+
 table Action | keys: Str {
   space      | " "
   slab       | "1"
@@ -124,6 +141,8 @@ test "whatever is pressed, a crash changes no alert that's on the screen" (
   actions: Actions,
   is_power_cut: Bool,
 ) with scenarios {
+  // Otherwise the crash can come after the last key is saved, but before it's shown.
+  sim.set_max_delay(0ms)
   at_the_gym(() => {
     write_file(
       "comp/round.json",
