@@ -41,6 +41,15 @@ test "it calls the first climbers until q is pressed" with scenarios {
   })
 }
 
+test "a key that comes straight after Escape isn't lost" with scenarios {
+  at_the_gym(() => {
+    (key, effect) = each(("2", "2 Roof      SUSPENDED"), (" ", "CHANGE OVER"))
+    display = start_display()
+    display.type_text("11\x1b{key}")
+    expect shows(display, effect) and not screen(display).contains("Is it safe?")
+  })
+}
+
 const perfect_ana = "11 1 attempt top\n11 2 attempt top\n"
 
 test "it follows the judges' file, corrections included" with scenarios {
