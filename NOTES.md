@@ -25,6 +25,7 @@
   short, it counts from when that turn would have ended.
 - The clock can't be skipped forward, since that would shorten a rest. So if the program freezes, as
   when the disk hangs, only two seconds of that count, and the clock then runs on by itself.
+- Escape answers no to the question about reopening. Alt with a key is read as Escape and that key.
 - A climb that reopens during a changeover keeps that rotation's climber. One that reopens during a
   turn stays empty until the next.
 - The schedule never depends on the judges' file. A climber who had already topped is still given a

@@ -26,6 +26,9 @@ const time_to_stop = 5s
 const judges_interval = 500ms
 const save_interval = 500ms
 
+// No key takes Alt, so Escape and a quick digit are two keys.
+const ui_options = ui.Options { uses_alt: false }
+
 type Failure { message: LogLine }
 
 // `saved` is what a restart would carry on from.
@@ -93,7 +96,7 @@ fn run(folder: Path) -> ui.Ending {
   var state = State { saved: Saved.new(round, setup), app: App.new(setup, round) }
   follow_judges(folder, edit state.app)
   (ending, received) = terminal.full_screen(time_to_stop, screen => with ScreenIo = screen.io() {
-    ui.run(edit state, (edit draft, edit provider) => with ui.View = edit provider {
+    ui.run(edit state, ui_options, (edit draft, edit provider) => with ui.View = edit provider {
       if ui.every("judges", judges_interval) { follow_judges(folder, edit draft.app) }
       view.show(edit draft.app)
 
