@@ -437,6 +437,28 @@ test "long names don't hide who has to come down, or when they climb again" {
   expect display.shows("│ 1 1001 Maximiliane") and display.shows("1 secure The lo… on hold │")
 }
 
+test "climbs whose names begin alike can be told apart in the standings" {
+  plan = Setup { ..setup.parse(round_json), climbs: ["Boulder 1", "Boulder 2"] }
+  var display = Display.of(plan)
+  display.press(" ")
+  display.wait(90s)
+  expect display.shows("1 11 Ana ·? · 0 0 0 0 1-3 2 Boul… in 1:00 │")
+  expect display.shows("1 12 Bo · · 0 0 0 0 1-3 on Boulder 1 │")
+  expect display.shows("1 13 Chidi · · 0 0 0 0 1-3 1 Boul… in 1:00 │")
+}
+
+test "a climb's long name doesn't hide how many dones are missing" {
+  plan = Setup {
+    ..busy_setup(entrants: 1, climbs: 1),
+    climbs: ["The long traverse under the mezzanine"],
+  }
+
+  var display = after_loose_holds(plan, 1)
+  display.press("1y")
+  display.wait_until(140)
+  expect display.shows("(2 done missing)")
+}
+
 test "the longest turn leaves room for the calls" {
   plan = Setup { ..busy_setup(entrants: 2, climbs: 9), turn_seconds: 86_400 }
   size = each((80, 24), (130, 36))
