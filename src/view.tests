@@ -459,6 +459,55 @@ test "a climb's long name doesn't hide how many dones are missing" {
   expect display.shows("(2 done missing)")
 }
 
+type StemLength = Int where 0 <= it <= 60
+
+// Whether the text begins with the climb's whole name, or with its number.
+fn Display.identifies(self, text: Str, climb: Size) -> Bool {
+  text.starts_with(@app.setup.climbs[climb]) or text.words().first() == "{climb + 1}"
+}
+
+// The end of this row of the standings, from where the heading "Next" begins.
+fn Display.next_column(edit self, row: Size) -> Text {
+  screen = @screen()
+  lines = screen.lines()
+  headings = lines.find_where(line => line.contains("Range")) else panic("there are no standings")
+  column = lines[headings].cut_text("Next").0.char_count()
+  lines[headings + 1 + row].char_list()[column..].map(char => "{char}").join("")
+}
+
+// The names differ only in their last letter.
+test "whatever the climbs are called, the standings and the waiting list say which they mean" (
+  size: (Columns, Rows),
+  climbs: ClimbCount,
+  stem_length: StemLength,
+  is_wide: Bool,
+) {
+  stem = (if is_wide { "岩" } else { "w" }).repeat(stem_length)
+  plan = Setup {
+    ..busy_setup(entrants: 3, climbs),
+    climbs: List.filled_by(climbs, climb => stem + "ABCDEFGHI"[climb..=climb]),
+  }
+
+  var display = after_loose_holds(plan, climbs, (size.0, size.1))
+  for climb in 1..=climbs {
+    for climber in 0..3 {
+      if display.app.round.schedule.next_turn_of(climber) is some(turn) {
+        expect display.identifies(display.next_column(climber).trim_prefix("on "), turn.climb)
+      }
+    }
+
+    display.press("{climb}y")
+    display.wait(70s)
+  }
+
+  display.wait(30m)
+  first = display.app.board.unjudged[0]
+  (_, some(waiting)) =
+    display.words().cut_text("): {1001 + first.climber} on ") else panic("there's no waiting list")
+  expect display.identifies(waiting, first.climb)
+  expect waiting.cut(',').0.contains("(2 done missing)")
+}
+
 test "the longest turn leaves room for the calls" {
   plan = Setup { ..busy_setup(entrants: 2, climbs: 9), turn_seconds: 86_400 }
   size = each((80, 24), (130, 36))
