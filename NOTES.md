@@ -34,7 +34,8 @@
 - A mark after `done` opens the card again. Only `done` may follow a `top`.
 - The standings always keep a row. If the climbers who have to come down can't have a line each, one
   line names their climbs, and their new turns are shown a page at a time, as the standings turn.
-- Names are shortened to fit. The standings' last column narrows before a bib is cut off.
+- Names are shortened to fit, and a climb's then begins with its number. The standings' last column
+  narrows before a bib is cut off.
 - The waiting list is one line, and is cut off at the screen's edge. Cards with a count of missing
   `done` marks come first in it.
 - A line of the judges' file that can't be understood counts for nothing, and is reported. While

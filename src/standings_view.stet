@@ -4,6 +4,7 @@ import extra/tui { Run, Style }
 import ./app { App }
 import ./card { Card }
 import ./digits
+import ./names { climb_name }
 import ./score
 import ./standings { Standing }
 
@@ -170,8 +171,9 @@ fn range_bar(standing: Standing, places: Size, bar_width: Size, style: Style) ->
 fn next_text(app: App, climber: Size, width: Size) -> Text {
   schedule = app.round.schedule
   turn = schedule.next_turn_of(climber) else return "finished"
-  climb = app.setup.climbs[turn.climb]
-  if schedule.is_climbing and schedule.is_due(turn) { return "on {climb}" }
+  if schedule.is_climbing and schedule.is_due(turn) {
+    return "on " + climb_name(app.setup, turn.climb, max(width - "on ".size, 0))
+  }
 
   // The time on a suspended climb can't be promised.
   ending = if schedule.suspended.has(turn.climb) {
@@ -180,5 +182,5 @@ fn next_text(app: App, climber: Size, width: Size) -> Text {
     " in {digits.countdown(app.round.ms_until(turn.rotation))}"
   }
 
-  tui.truncate(climb, max(width - ending.size, 1)) + ending
+  climb_name(app.setup, turn.climb, max(width - ending.size, 0)) + ending
 }

@@ -3,11 +3,15 @@ import extra/term_ui as ui
 import extra/tui { Style }
 import ./app { App }
 import ./board { Unjudged }
+import ./names { climb_name }
 import ./standings_view
 import ./wall_view
 
 // Nobody stands at a display, so it turns the pages of the standings by itself.
 const page_time = 8s
+
+// This leaves room, in 80 columns, to say how many `done` marks the first waiting card is missing.
+const waiting_climb_width = 20
 
 // This runs again after every key or timer, so it changes the state only inside a handler.
 pub fn show(edit app: App) {
@@ -48,7 +52,8 @@ fn show_warnings(app: App) {
 }
 
 fn unjudged_text(app: App, card: Unjudged) -> Text {
-  name = "{app.setup.entrants[card.climber].bib} on {app.setup.climbs[card.climb]}"
+  climb = climb_name(app.setup, card.climb, waiting_climb_width)
+  name = "{app.setup.entrants[card.climber].bib} on {climb}"
   if card.missing_dones > 0 { "{name} ({card.missing_dones} done missing)" } else { name }
 }
 

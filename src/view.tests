@@ -433,8 +433,8 @@ test "long names don't hide who has to come down, or when they climb again" {
 
   var display = after_loose_holds(plan, 1)
   expect display.shows("│ 1 The long") and display.shows("SUSPENDED 1001 Maximiliane")
-  expect display.shows(": come down. Your new turn on The long") and display.shows("is in 1:10.")
-  expect display.shows("│ 1 1001 Maximiliane") and display.shows("1 secure The lo… on hold │")
+  expect display.shows(": come down. Your new turn on 1 The long") and display.shows("is in 1:10.")
+  expect display.shows("│ 1 1001 Maximiliane") and display.shows("1 secure 1 The … on hold │")
 }
 
 test "climbs whose names begin alike can be told apart in the standings" {

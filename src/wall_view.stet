@@ -3,6 +3,7 @@ import extra/term_ui as ui
 import extra/tui { Style }
 import ./app { App }
 import ./digits
+import ./names { climb_name }
 import ./schedule { Turn }
 
 // The countdown turns red when a turn has this long to go.
@@ -122,8 +123,8 @@ fn show_new_turn(app: App, cut_short: Turn, columns: Size) {
   room = max(columns - new_turn_text("", "", wait).size, 0)
   name = app.climber_name(cut_short.climber)
   climb_room = max(room - tui.display_width(name), room / 2)
-  climb = tui.truncate(app.setup.climbs[cut_short.climb], climb_room)
-  message = new_turn_text(tui.truncate(name, room - tui.display_width(climb)), climb, wait)
+  climb = climb_name(app.setup, cut_short.climb, climb_room)
+  message = new_turn_text(tui.truncate(name, max(room - tui.display_width(climb), 0)), climb, wait)
   ui.label(message, alarm_style, align: :center)
 }
 
