@@ -269,6 +269,14 @@ test "the round goes on while the disk is full, and is saved afterward" with sce
   })
 }
 
+test "a folder's long name doesn't hide why the judges' file can't be read" with scenarios {
+  at_the_gym(() => {
+    folder = "gym/competitions/2027/winter-bloc/saturday-finals"
+    write_file("{folder}/round.json", round_json)
+    expect shows(start_command(folder, has_terminal: true), "no such file")
+  })
+}
+
 test "a damaged clock.json is left alone" with scenarios {
   at_the_gym(() => {
     write_file("comp/clock.json", "shopping list")
