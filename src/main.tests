@@ -277,6 +277,22 @@ test "a folder's long name doesn't hide why the judges' file can't be read" with
   })
 }
 
+type FolderLength = Int where 1 <= it <= 200
+
+test "wherever the round is kept, each warning gives its reason" (length: FolderLength)
+    with scenarios {
+  at_the_gym(() => {
+    folder = "f".repeat(length)
+    write_file("{folder}/round.json", round_json)
+    display = start_command(folder, has_terminal: true)
+    expect shows(display, "no such file or folder")
+    set_disk_fault(:full)
+    display.type_text("1")
+    expect shows(display, "the disk is full")
+    set_disk_fault(:ok)
+  })
+}
+
 test "a damaged clock.json is left alone" with scenarios {
   at_the_gym(() => {
     write_file("comp/clock.json", "shopping list")
