@@ -69,14 +69,17 @@ fn save_clock(folder: Path, edit state: State) {
   }
 }
 
+// A warning is cut off at the screen's edge, so the reason comes before the path.
+fn warning_for(problem: io.Error) -> Text { "{problem.reason} ({problem.path})" }
+
 // The climbers won't wait for a full disk, so the round goes on, and the save is tried again.
 fn autosave(folder: Path, edit state: State) {
   state.app.save_problem = none
-  save_clock(folder, edit state) catch e { state.app.save_problem = "{e}" }
+  save_clock(folder, edit state) catch e { state.app.save_problem = warning_for(e) }
 }
 
 fn follow_judges(folder: Path, edit app: App) {
-  source = io.read("{folder}/judges.txt") catch e { return app.lose_judges("{e}") }
+  source = io.read("{folder}/judges.txt") catch e { return app.lose_judges(warning_for(e)) }
   app.read_judges(source)
 }
 
