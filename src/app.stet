@@ -33,6 +33,16 @@ pub type App {
   claim every method except [read_judges] {
     @results == old @results and (old @read_problem is none or @read_problem is not none)
   }
+  // Only a climb's key can suspend it.
+  claim every method except [press_climb_key] {
+    every climb: Size {
+      if @round.schedule.suspended.has(climb) { (old @round.schedule.suspended).has(climb) }
+    }
+  }
+  // Only a climb's key can put the question about reopening it.
+  claim every method except [press_climb_key, answer_reopening] {
+    @asking_to_reopen == old @asking_to_reopen
+  }
   // Only the operator's answer can reopen a climb.
   claim every method except [answer_reopening] {
     every climb: Size {
@@ -53,6 +63,7 @@ pub fn App.new(take setup: Setup, take round: Round) -> App {
 // Takes the whole of the judges' file each time, so that they can correct any line.
 pub fn App.read_judges(edit self, source: [u8]) {
   claim @results == judges.parse(source, @setup) and @read_problem is none
+  claim identical(@round, old @round) and @ticked_at == old @ticked_at
 
   @read_problem = none
   results = judges.parse(source, @setup)
@@ -65,6 +76,7 @@ pub fn App.read_judges(edit self, source: [u8]) {
 // The last results stay on the screen.
 pub fn App.lose_judges(edit self, problem: Str) {
   claim @read_problem is not none
+  claim identical(self, App { ..old self, read_problem: @read_problem })
 
   @read_problem = problem
 }
@@ -167,8 +179,13 @@ pub fn App.start_or_pause(edit self, now: Duration) {
 // A climb's key suspends it at once. Reopening takes a confirmation, so that a key that's pressed
 // twice or held down can't send someone up a broken climb.
 pub fn App.press_climb_key(edit self, climb: Size, now: Duration) {
-  claim @round.schedule.suspended.has(climb)
-  claim @has_caught_up(old self, now)
+  claim every other: Size {
+    @round.schedule.suspended.has(other)
+      == (other == climb or (old @round.schedule.suspended).has(other))
+  }
+
+  claim @asking_to_reopen == if (old @round.schedule.suspended).has(climb) { climb } else { none }
+  claim @has_caught_up(old self, now) and @is_running() == (old self).is_running()
 
   @tick(now)
   @asking_to_reopen = if @round.schedule.suspended.has(climb) { climb } else { none }
@@ -182,7 +199,8 @@ pub fn App.press_climb_key(edit self, climb: Size, now: Duration) {
 }
 
 pub fn App.answer_reopening(edit self, is_confirmed: Bool, now: Duration) {
-  claim @has_caught_up(old self, now)
+  claim @has_caught_up(old self, now) and @is_running() == (old self).is_running()
+  claim @asking_to_reopen is none
   claim every climb: Size {
     is_reopened = is_confirmed and old @asking_to_reopen == climb
     @round.schedule.suspended.has(climb)
