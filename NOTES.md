@@ -1,12 +1,25 @@
 # Notes
 
 ## Open questions
+- **Does a `done` end the latest attempt?** Today it doesn't, since it may have been written late, in
+  the middle of the new turn. So `attempt done` and then `top` scores T1, with no warning. And after
+  `attempt done` for a turn that was cut short, the ranges still allow for T1, so a rival with T2
+  isn't called secure, though they could only be tied. If it did, ranges would be exact and that
+  `top` would be reported, but a late `done` could then overturn a secure place.
+- **Should the display warn of more `done` marks than turns that have begun?** Today it doesn't, so a
+  `done` that's written twice can have the wrong winner called secure. A warning would catch it only
+  until the new turn begins.
+- **Should the round go on while the folder's disk hangs?** Today the screen, the keys and, after two
+  seconds, the clock all wait for it. Going on would mean showing suspensions that aren't saved.
 - **What if a card's turns are written up out of order?** The marks count in the file's order, and a
   top closes the card at once. So an earlier turn's `attempt` is refused after the `top`, and putting
   it above marks that are already there is a correction, which can change a secure place.
 - **Can a secure place still improve?** Yes. Secure means that the climber can't fall below it.
 - **What if a climb can't be mended?** The spec only suspends climbs, so the round waits for it.
-  A climb can't be struck from the round.
+  A climb can't be struck from the round. The wait has no limit, so a clock.json that's been edited
+  to hold a suspension of centuries is played through, and the display seems to hang as it starts.
+- **Should the whole waiting list be shown?** Today it gives the number of cards, and as many as fit
+  on a line. The others have only their `?` until those are closed. It could turn pages.
 
 ## What must always hold
 1. No climb has two people on it, and nobody is called to two climbs at once.

@@ -22,7 +22,7 @@ pub fn Card.new() -> Card { Card {} }
 pub fn Card.is_closed(self) -> Bool { @is_done or @top is not none }
 
 // Whether the rest of the round could turn one card into the other: what has been reached is kept,
-// and nothing new is reached on an attempt that's already over.
+// and nothing new is reached on an attempt before the latest.
 pub spec fn can_become(card: Card, later: Card) -> Bool {
   if not card.is_closed() { return can_grow_into(card, later) }
   later.attempts >= card.attempts
@@ -117,6 +117,7 @@ pub fn Card.add(edit self, mark: Mark) {
 pub fn Card.reopen(edit self) { @is_done = false }
 
 // The card after a perfect finish. The latest attempt may still be under way, so it tops on that.
+// That's so even after a `done`, which may have been written late for a turn that was cut short.
 pub fn Card.finished_perfectly(self) -> Card {
   claim can_become(self, result)
 

@@ -76,7 +76,7 @@ pub spec fn bad_numbers(lines: [List<u8>], setup: Setup) -> [Int] {
 }
 
 // Adding lines to the file only adds to the cards: no attempt, zone or top is taken away, and none
-// is put on an attempt that was already over.
+// is put on an attempt before the latest.
 pub proof fn later_lines_only_add(
   before: [List<Card>],
   after: [List<Card>],

@@ -248,6 +248,16 @@ test "a turn that was cut short needs its done, even after the new turn has one"
   expect display.shows_ana_won("x2")
 }
 
+test "a done that's written late doesn't end the attempt that's under way" {
+  var display = after_loose_hold("attempt")
+  display.wait_until(250)
+  judged = "11 1 attempt attempt attempt top\n12 1 attempt\n12 1 attempt\n12 1 done\n"
+  display.app.read_judges(judged)
+  expect display.shows("1 11 Ana T3 1 1 3 3 1-2") and not display.shows("secure")
+  display.app.read_judges(judged + "12 1 top\n")
+  expect display.shows("1 12 Bo T2 1 1 2 2 1 secure")
+}
+
 test "a card with every done stays open until the new turn is over" {
   var display = after_loose_hold("attempt done")
   display.wait_until(250)
