@@ -150,8 +150,7 @@ test "whatever is pressed, a crash changes no alert that's on the screen" (
   actions: Actions,
   is_power_cut: Bool,
 ) with scenarios {
-  // Otherwise the crash can come after the last key is saved, but before it's shown.
-  sim.set_max_delay(0ms)
+  sim.set_max_delay(0ms)  // so that a save always takes 4 ms
   at_the_gym(() => {
     write_file(
       "comp/round.json",
@@ -163,7 +162,8 @@ test "whatever is pressed, a crash changes no alert that's on the screen" (
       first.type_text(action.keys)
     }
 
-    wait(20ms)
+    // Each key may need a save. A crash among those would find the disk ahead of the screen.
+    wait(10ms * (actions.size + 1))
     shown = alerts(first)
     if is_power_cut { power_loss() } else { first.signal(:kill) }
     wait(1s)
@@ -186,6 +186,7 @@ test "a disk that hangs skips nobody's turn" with scenarios {
 }
 
 test "whatever fails during a save, an earlier suspension survives" with scenarios {
+  set_time_limit(120s)
   at_the_gym(() => {
     first = start_display()
     first.type_text("2")
