@@ -68,7 +68,7 @@ spec fn lists_by_place(by_place: [Size], ranked: [Standing]) -> Bool {
 spec fn lists_open_cards(unjudged: [Unjudged], cards: [List<Card>], schedule: Schedule) -> Bool {
   are_all_listed = every climber, own in cards {
     every climb, card in own {
-      if not schedule.owes(climber, climb) and not card.is_closed() {
+      if not schedule.has_turn_left(climber, climb) and not card.is_closed() {
         unjudged.any(listed => listed.climber == climber and listed.climb == climb)
       }
     }
@@ -81,7 +81,7 @@ spec fn is_awaited(listed: Unjudged, cards: [List<Card>], schedule: Schedule) ->
   own = cards.get(listed.climber) else return false
   card = own.get(listed.climb) else return false
   turns = schedule.turn_count(listed.climber, listed.climb)
-  not schedule.owes(listed.climber, listed.climb)
+  not schedule.has_turn_left(listed.climber, listed.climb)
     and not card.is_closed()
     and listed.missing_dones == if turns > 1 { max(turns - card.dones, 0) } else { 0 }
 }
@@ -93,20 +93,20 @@ fn find_unjudged(cards: [List<Card>], schedule: Schedule) -> List<Unjudged> {
 
   claim lists_open_cards(result, cards, schedule)
 
-  cut_short = schedule.turns.filter(turn => turn.is_cut_short)
+  cut_short = schedule.turns.filter(turn => turn.status is :cut_short)
   proof every_turn_needs_a_done(schedule)
   var unjudged = List<Unjudged>()
   for at, turn in schedule.turns {
     invariant every listed in unjudged { is_awaited(listed, cards, schedule) }
     invariant every seen in schedule.turns[..at] {
-      seen.is_cut_short
-        or schedule.is_owed(seen)
+      seen.status is :cut_short
+        or schedule.is_pending(seen)
         or cards[seen.climber][seen.climb].is_closed()
         or unjudged.any(listed => listed.climber == seen.climber and listed.climb == seen.climb)
     }
 
     card = cards[turn.climber][turn.climb]
-    if turn.is_cut_short or schedule.is_owed(turn) or card.is_closed() { continue }
+    if turn.status is :cut_short or schedule.is_pending(turn) or card.is_closed() { continue }
     needed = dones_needed(turn, cut_short)
     missing_dones = if needed > 1 { max(needed - card.dones, 0) } else { 0 }
     unjudged.push(Unjudged { climber: turn.climber, climb: turn.climb, missing_dones })
@@ -128,7 +128,7 @@ fn with_unfinished_cards_open(judged: [List<Card>], schedule: Schedule) -> List<
 
   claim shows_cards(result, judged, schedule)
 
-  cut_short = schedule.turns.filter(turn => turn.is_cut_short)
+  cut_short = schedule.turns.filter(turn => turn.status is :cut_short)
   var cards = copy judged
   for at, turn in schedule.turns {
     invariant every climber, own in judged {
@@ -137,14 +137,14 @@ fn with_unfinished_cards_open(judged: [List<Card>], schedule: Schedule) -> List<
           and cards[climber][climb].is_done
             == (card.is_done and every seen in schedule.turns[..at] {
               if seen.climber == climber and seen.climb == climb {
-                not schedule.is_owed(seen) and card.dones >= dones_needed(seen, cut_short)
+                not schedule.is_pending(seen) and card.dones >= dones_needed(seen, cut_short)
               }
             })
       }
     }
 
     edit card = cards[turn.climber][turn.climb]
-    if schedule.is_owed(turn) or card.dones < dones_needed(turn, cut_short) { card.reopen() }
+    if schedule.is_pending(turn) or card.dones < dones_needed(turn, cut_short) { card.reopen() }
   }
 
   proof every_turn_needs_a_done(schedule)
@@ -153,7 +153,7 @@ fn with_unfinished_cards_open(judged: [List<Card>], schedule: Schedule) -> List<
 
 // A card's turns are its one whole turn, and those that were cut short.
 proof fn every_turn_needs_a_done(schedule: Schedule) {
-  spec cut_short = schedule.turns.filter(turn => turn.is_cut_short)
+  spec cut_short = schedule.turns.filter(turn => turn.status is :cut_short)
   claim every climber in 0..schedule.climbers {
     every climb in 0..schedule.climbs {
       schedule.turn_count(climber, climb)
@@ -167,10 +167,10 @@ proof fn every_turn_needs_a_done(schedule: Schedule) {
 proof fn turns_are_whole_or_cut_short(turns: [Turn], climber: Int, climb: Int) {
   claim turns.count(turn => turn.climber == climber and turn.climb == climb)
     == turns.count(
-      turn => turn.climber == climber and turn.climb == climb and not turn.is_cut_short
+      turn => turn.climber == climber and turn.climb == climb and turn.status is not :cut_short
     )
       + turns
-        .filter(turn => turn.is_cut_short)
+        .filter(turn => turn.status is :cut_short)
         .count(turn => turn.climber == climber and turn.climb == climb)
 
   if turns.size > 0 {
@@ -190,7 +190,7 @@ spec fn is_kept(card: Card, shown: Card) -> Bool {
 // Whether the judges can add to a card without correcting it: a turn is still to be climbed, or
 // there are more turns than `done` marks.
 spec fn has_more_to_write(card: Card, climber: Int, climb: Int, schedule: Schedule) -> Bool {
-  schedule.owes(climber, climb) or card.dones < schedule.turn_count(climber, climb)
+  schedule.has_turn_left(climber, climb) or card.dones < schedule.turn_count(climber, climb)
 }
 
 // Whether the judges' cards can end like this with no correction. They may add to any card that's

@@ -1,8 +1,11 @@
 // Who is on which climb in each rotation. Climbers and climbs are known by their positions in the
 // setup's lists.
 
-// A turn that's cut short stays in the schedule, since the climber needs a rest after it too.
-pub data Turn { climber: Size, climb: Size, rotation: Size, is_cut_short: Bool = false }
+pub type Status =
+  | booked     // a whole turn, in the past, the present or the future
+  | cut_short  // It stays in the schedule, since the climber needs a rest after it too.
+
+pub data Turn { climber: Size, climb: Size, rotation: Size, status: Status = :booked }
 
 pub type Schedule {
   pub readonly climbers: Size,
@@ -32,14 +35,14 @@ pub type Schedule {
   // Nobody is climbing on a suspended climb.
   claim every turn in @turns {
     if @is_climbing and turn.rotation == @rotation and @suspended.has(turn.climb) {
-      turn.is_cut_short
+      turn.status is :cut_short
     }
   }
   // Everyone has one whole turn on every climb.
   claim every climber in 0..@climbers {
     every climb in 0..@climbs {
       @turns.count(
-        turn => turn.climber == climber and turn.climb == climb and not turn.is_cut_short
+        turn => turn.climber == climber and turn.climb == climb and turn.status is not :cut_short
       ) == 1
     }
   }
@@ -47,7 +50,7 @@ pub type Schedule {
   claim every i, a in @turns {
     every j, b in @turns {
       if i != j and a.climber == b.climber and a.climb == b.climb {
-        a.is_cut_short or b.is_cut_short
+        a.status is :cut_short or b.status is :cut_short
       }
     }
   }
@@ -83,8 +86,9 @@ spec fn is_laid_out(turns: [Turn], climbs: Int, spacing: Int, climber: Int, clim
 
   are_all_there = every who in 0..=climber {
     every which in 0..climbs {
-      turns.count(turn => turn.climber == who and turn.climb == which and not turn.is_cut_short)
-        == Int(who < climber or which < climb)
+      turns.count(
+        turn => turn.climber == who and turn.climb == which and turn.status is not :cut_short
+      ) == Int(who < climber or which < climb)
     }
   }
 
@@ -110,7 +114,7 @@ spec fn has_room(missed: Turn, rotation: Int, booked: [Turn], spacing: Int) -> B
 
 // Whether `turn` makes up for `missed`, in the first later rotation that has room for it.
 spec fn is_first_chance(turn: Turn, missed: Turn, booked: [Turn], spacing: Int) -> Bool {
-  (turn.climber, turn.climb, turn.is_cut_short) == (missed.climber, missed.climb, false)
+  (turn.climber, turn.climb, turn.status) == (missed.climber, missed.climb, :booked)
     and turn.rotation > missed.rotation
     and has_room(missed, turn.rotation, booked, spacing)
     and every sooner in missed.rotation + 1..turn.rotation {
@@ -121,33 +125,33 @@ spec fn is_first_chance(turn: Turn, missed: Turn, booked: [Turn], spacing: Int) 
 // Returns the first later turn for this climber on this climb that clashes with none of `booked`.
 fn next_free_turn(missed: Turn, booked: [Turn], spacing: Size) -> Turn {
   claim result.climber == missed.climber and result.climb == missed.climb
-  claim result.rotation > missed.rotation and not result.is_cut_short
+  claim result.rotation > missed.rotation and result.status is :booked
   claim every other in booked { not clash(result, other, spacing) }
   claim is_first_chance(result, missed, booked, spacing)
 
   related = booked.filter(other => other.climb == missed.climb or other.climber == missed.climber)
-  var turn = Turn { ..missed, rotation: missed.rotation + 1, is_cut_short: false }
+  var turn = Turn { ..missed, rotation: missed.rotation + 1, status: :booked }
   while related.any(other => clash(turn, other, spacing)) { turn.rotation += 1 }
   turn
 }
 
 // Whether this is a whole turn in the current rotation.
 pub fn Schedule.is_due(self, turn: Turn) -> Bool {
-  turn.rotation == @rotation and not turn.is_cut_short
+  turn.rotation == @rotation and turn.status is :booked
 }
 
 // Whether this is a whole turn that hasn't ended yet.
-pub fn Schedule.is_owed(self, turn: Turn) -> Bool {
-  turn.rotation >= @rotation and not turn.is_cut_short
+pub fn Schedule.is_pending(self, turn: Turn) -> Bool {
+  turn.rotation >= @rotation and turn.status is :booked
 }
 
 // Whether this climber's whole turn on this climb hasn't ended yet.
-pub spec fn Schedule.owes(self, climber: Int, climb: Int) -> Bool {
+pub spec fn Schedule.has_turn_left(self, climber: Int, climb: Int) -> Bool {
   @turns.any(
     turn => turn.climber == climber
       and turn.climb == climb
       and turn.rotation >= @rotation
-      and not turn.is_cut_short
+      and turn.status is :booked
   )
 }
 
@@ -160,8 +164,8 @@ pub spec fn Schedule.turn_count(self, climber: Int, climb: Int) -> Int {
 pub spec fn Schedule.has_same_ended_turns(self, other: Schedule) -> Bool {
   @climbers == other.climbers and @climbs == other.climbs and every climber in 0..@climbers {
     every climb in 0..@climbs {
-      @owes(climber, climb) == other.owes(climber, climb)
-        and (@owes(climber, climb)
+      @has_turn_left(climber, climb) == other.has_turn_left(climber, climb)
+        and (@has_turn_left(climber, climb)
           or @turn_count(climber, climb) == other.turn_count(climber, climb))
     }
   }
@@ -224,11 +228,11 @@ pub fn Schedule.suspend(edit self, climb: Size) {
   claim @turns.size >= (old @turns).size
   claim every i, turn in @turns {
     if i >= (old @turns).size {
-      turn.rotation > @rotation and not turn.is_cut_short
+      turn.rotation > @rotation and turn.status is :booked
     } else {
       before = (old @turns)[i]
       is_interrupted = @is_climbing and @is_due(before) and before.climb == climb
-      turn == if is_interrupted { Turn { ..before, is_cut_short: true } } else { before }
+      turn == if is_interrupted { Turn { ..before, status: :cut_short } } else { before }
     }
   }
 
@@ -242,7 +246,7 @@ pub fn Schedule.suspend(edit self, climb: Size) {
 
   if @is_climbing and @turns.find_where(turn => @is_due(turn) and turn.climb == climb) is some(i) {
     new_turn = next_free_turn(@turns[i], @turns, @spacing)
-    @turns[i].is_cut_short = true
+    @turns[i].status = :cut_short
     @turns.push(new_turn)
   }
 
@@ -262,7 +266,7 @@ pub fn Schedule.reopen(edit self, climb: Size) {
 // Who has a whole turn on this climb in this rotation.
 pub fn Schedule.climber_on(self, climb: Size, rotation: Size) -> Size? {
   claim every turn in @turns {
-    if turn.climb == climb and turn.rotation == rotation and not turn.is_cut_short {
+    if turn.climb == climb and turn.rotation == rotation and turn.status is :booked {
       result == turn.climber
     }
   }
@@ -270,7 +274,7 @@ pub fn Schedule.climber_on(self, climb: Size, rotation: Size) -> Size? {
   claim if result is some(climber) { @turns.has(Turn { climber, climb, rotation }) }
 
   @turns.first_where(
-    turn => turn.climb == climb and turn.rotation == rotation and not turn.is_cut_short
+    turn => turn.climb == climb and turn.rotation == rotation and turn.status is :booked
   )?.climber
 }
 
@@ -279,7 +283,7 @@ pub fn Schedule.turn_of(self, climber: Size, climb: Size) -> Turn {
   require climber < @climbers, climb < @climbs
 
   @turns.first_where(
-    turn => turn.climber == climber and turn.climb == climb and not turn.is_cut_short
+    turn => turn.climber == climber and turn.climb == climb and turn.status is :booked
   ) else panic("everyone has a turn on every climb")
 }
 
@@ -289,16 +293,16 @@ pub fn Schedule.next_turn_of(self, climber: Size) -> Turn? {
     @turns.has(next)
       and next.climber == climber
       and next.rotation >= @rotation
-      and not next.is_cut_short
+      and next.status is :booked
   }
 
   claim every turn in @turns {
-    if turn.climber == climber and turn.rotation >= @rotation and not turn.is_cut_short {
+    if turn.climber == climber and turn.rotation >= @rotation and turn.status is :booked {
       result is some(next) and next.rotation <= turn.rotation
     }
   }
 
-  @turns.filter(turn => turn.climber == climber and @is_owed(turn)).min_by(turn => turn.rotation)
+  @turns.filter(turn => turn.climber == climber and @is_pending(turn)).min_by(turn => turn.rotation)
 }
 
 // The number of rotations that the round takes, unless more turns are moved.

@@ -3,7 +3,7 @@
 fn chart(schedule: Schedule) -> List<Text> {
   var rows = List.filled(schedule.climbs, List.filled(schedule.rotation_count(), u8('.')))
   for turn in schedule.turns {
-    letters = if turn.is_cut_short { "abcd" } else { "ABCD" }
+    letters = if turn.status is :cut_short { "abcd" } else { "ABCD" }
     rows[turn.climb][turn.rotation] = letters[turn.climber]
   }
 
@@ -86,7 +86,8 @@ test "whatever is suspended, the round ends with everyone rested and every turn 
       :wait => {
         schedule.step()
         rotation = schedule.rotation - Int(not schedule.is_climbing)
-        on_wall = schedule.turns.filter(turn => turn.rotation == rotation and not turn.is_cut_short)
+        on_wall =
+          schedule.turns.filter(turn => turn.rotation == rotation and turn.status is :booked)
         expect Set.of(on_wall.map(turn => turn.climb)).size == on_wall.size
         for turn in on_wall {
           expect not schedule.suspended.has(turn.climb)

@@ -572,7 +572,7 @@ fn Operator.press(edit self, key: Key) {
 fn expect_calls(screen: Str, app: App, suspended: Set<Size>) {
   schedule = app.round.schedule
   for climb, name in app.setup.climbs {
-    whole_turns = schedule.turns.filter(turn => turn.climb == climb and not turn.is_cut_short)
+    whole_turns = schedule.turns.filter(turn => turn.climb == climb and turn.status is :booked)
     called = [0, 1].map(later => {
       turn = whole_turns.first_where(turn => turn.rotation == schedule.rotation + later)
       if turn is some(due) { app.climber_name(due.climber) } else { "-" }
@@ -588,7 +588,7 @@ fn expect_calls(screen: Str, app: App, suspended: Set<Size>) {
   }
 
   cut_short =
-    schedule.turns.filter(turn => turn.is_cut_short and turn.rotation == schedule.rotation)
+    schedule.turns.filter(turn => turn.status is :cut_short and turn.rotation == schedule.rotation)
   expect screen.count("come down") == cut_short.size
   for turn in cut_short {
     expect screen.contains("{app.climber_name(turn.climber)}: come down")

@@ -97,7 +97,8 @@ fn show_call(app: App, climb: Size) {
 // a row for each, one line calls them all down, and their new turns are shown a page at a time.
 pub fn show_interruptions(app: App, columns: Size, max_rows: Size) {
   schedule = app.round.schedule
-  turns = schedule.turns.filter(turn => turn.is_cut_short and turn.rotation == schedule.rotation)
+  turns =
+    schedule.turns.filter(turn => turn.status is :cut_short and turn.rotation == schedule.rotation)
   if turns.size <= max_rows {
     for turn in turns { show_new_turn(app, turn, columns) }
     return
