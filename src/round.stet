@@ -73,7 +73,7 @@ pub fn Round.ms_until(self, rotation: Size) -> Int {
   1000 * @timing.turn_start(rotation) - @elapsed_ms
 }
 
-// Lets time pass. The clock stops when the last turn ends.
+// Lets time pass. The clock stops when the round ends.
 pub fn Round.advance(edit self, ms: Size) {
   claim @timing == old @timing and @changes == old @changes
 
@@ -131,6 +131,7 @@ pub fn Round.reopen(edit self, climb: Size) {
 // From the end of any turn to the start of the same climber's next, the whole rest passes.
 pub proof fn every_rest_is_whole(round: Round, i: Size, j: Size) {
   require i < round.schedule.turns.size, j < round.schedule.turns.size, i != j
+  require round.schedule.turns[i].is_scheduled(), round.schedule.turns[j].is_scheduled()
   require round.schedule.turns[i].climber == round.schedule.turns[j].climber
   require round.schedule.turns[i].rotation <= round.schedule.turns[j].rotation
 

@@ -4,41 +4,66 @@
 pub type Status =
   | booked     // a whole turn, in the past, the present or the future
   | cut_short  // It stays in the schedule, since the climber needs a rest after it too.
+  | owed       // Its climber is away. It's off the schedule, and its rotation is when it was due.
 
 pub data Turn { climber: Size, climb: Size, rotation: Size, status: Status = :booked }
+
+// Whether the turn takes up its rotation on the climb.
+pub fn Turn.is_scheduled(self) -> Bool { @status is :booked | :cut_short }
+
+// A climber's attendance decides the status of their turns that haven't begun.
+pub table Attendance | status: Status {
+  present            | :booked
+  away               | :owed
+}
 
 pub type Schedule {
   pub readonly climbers: Size,
   pub readonly climbs: Size,
   pub readonly spacing: Size,  // the fewest rotations from a climber's turn to their next
   pub readonly turns: List<Turn>,
+  pub readonly attendance: List<Attendance>,
   pub readonly suspended: Set<Size> = Set(),
   pub readonly rotation: Size = 0,
   pub readonly is_climbing: Bool = false,  // false during the rotation's changeover
+  has_ended: Bool = false,
 }
-  claim @spacing >= 1
+  claim @spacing >= 1 and @attendance.size == @climbers
   claim every turn in @turns { turn.climber < @climbers and turn.climb < @climbs }
   // No climb has two people on it.
   claim every i, a in @turns {
     every j, b in @turns {
-      if i != j and a.climb == b.climb { a.rotation != b.rotation }
+      if i != j and a.is_scheduled() and b.is_scheduled() and a.climb == b.climb {
+        a.rotation != b.rotation
+      }
     }
   }
   // A climber's turns are always a whole rest apart.
   claim every i, a in @turns {
     every j, b in @turns {
-      if i != j and a.climber == b.climber and a.rotation <= b.rotation {
-        b.rotation - a.rotation >= @spacing
+      if i != j and a.is_scheduled() and b.is_scheduled() and a.climber == b.climber {
+        (a.rotation - b.rotation).abs() >= @spacing
       }
     }
   }
   // Nobody is climbing on a suspended climb.
   claim every turn in @turns {
     if @is_climbing and turn.rotation == @rotation and @suspended.has(turn.climb) {
-      turn.status is :cut_short
+      turn.status is not :booked
     }
   }
-  // Everyone has one whole turn on every climb.
+  // Only someone who's present has a turn still to begin, and only someone who's away is owed one.
+  claim every turn in @turns {
+    (turn.is_scheduled() and turn.rotation < @rotation + Int(@is_climbing))
+      or turn.status == @attendance[turn.climber].status
+  }
+  // The round isn't over while anyone has a turn or is owed one.
+  claim every turn in @turns {
+    if @has_ended {
+      turn.status is not :owed and (not turn.is_scheduled() or turn.rotation < @rotation)
+    }
+  }
+  // Everyone has one whole turn on every climb, or is owed it.
   claim every climber in 0..@climbers {
     every climb in 0..@climbs {
       @turns.count(
@@ -68,7 +93,13 @@ pub fn Schedule.new(climbers: Size, climbs: Size, spacing: Size) -> Schedule {
     }
   }
 
-  Schedule { climbers, climbs, spacing, turns }
+  Schedule {
+    climbers,
+    climbs,
+    spacing,
+    turns,
+    attendance: List.filled(climbers, Attendance.present),
+  }
 }
 
 // Whether `turns` is the opening schedule, up to but not including this climber's turn on this
@@ -76,6 +107,7 @@ pub fn Schedule.new(climbers: Size, climbs: Size, spacing: Size) -> Schedule {
 spec fn is_laid_out(turns: [Turn], climbs: Int, spacing: Int, climber: Int, climb: Int) -> Bool {
   are_on_time = every turn in turns {
     turn.rotation == turn.climber + turn.climb * spacing
+      and turn.status is :booked
       and turn.climb < climbs
       and (turn.climber, turn.climb) < (climber, climb)
   }
@@ -99,16 +131,18 @@ spec fn is_laid_out(turns: [Turn], climbs: Int, spacing: Int, climber: Int, clim
 fn clash(a: Turn, b: Turn, spacing: Size) -> Bool {
   shares_climb = a.climb == b.climb and a.rotation == b.rotation
   cuts_rest = a.climber == b.climber and (a.rotation - b.rotation).abs() < spacing
-  shares_climb or cuts_rest
+  a.is_scheduled() and b.is_scheduled() and (shares_climb or cuts_rest)
 }
 
 // Whether the climb is free in this rotation, and the climber has a whole rest before and after it.
 spec fn has_room(missed: Turn, rotation: Int, booked: [Turn], spacing: Int) -> Bool {
   every other in booked {
-    (other.climb != missed.climb or other.rotation != rotation)
-      and (other.climber != missed.climber
-        or other.rotation + spacing <= rotation
-        or rotation + spacing <= other.rotation)
+    if other.status is :booked | :cut_short {
+      (other.climb != missed.climb or other.rotation != rotation)
+        and (other.climber != missed.climber
+          or other.rotation + spacing <= rotation
+          or rotation + spacing <= other.rotation)
+    }
   }
 }
 
@@ -135,23 +169,42 @@ fn next_free_turn(missed: Turn, booked: [Turn], spacing: Size) -> Turn {
   turn
 }
 
+// Returns the first turn for this climber on this climb that's no earlier than `from` or than it
+// was due, that has the climb to itself, and that comes a whole rest after all of their others.
+fn resumed_turn(owed: Turn, from: Size, turns: [Turn], spacing: Size) -> Turn {
+  related = turns.filter(other => other.climb == owed.climb or other.climber == owed.climber)
+  var turn = Turn { ..owed, rotation: max(owed.rotation, from), status: :booked }
+  while related.any(other => holds_back(other, turn, spacing)) { turn.rotation += 1 }
+  turn
+}
+
+fn holds_back(other: Turn, turn: Turn, spacing: Size) -> Bool {
+  shares_climb = other.climb == turn.climb and other.rotation == turn.rotation
+  is_too_soon = other.climber == turn.climber and turn.rotation - other.rotation < spacing
+  other.is_scheduled() and (shares_climb or is_too_soon)
+}
+
+// The first rotation whose turn hasn't begun.
+pub fn Schedule.next_start(self) -> Size { @rotation + Int(@is_climbing) }
+
 // Whether this is a whole turn in the current rotation.
 pub fn Schedule.is_due(self, turn: Turn) -> Bool {
   turn.rotation == @rotation and turn.status is :booked
 }
 
-// Whether this is a whole turn that hasn't ended yet.
-pub fn Schedule.is_pending(self, turn: Turn) -> Bool {
-  turn.rotation >= @rotation and turn.status is :booked
+// Whether this is a whole turn that hasn't ended yet, or one that's owed.
+pub fn Schedule.is_pending(self, turn: Turn) -> Bool { is_left(turn, @rotation) }
+
+fn is_left(turn: Turn, rotation: Size) -> Bool {
+  turn.status is :owed or (turn.status is :booked and turn.rotation >= rotation)
 }
 
-// Whether this climber's whole turn on this climb hasn't ended yet.
+// Whether this climber's whole turn on this climb hasn't ended yet, or is owed.
 pub spec fn Schedule.has_turn_left(self, climber: Int, climb: Int) -> Bool {
   @turns.any(
     turn => turn.climber == climber
       and turn.climb == climb
-      and turn.rotation >= @rotation
-      and turn.status is :booked
+      and (turn.status is :owed or (turn.status is :booked and turn.rotation >= @rotation))
   )
 }
 
@@ -206,17 +259,26 @@ pub fn Schedule.start_climbing(edit self) {
   @is_climbing = true
 }
 
-// Ends the rotation, and begins the next one's changeover.
+// Ends the rotation. The round ends with it, unless someone has a turn or is owed one.
 pub fn Schedule.stop_climbing(edit self) {
   require @is_climbing
 
-  claim identical(self, Schedule { ..old self, rotation: old @rotation + 1, is_climbing: false })
+  claim identical(self, Schedule {
+    ..old self,
+    rotation: old @rotation + 1,
+    is_climbing: false,
+    has_ended: @has_ended,
+  })
+
+  claim @has_ended == every turn in @turns { not @is_pending(turn) }
 
   @rotation += 1
   @is_climbing = false
+  @has_ended = not @turns.any(turn => is_left(turn, @rotation))
 }
 
-// Closes a climb. Whoever is climbing it comes down, and gets a whole new turn later.
+// Closes a climb. Whoever is climbing it comes down, and gets a whole new turn later, or is owed
+// one if they're away.
 pub fn Schedule.suspend(edit self, climb: Size) {
   claim identical(self, Schedule { ..old self, turns: @turns, suspended: @suspended })
   claim @has_same_ended_turns(old self)
@@ -228,7 +290,7 @@ pub fn Schedule.suspend(edit self, climb: Size) {
   claim @turns.size >= (old @turns).size
   claim every i, turn in @turns {
     if i >= (old @turns).size {
-      turn.rotation > @rotation and turn.status is :booked
+      @is_pending(turn) and not @is_due(turn)
     } else {
       before = (old @turns)[i]
       is_interrupted = @is_climbing and @is_due(before) and before.climb == climb
@@ -236,16 +298,24 @@ pub fn Schedule.suspend(edit self, climb: Size) {
     }
   }
 
-  // The new turn is as soon as it can be.
+  // The new turn is as soon as it can be, if the climber is here to take it.
   claim every turn in old @turns {
     if @is_climbing and @is_due(turn) and turn.climb == climb {
-      @turns.size == (old @turns).size + 1
-        and is_first_chance(@turns[@turns.size - 1], turn, old @turns, @spacing)
+      @turns.size == (old @turns).size + 1 and match @attendance[turn.climber] {
+        :present => is_first_chance(@turns[@turns.size - 1], turn, old @turns, @spacing)
+        :away => @turns[@turns.size - 1] == Turn { ..turn, status: :owed }
+      }
     }
   }
 
   if @is_climbing and @turns.find_where(turn => @is_due(turn) and turn.climb == climb) is some(i) {
-    new_turn = next_free_turn(@turns[i], @turns, @spacing)
+    attendance = @attendance[@turns[i].climber]
+    new_turn = if attendance is :present {
+      next_free_turn(@turns[i], @turns, @spacing)
+    } else {
+      Turn { ..@turns[i], status: attendance.status }
+    }
+
     @turns[i].status = :cut_short
     @turns.push(new_turn)
   }
@@ -263,6 +333,50 @@ pub fn Schedule.reopen(edit self, climb: Size) {
   _ = @suspended.swap_remove(climb)
 }
 
+// Whether the climber can still be marked, which they can't once they've finished.
+pub fn Schedule.is_still_in(self, climber: Size) -> Bool {
+  @turns.any(turn => turn.climber == climber and @is_pending(turn))
+}
+
+// Marks a climber as away or back. A turn that's running goes on.
+pub fn Schedule.mark(edit self, climber: Size, attendance: Attendance) {
+  require @is_still_in(climber)
+
+  if attendance is :present { @bring_back(climber) } else { @set_aside(climber, attendance) }
+}
+
+// Takes the climber's turns that haven't begun off the schedule.
+fn Schedule.set_aside(edit self, climber: Size, attendance: Attendance) {
+  from = @next_start()
+  for edit turn in @turns {
+    if turn.climber == climber and is_left(turn, from) { turn.status = attendance.status }
+  }
+
+  @attendance[climber] = attendance
+}
+
+// Places the turns that the climber is owed, in the order that they were due.
+fn Schedule.bring_back(edit self, climber: Size) {
+  from = @next_start()
+  while first_owed(@turns, climber) is some(i) {
+    @turns[i] = resumed_turn(@turns[i], from, @turns, @spacing)
+  }
+
+  @attendance[climber] = :present
+}
+
+// Finds the turn that was due first, of those that the climber is owed.
+fn first_owed(turns: [Turn], climber: Size) -> Size? {
+  var first: Size? = none
+  for i, turn in turns {
+    if turn.climber != climber or turn.status is not :owed { continue }
+    if first is some(sooner) and turns[sooner].rotation <= turn.rotation { continue }
+    first = i
+  }
+
+  first
+}
+
 // Who has a whole turn on this climb in this rotation.
 pub fn Schedule.climber_on(self, climb: Size, rotation: Size) -> Size? {
   claim every turn in @turns {
@@ -278,12 +392,12 @@ pub fn Schedule.climber_on(self, climb: Size, rotation: Size) -> Size? {
   )?.climber
 }
 
-// The whole turn that this climber has on this climb.
+// The turn that this climber has on this climb, other than those that were cut short.
 pub fn Schedule.turn_of(self, climber: Size, climb: Size) -> Turn {
   require climber < @climbers, climb < @climbs
 
   @turns.first_where(
-    turn => turn.climber == climber and turn.climb == climb and turn.status is :booked
+    turn => turn.climber == climber and turn.climb == climb and turn.status is not :cut_short
   ) else panic("everyone has a turn on every climb")
 }
 
@@ -302,14 +416,27 @@ pub fn Schedule.next_turn_of(self, climber: Size) -> Turn? {
     }
   }
 
-  @turns.filter(turn => turn.climber == climber and @is_pending(turn)).min_by(turn => turn.rotation)
+  @turns
+    .filter(turn => turn.climber == climber and turn.status is :booked and @is_pending(turn))
+    .min_by(turn => turn.rotation)
 }
 
-// The number of rotations that the round takes, unless more turns are moved.
-pub fn Schedule.rotation_count(self) -> Int { (@turns.map(turn => turn.rotation + 1).max() else 0) }
-
-pub fn Schedule.is_finished(self) -> Bool {
-  claim result == every turn in @turns { turn.rotation < @rotation }
-
-  @rotation >= @rotation_count()
+// Who the round is waiting for, in starting order. It only waits when all that's left is owed.
+pub fn Schedule.awaited(self) -> List<Size> {
+  if @turns.any(turn => turn.status is :booked and @is_pending(turn)) { return [] }
+  var climbers = @turns.filter(turn => turn.status is :owed).map(turn => turn.climber).sorted()
+  climbers.dedup()
+  climbers
 }
+
+// The number of rotations up to the last that has a turn, or to the present one if that's later.
+pub fn Schedule.rotation_count(self) -> Int {
+  var last = @rotation - Int(@has_ended)
+  for turn in @turns {
+    if turn.is_scheduled() { last = max(last, turn.rotation) }
+  }
+
+  last + 1
+}
+
+pub fn Schedule.is_finished(self) -> Bool { @has_ended }

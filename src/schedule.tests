@@ -2,8 +2,8 @@
 // The letter is small if the turn was cut short.
 fn chart(schedule: Schedule) -> List<Text> {
   var rows = List.filled(schedule.climbs, List.filled(schedule.rotation_count(), u8('.')))
-  for turn in schedule.turns {
-    letters = if turn.status is :cut_short { "abcd" } else { "ABCD" }
+  for turn in schedule.turns.filter(turn => turn.is_scheduled()) {
+    letters = if turn.status is :cut_short { "abcde" } else { "ABCDE" }
     rows[turn.climb][turn.rotation] = letters[turn.climber]
   }
 
@@ -61,6 +61,72 @@ test "the round waits for a suspended climb" {
   schedule.suspend(0)
   schedule.climb_in(5)
   expect chart(schedule) == ["......A"] and not schedule.is_finished()
+}
+
+test "turns are freed while their climber is away, and placed in order when they're back" {
+  var schedule = Schedule.new(5, 2, spacing: 2)
+  schedule.mark(1, :away)
+  expect chart(schedule) == ["A.CDE..", "..A.CDE"]
+  schedule.climb_in(0)
+  schedule.step()
+  is_late = each(false, true)
+  if is_late { schedule.step() }
+  schedule.mark(1, :present)
+  expect chart(schedule) == if is_late { ["A.CDEB..", "..A.CDEB"] } else { ["ABCDE..", "..ABCDE"] }
+}
+
+test "a freed turn is taken by one that moves afterward, and nobody is brought forward" {
+  is_away_first = each(true, false)
+  var schedule = Schedule.new(5, 2, spacing: 2)
+  if is_away_first { schedule.mark(4, :away) }
+  schedule.climb_in(0)
+  schedule.suspend(0)
+  schedule.reopen(0)
+  if not is_away_first { schedule.mark(4, :away) }
+  schedule.mark(4, :present)
+  expect chart(schedule)
+    == if is_away_first { ["aBCDAE..", "..ABCD.E"] } else { ["aBCDEA.", "..ABCDE"] }
+}
+
+test "a turn that's cut short while its climber is away is the first that they're owed" {
+  var schedule = Schedule.new(1, 2, spacing: 2)
+  schedule.climb_in(0)
+  schedule.mark(0, :away)
+  expect chart(schedule) == ["A", "."]
+  schedule.suspend(0)
+  expect chart(schedule) == ["a", "."]
+  schedule.mark(0, :present)
+  expect chart(schedule) == ["a.A..", "....A"]
+}
+
+test "owed turns keep the order that a suspension gave them" {
+  var schedule = Schedule.new(1, 2, spacing: 2)
+  schedule.climb_in(0)
+  schedule.suspend(0)
+  schedule.reopen(0)
+  schedule.mark(0, :away)
+  schedule.climb_in(5)
+  schedule.mark(0, :present)
+  expect chart(schedule) == ["a.......A", "......A.."]
+}
+
+test "the round waits for someone who's away, once everyone else has finished" {
+  var schedule = Schedule.new(3, 2, spacing: 1)
+  schedule.mark(2, :away)
+  schedule.mark(0, :away)
+  schedule.climb_in(2)
+  expect schedule.awaited().is_empty()
+  schedule.climb_in(7)
+  expect schedule.awaited() == [0, 2] and schedule.rotation_count() == 8
+  expect not schedule.is_finished()
+}
+
+test "the round doesn't wait for someone who's marked away during their last turn" {
+  var schedule = Schedule.new(1, 1, spacing: 2)
+  schedule.climb_in(0)
+  schedule.mark(0, :away)
+  schedule.step()
+  expect schedule.is_finished() and not schedule.is_still_in(0)
 }
 
 type Few = Int where 1 <= it <= 4
