@@ -5,6 +5,7 @@ pub type Status =
   | booked     // a whole turn, in the past, the present or the future
   | cut_short  // It stays in the schedule, since the climber needs a rest after it too.
   | owed       // Its climber is away. It's off the schedule, and its rotation is when it was due.
+  | forfeited  // Its climber has withdrawn. It's off the schedule for good.
 
 pub data Turn { climber: Size, climb: Size, rotation: Size, status: Status = :booked }
 
@@ -15,6 +16,7 @@ pub fn Turn.is_scheduled(self) -> Bool { @status is :booked | :cut_short }
 pub table Attendance | status: Status {
   present            | :booked
   away               | :owed
+  withdrawn          | :forfeited
 }
 
 pub type Schedule {
@@ -52,7 +54,8 @@ pub type Schedule {
       turn.status is not :booked
     }
   }
-  // Only someone who's present has a turn still to begin, and only someone who's away is owed one.
+  // Only someone who's present has a turn still to begin. Only someone who's away is owed one, and
+  // only someone who's withdrawn has forfeited one.
   claim every turn in @turns {
     (turn.is_scheduled() and turn.rotation < @rotation + Int(@is_climbing))
       or turn.status == @attendance[turn.climber].status
@@ -63,7 +66,7 @@ pub type Schedule {
       turn.status is not :owed and (not turn.is_scheduled() or turn.rotation < @rotation)
     }
   }
-  // Everyone has one whole turn on every climb, or is owed it.
+  // Everyone has one whole turn on every climb, unless they're owed it or have forfeited it.
   claim every climber in 0..@climbers {
     every climb in 0..@climbs {
       @turns.count(
@@ -208,9 +211,9 @@ pub spec fn Schedule.has_turn_left(self, climber: Int, climb: Int) -> Bool {
   )
 }
 
-// How many turns this climber has on this climb, with those that were cut short.
+// How many turns this climber has on this climb, with those that were cut short or are owed.
 pub spec fn Schedule.turn_count(self, climber: Int, climb: Int) -> Int {
-  @turns.count(turn => turn.climber == climber and turn.climb == climb)
+  @turns.count(turn => turn.climber == climber and turn.climb == climb and turn.status is not :forfeited)
 }
 
 // Whether the same whole turns have ended in both, each after as many that were cut short.
@@ -278,7 +281,7 @@ pub fn Schedule.stop_climbing(edit self) {
 }
 
 // Closes a climb. Whoever is climbing it comes down, and gets a whole new turn later, or is owed
-// one if they're away.
+// one if they're away. Someone who's withdrawn gets nothing.
 pub fn Schedule.suspend(edit self, climb: Size) {
   claim identical(self, Schedule { ..old self, turns: @turns, suspended: @suspended })
   claim @has_same_ended_turns(old self)
@@ -290,7 +293,7 @@ pub fn Schedule.suspend(edit self, climb: Size) {
   claim @turns.size >= (old @turns).size
   claim every i, turn in @turns {
     if i >= (old @turns).size {
-      @is_pending(turn) and not @is_due(turn)
+      turn.status is not :cut_short and not @is_due(turn)
     } else {
       before = (old @turns)[i]
       is_interrupted = @is_climbing and @is_due(before) and before.climb == climb
@@ -304,6 +307,7 @@ pub fn Schedule.suspend(edit self, climb: Size) {
       @turns.size == (old @turns).size + 1 and match @attendance[turn.climber] {
         :present => is_first_chance(@turns[@turns.size - 1], turn, old @turns, @spacing)
         :away => @turns[@turns.size - 1] == Turn { ..turn, status: :owed }
+          :withdrawn => @turns[@turns.size - 1] == Turn { ..turn, status: :forfeited }
       }
     }
   }
@@ -333,12 +337,13 @@ pub fn Schedule.reopen(edit self, climb: Size) {
   _ = @suspended.swap_remove(climb)
 }
 
-// Whether the climber can still be marked, which they can't once they've finished.
+// Whether the climber can still be marked, which they can't once they've finished or withdrawn.
 pub fn Schedule.is_still_in(self, climber: Size) -> Bool {
   @turns.any(turn => turn.climber == climber and @is_pending(turn))
+    and @attendance[climber] is not :withdrawn
 }
 
-// Marks a climber as away or back. A turn that's running goes on.
+// Marks a climber as away, back or withdrawn. A turn that's running goes on.
 pub fn Schedule.mark(edit self, climber: Size, attendance: Attendance) {
   require @is_still_in(climber)
 

@@ -129,11 +129,34 @@ test "the round doesn't wait for someone who's marked away during their last tur
   expect schedule.is_finished() and not schedule.is_still_in(0)
 }
 
+test "someone who's withdrawn is owed nothing, even for a turn that's then cut short" {
+  var schedule = Schedule.new(2, 2, spacing: 2)
+  schedule.climb_in(0)
+  if each(false, true) { schedule.mark(0, :away) }
+  schedule.mark(0, :withdrawn)
+  expect chart(schedule) == ["AB..", "...B"] and not schedule.is_still_in(0)
+  schedule.suspend(0)
+  schedule.reopen(0)
+  expect chart(schedule) == ["aB..", "...B"]
+  schedule.climb_in(3)
+  schedule.step()
+  expect schedule.is_finished()
+}
+
+test "withdrawing the last climber doesn't end the round until the rotation does" {
+  var schedule = Schedule.new(1, 2, spacing: 2)
+  schedule.mark(0, :withdrawn)
+  expect schedule.rotation_count() == 1 and not schedule.is_finished()
+  schedule.step()
+  schedule.step()
+  expect schedule.is_finished()
+}
+
 type Few = Int where 1 <= it <= 4
-type Step = wait | suspend(u8) | reopen(u8)
+type Step = wait | suspend(u8) | reopen(u8) | mark(u8, Attendance)
 
 // This watches the wall as a steward would, and knows nothing of how turns are moved.
-test "whatever is suspended, the round ends with everyone rested and every turn climbed" (
+test "whatever is suspended and whoever comes and goes, the round ends with every turn climbed" (
   climbers: Few,
   climbs: Few,
   spacing: Few,
@@ -141,14 +164,27 @@ test "whatever is suspended, the round ends with everyone rested and every turn 
 ) {
   var schedule = Schedule.new(climbers, climbs, spacing)
   var last_climbed = Map<Size, Size>(), completed = List<(Size, Size)>()
+  var told = List.filled(climbers, Attendance.present)
   var script = Deque<Step>()
   for step in steps { script.push_back(step) }
   for climb in 0..climbs { script.push_back(:reopen(u8(climb))) }
+  for climber in 0..climbers { script.push_back(:mark(u8(climber), :present)) }
 
   while not schedule.is_finished() {
     match script.pop_front() else :wait {
       :suspend(key) => schedule.suspend(key % climbs)
       :reopen(key) => schedule.reopen(key % climbs)
+      :mark(key, attendance) => {
+        climber = key % climbers
+        has_finished = completed.count(card => card.0 == climber) == climbs
+        expect schedule.is_still_in(climber) == (not has_finished and told[climber] is not :withdrawn)
+        if schedule.is_still_in(climber) {
+          others = schedule.turns.filter(turn => turn.climber != climber)
+          schedule.mark(climber, attendance)
+          told[climber] = attendance
+          expect schedule.turns.filter(turn => turn.climber != climber) == others
+        }
+      }
       :wait => {
         schedule.step()
         rotation = schedule.rotation - Int(not schedule.is_climbing)
@@ -158,6 +194,7 @@ test "whatever is suspended, the round ends with everyone rested and every turn 
         for turn in on_wall {
           expect not schedule.suspended.has(turn.climb)
           if schedule.is_climbing {
+            expect told[turn.climber] is :present
             if last_climbed.get(turn.climber) is some(last) { expect rotation - last >= spacing }
             last_climbed[turn.climber] = rotation
           } else {
@@ -168,5 +205,8 @@ test "whatever is suspended, the round ends with everyone rested and every turn 
     }
   }
 
-  expect completed.size == climbers * climbs and Set.of(completed).size == completed.size
+  expect Set.of(completed).size == completed.size
+  for climber, attendance in told {
+    expect attendance is :withdrawn or completed.count(card => card.0 == climber) == climbs
+  }
 }
