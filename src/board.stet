@@ -4,7 +4,7 @@ import ./schedule { Schedule, Turn }
 import ./score { Order }
 import ./standings { Standing }
 
-// A card that the judges haven't closed, though its whole turn is over. `missing_dones` is 0 unless
+// A card that the judges haven't closed, though it has no turn left. `missing_dones` is 0 unless
 // it had a turn cut short.
 pub data Unjudged { climber: Size, climb: Size, missing_dones: Size = 0 }
 
@@ -35,7 +35,8 @@ pub spec fn Board.is_for(self, judged: [List<Card>], schedule: Schedule, order: 
     and lists_open_cards(@unjudged, @cards, schedule)
 }
 
-// The cards are the judges', except that a `done` doesn't close one that has more to be written.
+// The cards are the judges', except that a `done` doesn't close one that has more to be written,
+// and that a blank one needs no `done` if it has had no turn and will have none.
 spec fn shows_cards(cards: [List<Card>], judged: [List<Card>], schedule: Schedule) -> Bool {
   covers_everyone(judged, schedule)
     and covers_everyone(cards, schedule)
@@ -43,7 +44,8 @@ spec fn shows_cards(cards: [List<Card>], judged: [List<Card>], schedule: Schedul
       every climb, card in own {
         is_kept(card, cards[climber][climb])
           and cards[climber][climb].is_done
-            == (card.is_done and not has_more_to_write(card, climber, climb, schedule))
+            == ((card.is_done or card.is_blank())
+              and not has_more_to_write(card, climber, climb, schedule))
       }
     }
 }
@@ -64,7 +66,7 @@ spec fn lists_by_place(by_place: [Size], ranked: [Standing]) -> Bool {
     }
 }
 
-// The waiting list has just the open cards whose whole turn is over, with the right counts.
+// The waiting list has just the open cards that have no turn left, with the right counts.
 spec fn lists_open_cards(unjudged: [Unjudged], cards: [List<Card>], schedule: Schedule) -> Bool {
   are_all_listed = every climber, own in cards {
     every climb, card in own {
@@ -83,7 +85,12 @@ spec fn is_awaited(listed: Unjudged, cards: [List<Card>], schedule: Schedule) ->
   turns = schedule.turn_count(listed.climber, listed.climb)
   not schedule.has_turn_left(listed.climber, listed.climb)
     and not card.is_closed()
-    and listed.missing_dones == if turns > 1 { max(turns - card.dones, 0) } else { 0 }
+    and listed.missing_dones
+      == if schedule.was_cut_short(listed.climber, listed.climb) {
+        max(turns - card.dones, 0)
+      } else {
+        0
+      }
 }
 
 // The screen may have room for only a few. Those that are missing a `done` come first, since their
@@ -108,7 +115,8 @@ fn find_unjudged(cards: [List<Card>], schedule: Schedule) -> List<Unjudged> {
     card = cards[turn.climber][turn.climb]
     if turn.status is :cut_short or schedule.is_pending(turn) or card.is_closed() { continue }
     needed = dones_needed(turn, cut_short)
-    missing_dones = if needed > 1 { max(needed - card.dones, 0) } else { 0 }
+    was_cut_short = needed > Int(turn.status is :booked)
+    missing_dones = if was_cut_short { max(needed - card.dones, 0) } else { 0 }
     unjudged.push(Unjudged { climber: turn.climber, climb: turn.climb, missing_dones })
   }
 
@@ -116,13 +124,15 @@ fn find_unjudged(cards: [List<Card>], schedule: Schedule) -> List<Unjudged> {
 }
 
 // The judges' lines have no times, so only the number of `done` marks shows that every turn has
-// been written up. A card needs one for its whole turn, and one for each that was cut short.
+// been written up. A card needs one for its whole turn, unless that's forfeited, and one for each
+// that was cut short.
 fn dones_needed(turn: Turn, cut_short: [Turn]) -> Size {
-  1 + cut_short.count(other => other.climber == turn.climber and other.climb == turn.climb)
+  Int(turn.status is not :forfeited)
+    + cut_short.count(other => other.climber == turn.climber and other.climb == turn.climb)
 }
 
-// A card can still gain a score while its climber is owed a turn, or while a turn hasn't been
-// written up, even if its last mark is `done`.
+// A card can still gain a score while its climber has a turn left, or while a turn hasn't been
+// written up, even if its last mark is `done`. Otherwise, a blank card has nothing to wait for.
 fn with_unfinished_cards_open(judged: [List<Card>], schedule: Schedule) -> List<List<Card>> {
   require has_every_card(judged, schedule)
 
@@ -130,21 +140,18 @@ fn with_unfinished_cards_open(judged: [List<Card>], schedule: Schedule) -> List<
 
   cut_short = schedule.turns.filter(turn => turn.status is :cut_short)
   var cards = copy judged
-  for at, turn in schedule.turns {
+  for turn in schedule.turns {
     invariant every climber, own in judged {
-      every climb, card in own {
-        is_kept(card, cards[climber][climb])
-          and cards[climber][climb].is_done
-            == (card.is_done and every seen in schedule.turns[..at] {
-              if seen.climber == climber and seen.climb == climb {
-                not schedule.is_pending(seen) and card.dones >= dones_needed(seen, cut_short)
-              }
-            })
-      }
+      every climb, card in own { is_kept(card, cards[climber][climb]) }
     }
 
+    if turn.status is :cut_short { continue }
     edit card = cards[turn.climber][turn.climb]
-    if schedule.is_pending(turn) or card.dones < dones_needed(turn, cut_short) { card.reopen() }
+    if schedule.is_pending(turn) or card.dones < dones_needed(turn, cut_short) {
+      card.reopen()
+    } else if card.is_blank() {
+      card.close()
+    }
   }
 
   proof every_turn_needs_a_done(schedule)

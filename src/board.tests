@@ -42,3 +42,63 @@ test "the clock doesn't close a card, since the judges may be late" {
   expect board.by_place == [1, 0] and not board.standings[1].is_secure()
   expect board.unjudged == [Unjudged { climber: 0, climb: 0 }]
 }
+
+test "an owed card stays open, and isn't waited for" {
+  var schedule = Schedule.new(2, 1, spacing: 2)
+  schedule.mark(1, :away)
+  schedule.climb_rotations(5)
+  board = board_for(schedule, each("", "attempt done"))
+  expect not board.standings[0].is_secure() and board.standings[1].best == 1
+  expect board.unjudged == [Unjudged { climber: 0, climb: 0 }]
+}
+
+// The second climber withdraws after this many turns that were cut short, and none that was whole.
+fn after_withdrawal(cut_short: Size) -> Schedule {
+  var schedule = Schedule.new(2, 1, spacing: 1)
+  schedule.climb_rotations(1)
+  for _ in 0..cut_short {
+    schedule.start_climbing()
+    schedule.suspend(0)
+    schedule.reopen(0)
+    schedule.stop_climbing()
+  }
+
+  schedule.mark(1, :withdrawn)
+  schedule
+}
+
+// `missing` is none if the card is closed.
+test "a withdrawn climber's card needs a done for each turn begun, and to end in one if it has marks" {
+  cases: List<(Size, Text, Size?)> = [
+    (0, "", none),
+    (0, "done", none),
+    (0, "attempt", 0),
+    (0, "attempt done", none),
+    (1, "", 1),
+    (1, "attempt", 1),
+    (1, "attempt done", none),
+    (1, "done attempt", 0),
+    (1, "attempt top", none),
+    (2, "", 2),
+    (2, "attempt done", 1),
+    (2, "done done", none),
+  ]
+
+  for (cut_short, marks, missing) in cases {
+    board = board_for(after_withdrawal(cut_short), marks)
+    expect board.cards[1][0].is_closed() == (missing is none)
+    expect board.unjudged.first_where(card => card.climber == 1)?.missing_dones == missing
+  }
+}
+
+test "a withdrawn climber's running turn keeps its card open until it ends or is cut short" {
+  var schedule = Schedule.new(2, 1, spacing: 2)
+  schedule.climb_rotations(1)
+  schedule.start_climbing()
+  schedule.mark(1, :withdrawn)
+  expect not board_for(schedule).standings[0].is_secure()
+  expect board_for(schedule, "").unjudged == [Unjudged { climber: 0, climb: 0 }]
+  if each(false, true) { schedule.suspend(0) } else { schedule.stop_climbing() }
+  expect board_for(schedule).standings[0].is_secure()
+  expect board_for(schedule, "").unjudged.size == 2
+}

@@ -21,6 +21,9 @@ pub fn Card.new() -> Card { Card {} }
 // Whether the card's score is final.
 pub fn Card.is_closed(self) -> Bool { @is_done or @top is not none }
 
+// Whether the judges have written nothing on it. A zone or a top takes an attempt.
+pub fn Card.is_blank(self) -> Bool { @attempts == 0 and @dones == 0 }
+
 // Whether the rest of the round could turn one card into the other: what has been reached is kept,
 // and nothing new is reached on an attempt before the latest.
 pub spec fn can_become(card: Card, later: Card) -> Bool {
@@ -112,6 +115,9 @@ pub fn Card.add(edit self, mark: Mark) {
 
   @is_done = mark is :done
 }
+
+// Closes the card without a `done`, for a turn that will never begin.
+pub fn Card.close(edit self) { @is_done = true }
 
 // Opens the card in spite of its last `done`, which still counts among `dones`.
 pub fn Card.reopen(edit self) { @is_done = false }

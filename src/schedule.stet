@@ -213,7 +213,14 @@ pub spec fn Schedule.has_turn_left(self, climber: Int, climb: Int) -> Bool {
 
 // How many turns this climber has on this climb, with those that were cut short or are owed.
 pub spec fn Schedule.turn_count(self, climber: Int, climb: Int) -> Int {
-  @turns.count(turn => turn.climber == climber and turn.climb == climb and turn.status is not :forfeited)
+  @turns.count(
+    turn => turn.climber == climber and turn.climb == climb and turn.status is not :forfeited
+  )
+}
+
+// Whether this climber has had a turn cut short on this climb.
+pub spec fn Schedule.was_cut_short(self, climber: Int, climb: Int) -> Bool {
+  @turns.any(turn => turn.climber == climber and turn.climb == climb and turn.status is :cut_short)
 }
 
 // Whether the same whole turns have ended in both, each after as many that were cut short.
@@ -307,7 +314,7 @@ pub fn Schedule.suspend(edit self, climb: Size) {
       @turns.size == (old @turns).size + 1 and match @attendance[turn.climber] {
         :present => is_first_chance(@turns[@turns.size - 1], turn, old @turns, @spacing)
         :away => @turns[@turns.size - 1] == Turn { ..turn, status: :owed }
-          :withdrawn => @turns[@turns.size - 1] == Turn { ..turn, status: :forfeited }
+        :withdrawn => @turns[@turns.size - 1] == Turn { ..turn, status: :forfeited }
       }
     }
   }

@@ -177,7 +177,8 @@ test "whatever is suspended and whoever comes and goes, the round ends with ever
       :mark(key, attendance) => {
         climber = key % climbers
         has_finished = completed.count(card => card.0 == climber) == climbs
-        expect schedule.is_still_in(climber) == (not has_finished and told[climber] is not :withdrawn)
+        expect schedule.is_still_in(climber)
+          == (not has_finished and told[climber] is not :withdrawn)
         if schedule.is_still_in(climber) {
           others = schedule.turns.filter(turn => turn.climber != climber)
           schedule.mark(climber, attendance)

@@ -133,8 +133,11 @@ fn show_card(card: Card, is_unjudged: Bool, width: Size) {
   (letter, attempts, color) = match (card.top, card.zone) {
     (some(attempt), _) => ("T", attempt, tui.Color.green)
     (none, some(attempt)) => ("Z", attempt, tui.Color.yellow)
-    else =>
-      (if card.attempts > 0 or card.is_done { "x" } else { "·" }, card.attempts, tui.Color.usual)
+    else => (
+      if card.attempts > 0 or (card.is_done and card.dones > 0) { "x" } else { "·" },
+      card.attempts,
+      tui.Color.usual,
+    )
   }
 
   doubt = if is_unjudged { "?" } else { "" }
