@@ -1,11 +1,32 @@
 // The round in progress: a clock that drives the schedule. It counts only the time for which the
 // round has been running, so a pause can lengthen a rest but never shorten it.
-import ./schedule { Schedule }
+import json { Json }
+import ./schedule { Attendance, Schedule }
 import ./setup { Setup }
 import ./timing { Timing }
 
-// A climb was suspended or reopened at this time.
-pub data Change { at_ms: Size, climb: Size, is_suspended: Bool }
+pub type Event =
+  | suspend(climb: Size)
+  | reopen(climb: Size)
+  | mark(climber: Size, attendance: Attendance)
+
+// What the operator did to the schedule, and when.
+pub data Change { at_ms: Size, event: Event }
+
+pub Change is Json {
+  version = 2
+  fn upgrade(take old: ChangeV1) -> Change {
+    Change {
+      at_ms: old.at_ms,
+      event: if old.is_suspended { :suspend(old.climb) } else { :reopen(old.climb) },
+    }
+  }
+}
+
+// This is how a change was saved before climbers could be marked.
+data ChangeV1 { at_ms: Size, climb: Size, is_suspended: Bool }
+
+pub ChangeV1 is Json
 
 pub type Round {
   pub readonly timing: Timing,
@@ -20,13 +41,25 @@ pub type Round {
   claim every climb: Size {
     @schedule.suspended.has(climb) == is_left_suspended(climb, @changes)
   }
+  // They also say who is away or withdrawn.
+  claim every climber, attendance in @schedule.attendance {
+    attendance == last_marked(climber, @changes)
+  }
 
 spec fn is_left_suspended(climb: Int, changes: [Change]) -> Bool {
   last = changes.last() else return false
-  if last.climb == climb {
-    last.is_suspended
-  } else {
-    is_left_suspended(climb, changes[..changes.size - 1])
+  match last.event {
+    :suspend(which) if which == climb => true
+    :reopen(which) if which == climb => false
+    else => is_left_suspended(climb, changes[..changes.size - 1])
+  }
+}
+
+spec fn last_marked(climber: Int, changes: [Change]) -> Attendance {
+  last = changes.last() else return :present
+  match last.event {
+    :mark(who, attendance) if who == climber => attendance
+    else => last_marked(climber, changes[..changes.size - 1])
   }
 }
 
@@ -118,14 +151,23 @@ pub fn Round.suspend(edit self, climb: Size) {
   claim @schedule.suspended.has(climb) and @elapsed_ms == old @elapsed_ms
 
   @schedule.suspend(climb)
-  @changes.push(Change { at_ms: @elapsed_ms, climb, is_suspended: true })
+  @changes.push(Change { at_ms: @elapsed_ms, event: :suspend(climb) })
 }
 
 pub fn Round.reopen(edit self, climb: Size) {
   claim not @schedule.suspended.has(climb) and @elapsed_ms == old @elapsed_ms
 
   @schedule.reopen(climb)
-  @changes.push(Change { at_ms: @elapsed_ms, climb, is_suspended: false })
+  @changes.push(Change { at_ms: @elapsed_ms, event: :reopen(climb) })
+}
+
+pub fn Round.mark(edit self, climber: Size, attendance: Attendance) {
+  require @schedule.is_still_in(climber)
+
+  claim @schedule.attendance[climber] == attendance and @elapsed_ms == old @elapsed_ms
+
+  @schedule.mark(climber, attendance)
+  @changes.push(Change { at_ms: @elapsed_ms, event: :mark(climber, attendance) })
 }
 
 // From the end of any turn to the start of the same climber's next, the whole rest passes.

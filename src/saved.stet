@@ -1,5 +1,5 @@
 // What clock.json holds, so that a round can carry on after a restart. It has no turns in it. They
-// are worked out again from the suspensions, so no file can put a clash into the schedule.
+// are worked out again from the changes, so no file can put a clash into the schedule.
 import json { Json }
 import ./round { Change, Round }
 import ./setup { Setup }
@@ -19,7 +19,7 @@ pub Saved is Json { is_saved = true }
 
 pub table Mismatch | message: LogLine {
   other_plan       | "it's for other entrants, climbs or times than round.json now has"
-  impossible       | "its times and suspensions can't have happened"
+  impossible       | "its times and changes can't have happened"
 }
 
 fn plan_of(setup: Setup) -> Plan {
@@ -47,9 +47,14 @@ pub fn Saved.restore(self, setup: Setup) -> Round {
   for at, change in @changes {
     invariant round.follows(setup) and round.changes == @changes[..at]
 
-    if change.climb >= setup.climbs.size { fail Mismatch.impossible }
     advance_to(edit round, change.at_ms)
-    if change.is_suspended { round.suspend(change.climb) } else { round.reopen(change.climb) }
+    match change.event {
+      :suspend(climb) if climb < setup.climbs.size => round.suspend(climb)
+      :reopen(climb) if climb < setup.climbs.size => round.reopen(climb)
+      :mark(climber, attendance) if round.schedule.is_still_in(climber) =>
+        round.mark(climber, attendance)
+      else => fail Mismatch.impossible
+    }
   }
 
   advance_to(edit round, @elapsed_ms)
@@ -61,6 +66,15 @@ pub proof fn restoring_keeps_suspensions(round: Round, setup: Setup, climb: Size
   claim if Saved.new(round, setup).restore(setup) returns restored {
     restored.elapsed_ms == round.elapsed_ms
       and restored.schedule.suspended.has(climb) == round.schedule.suspended.has(climb)
+  }
+}
+
+// Nor does it change who is away or withdrawn.
+pub proof fn restoring_keeps_attendance(round: Round, setup: Setup) {
+  require round.follows(setup)
+
+  claim if Saved.new(round, setup).restore(setup) returns restored {
+    restored.schedule.attendance == round.schedule.attendance
   }
 }
 

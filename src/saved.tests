@@ -1,6 +1,7 @@
 import ./samples { round_json }
+import ./schedule { Attendance }
 
-type Step = wait_seconds(u8) | wait_ms(u8) | suspend(Bool) | reopen(Bool)
+type Step = wait_seconds(u8) | wait_ms(u8) | suspend(Bool) | reopen(Bool) | mark(u8, Attendance)
 
 test "a restored round is the round that was saved" (steps: List<Step>) {
   sample = Setup { ..setup.parse(round_json), changeover_seconds: each(0, 10) }
@@ -11,10 +12,31 @@ test "a restored round is the round that was saved" (steps: List<Step>) {
       :wait_ms(ms) => round.advance(ms)
       :suspend(is_second) => round.suspend(Int(is_second))
       :reopen(is_second) => round.reopen(Int(is_second))
+      :mark(key, attendance) => if round.schedule.is_still_in(key % 3) {
+        round.mark(key % 3, attendance)
+      }
     }
   }
 
   text = json.encode(Saved.new(round, sample))
+  expect json.decode_saved<Saved>(text).restore(sample) == round
+}
+
+test "a round that was saved before climbers could be marked still opens" {
+  sample = setup.parse(round_json)
+  text = `{"plan":{"bibs":[11,12,13],"climbs":2,"turn_seconds":60,"changeover_seconds":10,`
+    + `"rest_seconds":60},"elapsed_ms":100000,"changes":[`
+    + `{"at_ms":30000,"climb":0,"is_suspended":true},`
+    + `{"at_ms":30000,"climb":1,"is_suspended":true},`
+    + `{"at_ms":40000,"climb":0,"is_suspended":false}]}`
+
+  var round = Round.new(sample)
+  round.advance(30_000)
+  round.suspend(0)
+  round.suspend(1)
+  round.advance(10_000)
+  round.reopen(0)
+  round.advance(60_000)
   expect json.decode_saved<Saved>(text).restore(sample) == round
 }
 
@@ -31,8 +53,22 @@ test "a history that can't have happened is refused" {
   start = Saved.new(Round.new(sample), sample)
   damaged = each(
     Saved { ..start, elapsed_ms: 350_001 },
-    Saved { ..start, changes: [Change { at_ms: 1, climb: 0, is_suspended: true }] },
-    Saved { ..start, changes: [Change { at_ms: 0, climb: 2, is_suspended: true }] },
+    Saved { ..start, changes: [Change { at_ms: 1, event: :suspend(0) }] },
+    Saved { ..start, changes: [Change { at_ms: 0, event: :suspend(2) }] },
+    Saved { ..start, changes: [Change { at_ms: 0, event: :reopen(2) }] },
+    Saved { ..start, changes: [Change { at_ms: 0, event: :mark(3, :away) }] },
+    Saved {
+      ..start,
+      changes: [Attendance.withdrawn, Attendance.present].map(attendance => Change {
+        at_ms: 0,
+        event: :mark(0, attendance),
+      }),
+    },
+    Saved {
+      ..start,
+      elapsed_ms: 210_000,
+      changes: [Change { at_ms: 210_000, event: :mark(0, :away) }],
+    },
   )
   expect damaged.restore(sample) fails Mismatch.impossible
 }

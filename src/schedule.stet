@@ -1,5 +1,6 @@
 // Who is on which climb in each rotation. Climbers and climbs are known by their positions in the
 // setup's lists.
+import json { Json }
 
 pub type Status =
   | booked     // a whole turn, in the past, the present or the future
@@ -18,6 +19,8 @@ pub table Attendance | status: Status {
   away               | :owed
   withdrawn          | :forfeited
 }
+
+pub Attendance is Json
 
 pub type Schedule {
   pub readonly climbers: Size,

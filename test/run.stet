@@ -73,5 +73,5 @@ fn main() {
   terminal.add("q".bytes)
   while tasks.limit_waits(30s, () => terminal.next()) is not none {}
   if not exec.wait_for_end(child) is :exited(0) { panic("it didn't end cleanly") }
-  if not io.read_text("comp/clock.json").contains(`"is_suspended":true`) { panic("it didn't save") }
+  if not io.read_text("comp/clock.json").contains(`"suspend":0`) { panic("it didn't save") }
 }
