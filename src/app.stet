@@ -4,6 +4,7 @@ import ./board { Board }
 import ./card { Card }
 import ./judges { Results }
 import ./round { Round }
+import ./schedule { Attendance }
 import ./setup { Setup }
 import ./standings { Standing, place_in }
 
@@ -20,10 +21,13 @@ pub type App {
   pub save_problem: Text? = none,
   pub page: Int = 0,  // which page of the standings is shown, counted round and round
   pub readonly asking_to_reopen: Size? = none,  // the climb that the operator is being asked about
+  pub readonly chosen: Size? = none,  // who is chosen in the list of climbers, while that's open
+  pub last_key_at: Duration = 0s,  // when a key was last pressed in that list
   ticked_at: Duration? = none,  // when the clock last moved, or none while it's paused
 }
   // Ranking is too slow to repeat for every frame, so a new board is only made when the results
-  // change, and when a rotation ends. That's enough for it never to be stale.
+  // change, when a rotation ends, and when a climber is marked. That's enough for it never to be
+  // stale.
   claim @board.is_for(@results.cards, @round.schedule, @setup.order)
   // The rests that the round keeps are the ones that the gym asked for.
   claim @round.follows(@setup)
@@ -209,6 +213,29 @@ pub fn App.answer_reopening(edit self, is_confirmed: Bool, now: Duration) {
 
   @tick(now)
   if @asking_to_reopen.take() is some(climb) and is_confirmed { @round.reopen(climb) }
+}
+
+pub fn App.open_roster(edit self) { @chosen = 0 }
+
+pub fn App.close_roster(edit self) { @chosen = none }
+
+// The choice stops at each end of the list.
+pub fn App.move_choice(edit self, by: Int) {
+  if @chosen is some(climber) { @chosen = (climber + by).clamp(0, @setup.entrants.size - 1) }
+}
+
+pub fn App.mark_away_or_back(edit self, now: Duration) {
+  @tick(now)
+  climber = @chosen else return
+  @mark(climber, if @round.schedule.attendance[climber] is :away { :present } else { :away })
+}
+
+// This does nothing to someone who has finished or withdrawn.
+fn App.mark(edit self, climber: Size, attendance: Attendance) {
+  if @round.schedule.is_still_in(climber) {
+    @round.mark(climber, attendance)
+    @board = Board.new(@results.cards, @round.schedule, @setup.order)
+  }
 }
 
 pub fn App.climber_name(self, climber: Size) -> Text {

@@ -32,6 +32,11 @@ pub const slab_json = """
   }
   """
 
+// The same times with five entrants, who have Slab in rotations 1 to 5 and Roof in 3 to 7.
+pub fn five_json() -> Text {
+  round_json.replace(`"Chidi"}`, `"Cy"}, {"bib": 14, "name": "Di"}, {"bib": 15, "name": "Ed"}`)
+}
+
 // The same times with no rest, so that every climb is soon busy. Bibs begin at 1001.
 pub fn busy_setup(entrants: Size, climbs: Size) -> Setup {
   Setup {

@@ -173,7 +173,11 @@ fn range_bar(standing: Standing, places: Size, bar_width: Size, style: Style) ->
 
 fn next_text(app: App, climber: Size, width: Size) -> Text {
   schedule = app.round.schedule
-  turn = schedule.next_turn_of(climber) else return "finished"
+  turn = schedule.next_turn_of(climber) else {
+    if schedule.attendance[climber] is :withdrawn { return "withdrawn" }
+    return if schedule.is_still_in(climber) { "away" } else { "finished" }
+  }
+
   if schedule.is_climbing and schedule.is_due(turn) {
     return "on " + climb_name(app.setup, turn.climb, max(width - "on ".size, 0))
   }

@@ -4,6 +4,7 @@ import extra/tui { Style }
 import ./app { App }
 import ./board { Unjudged }
 import ./names { climb_name }
+import ./roster_view
 import ./standings_view
 import ./wall_view
 
@@ -22,7 +23,11 @@ pub fn show(edit app: App) {
     ui.with_size((_, rows_left) => {
       spare_rows = max(rows_left - standings_view.min_rows, 0)
       wall_view.show_interruptions(app, columns, max_rows: spare_rows)
-      standings_view.show(app)
+      if app.chosen is some(climber) {
+        roster_view.show(app, climber)
+      } else {
+        standings_view.show(app)
+      }
     })
 
     show_warnings(app)
@@ -61,9 +66,11 @@ fn show_keys(app: App) {
   if app.asking_to_reopen is some(climb) {
     question = "Is it safe? y reopens, n keeps it suspended: {climb + 1} {app.setup.climbs[climb]}"
     ui.label(question, Style { color: :yellow, bold: true, reverse: true })
+  } else if app.chosen is not none {
+    ui.label(roster_view.help, Style { dim: true })
   } else {
     clock_action = if app.is_running() { "pause" } else { "start" }
-    help = "Space {clock_action}   1-{app.setup.climbs.size} suspend or reopen a climb   ↑↓ page   q quit"
+    help = "Space {clock_action}   1-{app.setup.climbs.size} suspend or reopen a climb   ↑↓ page   c climbers   q quit"
     ui.label(help, Style { dim: true })
   }
 }
@@ -71,6 +78,7 @@ fn show_keys(app: App) {
 fn handle_events(edit app: App) {
   now = ui.elapsed()
   if ui.every("tick", 100ms) { app.tick(now) }
+  roster_view.handle_events(edit app, now)
   if ui.is_pressed(:char(' ')) { app.start_or_pause(now) }
   for climb in 0..app.setup.climbs.size {
     if ui.is_pressed(:char(Char("123456789"[climb]))) { app.press_climb_key(climb, now) }

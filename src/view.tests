@@ -2,7 +2,7 @@ import ./board { Board }
 import ./digits
 import ./judges
 import ./round { Round }
-import ./samples { busy_setup, round_json, slab_json }
+import ./samples { busy_setup, five_json, round_json, slab_json }
 import ./score
 import ./setup { Entrant, Setup }
 import ./standings { Standing }
@@ -655,4 +655,143 @@ test "whatever is pressed and judged, the screen shows the schedule and the boar
       }
     }
   }
+}
+
+const up = "\x1b[A"
+const page_up = "\x1b[5~"
+const page_down = "\x1b[6~"
+const enter = "\r"
+const escape = "\x1b"
+
+type Person = ana | bo | cy | di | ed
+
+fn five_climbers() -> Display { Display.new(plan: five_json()) }
+
+// Opens the list, presses these keys on one of the five climbers, and closes it.
+fn Display.press_on(edit self, person: Person, keys: Str) {
+  @press("c" + down.repeat(Int(person)) + keys)
+  @press(escape)
+}
+
+// The rotations of their whole turns on Slab and on Roof, counted from 1 as the screen does.
+fn Display.rotations(self, person: Person) -> List<Int> {
+  @app.round.schedule.turns
+    .filter(turn => turn.climber == Int(person) and turn.status is :booked)
+    .sorted_by(turn => turn.climb)
+    .map(turn => turn.rotation + 1)
+}
+
+test "c lists the climbers in starting order, in place of the standings, until Escape" {
+  var display = five_climbers()
+  display.app.read_judges("15 1 attempt top")
+  expect display.shows("c climbers q quit")
+  display.press("c{down}{enter}{down}")
+  expect display.shows("│ 11 Ana │ │ 12 Bo away │ │ > 13 Cy │ │ 14 Di │ │ 15 Ed │")
+  expect display.shows("Enter away or back") and not display.shows("Standings")
+  display.press(escape)
+  expect display.shows("Standings") and not display.shows("Enter")
+  display.press("{enter}c")
+  expect display.shows("│ > 11 Ana │ │ 12 Bo away │ │ 13 Cy │")
+}
+
+test "the choice moves by one or by ten, stops at each end, and is always on the screen" {
+  var display = Display.of(busy_setup(entrants: 25, climbs: 9))
+  display.press("c")
+  moves = [
+    (up, 1),
+    (page_down, 11),
+    (down, 12),
+    (page_down, 22),
+    (page_down, 25),
+    (down, 25),
+    (page_up, 15),
+    (up, 14),
+    (page_up, 4),
+    (page_up, 1),
+  ]
+
+  for (key, position) in moves {
+    display.press(key)
+    expect display.shows("│ > {1000 + position} Kim │") and display.app.page == 0
+  }
+}
+
+test "the list closes after 30 seconds without a key, even in a pause" {
+  var display = five_climbers()
+  display.wait(1m)
+  display.press("c")
+  for key in [down, " ", "1", "z", " "] {
+    display.wait(29s)
+    display.press(key)
+  }
+
+  display.wait(29_999ms)
+  expect display.shows("> 12 Bo")
+  display.wait(1ms)
+  expect display.shows("Standings")
+}
+
+test "the clock, the calls and the climbs' keys work while the list is open" {
+  var display = five_climbers()
+  display.press("c ")
+  display.wait(20s)
+  expect display.shows("CLIMB") and display.shows("1 Slab 11 Ana 12 Bo")
+  display.press("1")
+  expect display.shows("11 Ana: come down. Your new turn")
+  display.press("1y")
+  expect not display.shows("SUSPENDED") and display.shows("> 11 Ana")
+  display.press("11{escape}")
+  expect display.shows("Standings") and not display.shows("Is it safe?")
+}
+
+test "a latecomer keeps their turns if they're back in time, and otherwise goes last" {
+  (back_at, rotations, count) = each((75, [2, 4], 7), (90, [6, 8], 8))
+  var display = five_climbers()
+  display.press_on(:bo, enter)
+  expect display.shows("1 Slab 11 Ana - │") and display.shows("12 Bo · · 0 0 0 0 1-5 away │")
+  display.press(" ")
+  display.wait_until(back_at)
+  display.press_on(:bo, enter)
+  expect display.rotations(:bo) == rotations and display.shows("Rotation 2 of {count}")
+  expect not display.shows("away")
+}
+
+test "a new turn takes a freed one, but isn't brought forward to it" {
+  is_away_first = each(true, false)
+  var display = five_climbers()
+  if is_away_first { display.press_on(:ed, enter) }
+  display.press(" ")
+  display.suspend_slab(from: 30, until: 40)
+  display.wait_until(45)
+  if not is_away_first { display.press_on(:ed, enter) }
+  display.wait_until(50)
+  display.press_on(:ed, enter)
+  expect display.rotations(:ana) == if is_away_first { [5, 3] } else { [6, 3] }
+  expect display.rotations(:ed) == if is_away_first { [6, 8] } else { [5, 7] }
+}
+
+test "someone who's marked away on their last turn finishes, and can't be marked again" {
+  var display = five_climbers()
+  display.press(" ")
+  display.wait_until(160)
+  display.press_on(:ana, enter)
+  expect display.shows("1-5 on Roof │")
+  display.wait_until(210)
+  expect display.shows("11 Ana ·? ·? 0 0 0 0 1-5 finished │")
+  display.press("c{enter}")
+  expect display.shows("> 11 Ana finished") and display.app.round.changes.size == 1
+}
+
+test "a long name doesn't hide that someone who's away has to come down" {
+  plan = Setup {
+    ..busy_setup(entrants: 1, climbs: 1),
+    entrants: [Entrant { bib: 1001, name: "w".repeat(100) }],
+  }
+
+  var display = after_loose_holds(plan, 1)
+  display.press("c{enter}")
+  expect display.shows("w…: come down. ") and not display.shows("new turn")
+  expect display.shows("│ > 1001 w") and display.shows("w… away │")
+  display.press(enter)
+  expect display.shows(": come down. Your new turn on")
 }

@@ -10,6 +10,7 @@ import ./schedule { Turn }
 const last_call_ms = 10_000
 
 const alarm_style = Style { color: :red, bold: true }
+const come_down = ": come down."
 
 table Phase  | title: Str    | color: tui.Color {
   ready      | "Ready"       | :cyan
@@ -93,8 +94,9 @@ fn show_call(app: App, climb: Size) {
   })
 }
 
-// Tells each climber whose turn has just been cut short when they'll get a new one. If there isn't
-// a row for each, one line calls them all down, and their new turns are shown a page at a time.
+// Tells each climber whose turn has just been cut short when they'll get a new one, unless they're
+// away or withdrawn. If there isn't a row for each, one line calls them all down, and their new
+// turns are shown a page at a time.
 pub fn show_interruptions(app: App, columns: Size, max_rows: Size) {
   schedule = app.round.schedule
   turns =
@@ -120,9 +122,17 @@ pub fn show_interruptions(app: App, columns: Size, max_rows: Size) {
 // Long names are shortened, so that they can't push the rest of the message off the screen.
 fn show_new_turn(app: App, cut_short: Turn, columns: Size) {
   new_turn = app.round.schedule.turn_of(cut_short.climber, cut_short.climb)
+  name = app.climber_name(cut_short.climber)
+  if not new_turn.is_scheduled() {
+    return ui.label(
+      tui.truncate(name, max(columns - come_down.size, 0)) + come_down,
+      alarm_style,
+      align: :center,
+    )
+  }
+
   wait = digits.countdown(app.round.ms_until(new_turn.rotation))
   room = max(columns - new_turn_text("", "", wait).size, 0)
-  name = app.climber_name(cut_short.climber)
   climb_room = max(room - tui.display_width(name), room / 2)
   climb = climb_name(app.setup, cut_short.climb, climb_room)
   message = new_turn_text(tui.truncate(name, max(room - tui.display_width(climb), 0)), climb, wait)
@@ -130,7 +140,7 @@ fn show_new_turn(app: App, cut_short: Turn, columns: Size) {
 }
 
 fn new_turn_text(name: Str, climb: Str, wait: Str) -> Text {
-  "{name}: come down. Your new turn on {climb} is in {wait}."
+  "{name}{come_down} Your new turn on {climb} is in {wait}."
 }
 
 fn who_is_on(app: App, climb: Size, rotation: Size) -> Text {
