@@ -12,6 +12,8 @@ import ./standings { Standing, place_in }
 // disk that hangs, and nobody was being called. So the rest of that gap counts as a pause.
 const max_tick_ms = 2000
 
+pub type Question = reopen(climb: Size) | withdraw(climber: Size)
+
 pub type App {
   pub readonly setup: Setup,
   pub readonly round: Round,
@@ -20,14 +22,14 @@ pub type App {
   pub readonly board: Board,
   pub save_problem: Text? = none,
   pub page: Int = 0,  // which page of the standings is shown, counted round and round
-  pub readonly asking_to_reopen: Size? = none,  // the climb that the operator is being asked about
+  pub readonly question: Question? = none,  // what the operator is being asked
   pub readonly chosen: Size? = none,  // who is chosen in the list of climbers, while that's open
   pub last_key_at: Duration = 0s,  // when a key was last pressed in that list
   ticked_at: Duration? = none,  // when the clock last moved, or none while it's paused
 }
   // Ranking is too slow to repeat for every frame, so a new board is only made when the results
-  // change, when a rotation ends, and when a climber is marked. That's enough for it never to be
-  // stale.
+  // change, when a rotation ends, when a climber is marked, and when one who's withdrawn comes
+  // down. That's enough for it never to be stale.
   claim @board.is_for(@results.cards, @round.schedule, @setup.order)
   // The rests that the round keeps are the ones that the gym asked for.
   claim @round.follows(@setup)
@@ -44,11 +46,13 @@ pub type App {
     }
   }
   // Only a climb's key can put the question about reopening it.
-  claim every method except [press_climb_key, answer_reopening] {
-    @asking_to_reopen == old @asking_to_reopen
+  claim every method except [press_climb_key] {
+    if @question is some(:reopen(_)) { @question == old @question }
   }
+  // The question about withdrawing is always about the climber who's chosen in the open list.
+  claim if @question is some(:withdraw(climber)) { @chosen == climber }
   // Only the operator's answer can reopen a climb.
-  claim every method except [answer_reopening] {
+  claim every method except [answer] {
     every climb: Size {
       if (old @round.schedule.suspended).has(climb) { @round.schedule.suspended.has(climb) }
     }
@@ -188,40 +192,70 @@ pub fn App.press_climb_key(edit self, climb: Size, now: Duration) {
       == (other == climb or (old @round.schedule.suspended).has(other))
   }
 
-  claim @asking_to_reopen == if (old @round.schedule.suspended).has(climb) { climb } else { none }
+  claim @question
+    == if (old @round.schedule.suspended).has(climb) { Question.reopen(climb) } else { none }
   claim @has_caught_up(old self, now) and @is_running() == (old self).is_running()
 
   @tick(now)
-  @asking_to_reopen = if @round.schedule.suspended.has(climb) { climb } else { none }
-  if @asking_to_reopen is none {
-    spec before = @round.schedule
-    @round.suspend(climb)
+  if @round.schedule.suspended.has(climb) {
+    @question = :reopen(climb)
+    return
+  }
 
+  @question = none
+  spec before = @round.schedule
+  @round.suspend(climb)
+
+  // Someone who's withdrawn gets no new turn, so their card may close.
+  if @round.schedule.attendance.has(:withdrawn) {
+    @board = Board.new(@results.cards, @round.schedule, @setup.order)
+  } else {
     // This keeps the proof's search short.
     proof board.outlasts_rescheduling(@board, @results.cards, before, @round.schedule, @setup.order)
   }
 }
 
-pub fn App.answer_reopening(edit self, is_confirmed: Bool, now: Duration) {
+pub fn App.answer(edit self, is_confirmed: Bool, now: Duration) {
   claim @has_caught_up(old self, now) and @is_running() == (old self).is_running()
-  claim @asking_to_reopen is none
+  claim @question is none
   claim every climb: Size {
-    is_reopened = is_confirmed and old @asking_to_reopen == climb
+    is_reopened = is_confirmed and old @question == Question.reopen(climb)
     @round.schedule.suspended.has(climb)
       == ((old @round.schedule.suspended).has(climb) and not is_reopened)
   }
 
   @tick(now)
-  if @asking_to_reopen.take() is some(climb) and is_confirmed { @round.reopen(climb) }
+  if @question.take() is some(question) and is_confirmed {
+    match question {
+      :reopen(climb) => @round.reopen(climb)
+      :withdraw(climber) => @mark(climber, :withdrawn)
+    }
+  }
 }
 
-pub fn App.open_roster(edit self) { @chosen = 0 }
+pub fn App.open_roster(edit self) { @choose(0) }
 
-pub fn App.close_roster(edit self) { @chosen = none }
+pub fn App.close_roster(edit self) { @choose(none) }
 
 // The choice stops at each end of the list.
 pub fn App.move_choice(edit self, by: Int) {
-  if @chosen is some(climber) { @chosen = (climber + by).clamp(0, @setup.entrants.size - 1) }
+  if @chosen is some(climber) { @choose((climber + by).clamp(0, @setup.entrants.size - 1)) }
+}
+
+fn App.choose(edit self, climber: Size?) {
+  @drop_withdrawal()
+  @chosen = climber
+}
+
+// Withdrawing is final, so it takes a confirmation. A question about reopening is dropped even if
+// there's nothing to ask, so that the yes that follows can't reopen a broken climb.
+pub fn App.ask_to_withdraw(edit self) {
+  climber = @chosen else return
+  @question = if @round.schedule.is_still_in(climber) { :withdraw(climber) } else { none }
+}
+
+pub fn App.drop_withdrawal(edit self) {
+  if @question is some(:withdraw(_)) { @question = none }
 }
 
 pub fn App.mark_away_or_back(edit self, now: Duration) {

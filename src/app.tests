@@ -70,7 +70,7 @@ fn play(plan: Setup, story: Story) -> List<Scene> {
 
       if is_mended and scene.app.round.schedule.suspended.has(climb) {
         scene.app.press_climb_key(climb, now)
-        scene.app.answer_reopening(is_confirmed: true, now)
+        scene.app.answer(is_confirmed: true, now)
       }
     }
 

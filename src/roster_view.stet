@@ -1,4 +1,5 @@
-// The list of climbers, in which the operator marks who is away. It takes the standings' place.
+// The list of climbers, in which the operator marks who is away or withdrawn. It takes the
+// standings' place.
 import extra/term_ui as ui
 import extra/tui { Style }
 import ./app { App }
@@ -10,7 +11,7 @@ const page_step = 10
 const frame_rows = 2
 const status_width = 9
 
-pub const help = "↑↓ PgUp PgDn choose   Enter away or back   Esc close"
+pub const help = "↑↓ PgUp PgDn choose   Enter away or back   x withdraw   Esc close"
 
 pub fn show(app: App, chosen: Size) {
   ui.with_size((_, rows) => {
@@ -49,12 +50,17 @@ pub fn handle_events(edit app: App, now: Duration) {
 
   ui.intercept_keys(event => {
     app.last_key_at = now
+    was_asking = app.question is some(:withdraw(_))
+    if event is not :key(:char('y'), :plain) { app.drop_withdrawal() }
     match event {
+      // These may have been meant as a yes, so they only drop the question.
+      :key(:enter | :char('x'), :plain) if was_asking => {}
       :key(:up, :plain) => app.move_choice(-1)
       :key(:down, :plain) => app.move_choice(1)
       :key(:page_up, :plain) => app.move_choice(-page_step)
       :key(:page_down, :plain) => app.move_choice(page_step)
       :key(:enter, :plain) => app.mark_away_or_back(now)
+      :key(:char('x'), :plain) => app.ask_to_withdraw()
       :key(:escape, :plain) => {
         app.close_roster()
         return false  // It also answers no to the question about reopening.

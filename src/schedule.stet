@@ -294,7 +294,7 @@ pub fn Schedule.stop_climbing(edit self) {
 // one if they're away. Someone who's withdrawn gets nothing.
 pub fn Schedule.suspend(edit self, climb: Size) {
   claim identical(self, Schedule { ..old self, turns: @turns, suspended: @suspended })
-  claim @has_same_ended_turns(old self)
+  claim if not @attendance.has(:withdrawn) { @has_same_ended_turns(old self) }
   claim every other: Size {
     @suspended.has(other) == (other == climb or (old @suspended).has(other))
   }

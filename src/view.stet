@@ -1,7 +1,7 @@
 // How the screen is laid out, and what each key does.
 import extra/term_ui as ui
 import extra/tui { Style }
-import ./app { App }
+import ./app { App, Question }
 import ./board { Unjudged }
 import ./names { climb_name }
 import ./roster_view
@@ -31,7 +31,7 @@ pub fn show(edit app: App) {
     })
 
     show_warnings(app)
-    show_keys(app)
+    show_keys(app, columns)
   })
 }
 
@@ -62,16 +62,31 @@ fn unjudged_text(app: App, card: Unjudged) -> Text {
   if card.missing_dones > 0 { "{name} ({card.missing_dones} done missing)" } else { name }
 }
 
-fn show_keys(app: App) {
-  if app.asking_to_reopen is some(climb) {
-    question = "Is it safe? y reopens, n keeps it suspended: {climb + 1} {app.setup.climbs[climb]}"
-    ui.label(question, Style { color: :yellow, bold: true, reverse: true })
+fn show_keys(app: App, columns: Size) {
+  if app.question is some(question) {
+    ui.label(question_text(app, question, columns), Style {
+      color: :yellow,
+      bold: true,
+      reverse: true,
+    })
   } else if app.chosen is not none {
     ui.label(roster_view.help, Style { dim: true })
   } else {
     clock_action = if app.is_running() { "pause" } else { "start" }
     help = "Space {clock_action}   1-{app.setup.climbs.size} suspend or reopen a climb   ↑↓ page   c climbers   q quit"
     ui.label(help, Style { dim: true })
+  }
+}
+
+fn question_text(app: App, question: Question, columns: Size) -> Text {
+  match question {
+    :reopen(climb) =>
+      "Is it safe? y reopens, n keeps it suspended: {climb + 1} {app.setup.climbs[climb]}"
+    :withdraw(climber) => {
+      (before, after) = ("Withdraw ", "? It's final. y withdraws, any other key doesn't")
+      room = max(columns - before.size - after.size, 0)
+      "{before}{tui.truncate(app.climber_name(climber), room)}{after}"
+    }
   }
 }
 
@@ -85,10 +100,8 @@ fn handle_events(edit app: App) {
   }
 
   // The question isn't a dialog, since that would block the key that suspends another climb.
-  if ui.is_pressed(:char('y')) { app.answer_reopening(is_confirmed: true, now) }
-  if ui.is_pressed(:char('n')) or ui.is_pressed(:escape) {
-    app.answer_reopening(is_confirmed: false, now)
-  }
+  if ui.is_pressed(:char('y')) { app.answer(is_confirmed: true, now) }
+  if ui.is_pressed(:char('n')) or ui.is_pressed(:escape) { app.answer(is_confirmed: false, now) }
 
   if ui.is_pressed(:down) or ui.after("page {app.page}", page_time) { app.page += 1 }
   if ui.is_pressed(:up) { app.page -= 1 }

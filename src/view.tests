@@ -729,6 +729,11 @@ test "the list closes after 30 seconds without a key, even in a pause" {
   expect display.shows("> 12 Bo")
   display.wait(1ms)
   expect display.shows("Standings")
+  display.press("c")
+  display.wait(29s)
+  expect display.shows("> 11 Ana")
+  display.wait(1s)
+  expect display.shows("Standings")
 }
 
 test "the clock, the calls and the climbs' keys work while the list is open" {
@@ -778,7 +783,7 @@ test "someone who's marked away on their last turn finishes, and can't be marked
   expect display.shows("1-5 on Roof │")
   display.wait_until(210)
   expect display.shows("11 Ana ·? ·? 0 0 0 0 1-5 finished │")
-  display.press("c{enter}")
+  display.press("c{enter}xy")
   expect display.shows("> 11 Ana finished") and display.app.round.changes.size == 1
 }
 
@@ -794,4 +799,128 @@ test "a long name doesn't hide that someone who's away has to come down" {
   expect display.shows("│ > 1001 w") and display.shows("w… away │")
   display.press(enter)
   expect display.shows(": come down. Your new turn on")
+}
+
+test "a turn that's cut short while its climber is away is owed, with no time" {
+  var display = five_climbers()
+  display.press_on(:bo, "xy")
+  display.press_on(:cy, "xy")
+  display.press(" ")
+  display.wait_until(30)
+  display.press_on(:ana, enter)
+  expect display.shows("11 Ana · · 0 0 0 0 1-3 on Slab │")
+  display.wait_until(40)
+  display.press("1")
+  expect display.shows("11 Ana: come down.") and not display.shows("new turn")
+  expect display.shows("11 Ana · · 0 0 0 0 1-3 away │")
+  display.wait_until(50)
+  display.press("1y")
+  display.wait_until(60)
+  display.press_on(:ana, enter)
+  expect display.rotations(:ana) == [3, 5] and display.shows("Your new turn on Slab is in 1:30.")
+}
+
+test "someone who's withdrawn finishes the turn that they're on, and keeps its marks" {
+  var display = five_climbers()
+  display.press(" ")
+  display.wait_until(100)
+  display.press_on(:bo, "xy")
+  display.wait_until(139)
+  expect display.shows("12 Bo · · 0 0 0 0 1-5 on Slab │")
+  display.wait_until(140)
+  expect display.shows("12 Bo ·? · 0 0 0 0 1-5 withdrawn │")
+  display.app.read_judges("12 1 attempt top")
+  expect display.shows("1 12 Bo T1 · 1 1 1 1 1-5 withdrawn │")
+  display.wait_until(220)
+  expect display.shows("Rotation 4 of 7") and display.shows("2 Roof - 13 Cy")
+  display.press("c{down}{enter}x")
+  expect display.shows("> 12 Bo withdrawn") and not display.shows("Withdraw 12")
+  expect display.app.round.changes.size == 1
+}
+
+test "withdrawing after a loose hold frees the new turn, and the card waits for one done" {
+  var display = five_climbers()
+  display.press(" ")
+  display.suspend_slab(from: 100, until: 110)
+  display.wait_until(120)
+  display.press_on(:bo, "xy")
+  expect display.shows("(2): 12 on Slab (1 done missing), 11 on Slab")
+  display.app.read_judges("12 1 attempt zone done")
+  expect display.shows("12 Bo Z1 · 0 1 0 1") and not display.shows("12 on Slab")
+  display.wait_until(360)
+  expect display.shows("Rotation 6 of 7") and display.shows("1 Slab - -")
+}
+
+test "a withdrawn climber who has to come down gets no new turn, and their card waits at once" {
+  var display = five_climbers()
+  display.press(" ")
+  display.wait_until(30)
+  display.press_on(:ana, "xy")
+  display.press("1")
+  expect display.shows("11 Ana: come down.") and not display.shows("new turn")
+  expect display.shows("11 Ana ·? · 0 0 0 0 1-5 withdrawn │")
+  expect display.shows("(1): 11 on Slab (1 done missing)")
+}
+
+test "only one question is open, and a digit still suspends its climb" {
+  var display = five_climbers()
+  display.press(" ")
+  display.wait_until(30)
+  display.press("c{down}{down}x")
+  expect display.shows("Withdraw 13 Cy?")
+  display.press("1")
+  expect display.shows("1 Slab SUSPENDED") and not display.shows("Withdraw")
+  display.press("y")
+  expect display.app.round.changes.size == 1
+  display.press("1")
+  expect display.shows("Is it safe?")
+  display.press("x")
+  expect display.shows("Withdraw 13 Cy?") and not display.shows("Is it safe?")
+  display.press("y")
+  expect display.shows("> 13 Cy withdrawn") and display.shows("1 Slab SUSPENDED")
+}
+
+test "any key but y drops the question about withdrawing, and marks nobody" {
+  key = each("n", "x", "c", "Y", "z", "9", " ", "\t", "\x19", enter, escape, up, down, page_down)
+  var display = five_climbers()
+  display.press("cx")
+  display.press(key)
+  expect not display.shows("Withdraw") and display.app.is_running() == (key == " ")
+  display.press("y")
+  expect display.app.round.changes.is_empty()
+}
+
+test "the question about withdrawing goes when the list closes by itself, and the other stays" {
+  (keys, stays) = each(("cx", false), ("c11", true))
+  var display = five_climbers()
+  display.press(keys)
+  display.wait(30s)
+  expect display.shows("Standings") and (display.app.question is not none) == stays
+}
+
+test "x and y can't reopen a climb, even on someone who can't be withdrawn" {
+  var display = five_climbers()
+  display.press("cxy11xy")
+  expect display.shows("1 Slab SUSPENDED")
+}
+
+test "someone who finishes while the question is open isn't withdrawn" {
+  var display = five_climbers()
+  display.press(" ")
+  display.wait_until(200)
+  display.press("cx")
+  display.wait_until(210)
+  display.press("y")
+  expect display.shows("> 11 Ana finished")
+}
+
+test "a long name doesn't hide how to answer" {
+  plan = Setup {
+    ..busy_setup(entrants: 1, climbs: 1),
+    entrants: [Entrant { bib: 1001, name: "w".repeat(100) }],
+  }
+
+  var display = Display.of(plan)
+  display.press("cx")
+  expect display.shows("Withdraw 1001 www") and display.shows("y withdraws, any other key doesn't")
 }
