@@ -20,6 +20,7 @@ pub fn show(edit app: App) {
   ui.with_size((columns, rows) => {
     ui.label(app.setup.title, Style { bold: true }, align: :center)
     wall_view.show(app, scale: if columns >= 130 and rows >= 36 { 2 } else { 1 })
+    wall_view.show_awaited(app, columns)
     ui.with_size((_, rows_left) => {
       spare_rows = max(rows_left - standings_view.min_rows, 0)
       wall_view.show_interruptions(app, columns, max_rows: spare_rows)

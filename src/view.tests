@@ -924,3 +924,65 @@ test "a long name doesn't hide how to answer" {
   display.press("cx")
   expect display.shows("Withdraw 1001 www") and display.shows("y withdraws, any other key doesn't")
 }
+
+test "the round waits for a no-show, and withdrawing them settles the places and ends it" {
+  var display = five_climbers(), file = ""
+  for climb in 1..=2 {
+    file.add("11 {climb} attempt attempt top\n")
+    for bib in 12..=14 { file.add("{bib} {climb} attempt done\n") }
+  }
+
+  display.app.read_judges(file)
+  display.press_on(:ed, enter)
+  display.press(" ")
+  display.wait_until(419)
+  expect display.shows("Rotation 6 of 6") and not display.shows("Waiting")
+  display.wait_until(500)
+  expect display.shows("Rotation 8 of 8") and display.shows("Waiting for 15 Ed ")
+  expect display.shows("1 11 Ana T2 T2 2 2 4 4 1-2 finished") and not display.shows("?")
+
+  before = display.words()
+  display.press_on(:ed, "xn")
+  expect display.words() == before
+  display.press_on(:ed, "xy")
+  expect display.shows("1 11 Ana T2 T2 2 2 4 4 1 secure") and display.words().count("2 secure") == 4
+  display.wait_until(559)
+  expect display.shows("Rotation 8 of 8") and not display.shows("Waiting")
+  display.wait_until(560)
+  expect display.shows("Round over")
+}
+
+test "the round names as many as fit of those it's waiting for, and counts the others" {
+  (entrants, ending) = each(
+    (2, "1002 Kim ╭"),
+    (7, "1007 Kim ╭"),
+    (8, "1005 Kim and 3 more"),
+    (30, "1005 Kim and 25 more"),
+  )
+  var display = Display.of(busy_setup(entrants, climbs: 1))
+  display.press("c" + "{enter}{down}".repeat(entrants))
+  expect display.shows("Waiting for 1001 Kim, 1002 Kim") and display.shows(ending)
+}
+
+test "the smallest screen can be read while the round waits, with every warning and climb" {
+  var display = after_loose_holds(busy_setup(entrants: 9, climbs: 9), 9)
+  display.app.read_judges("nonsense")
+  display.app.lose_judges("no such file")
+  display.app.save_problem = "the disk is full"
+  display.press("c" + "{enter}{down}".repeat(9))
+  expect display.shows("> 1009 Kim away") and display.shows("Esc close")
+  display.press(escape)
+  for words in [
+    "9 Wall9 SUSPENDED",
+    "Waiting for 1001 Kim",
+    "Come down from climbs 1, 2, 3, 4, 5, 6, 7, 8, 9.",
+    "1-9 away │",
+    "isn't saved",
+    "Can't read",
+    "is ignored",
+    "Waiting for a top",
+    "q quit",
+  ] {
+    expect display.shows(words)
+  }
+}

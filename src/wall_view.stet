@@ -94,6 +94,24 @@ fn show_call(app: App, climb: Size) {
   })
 }
 
+// Says who the round is waiting for. It names as many as there's room for, and counts the others.
+pub fn show_awaited(app: App, columns: Size) {
+  awaited = app.round.schedule.awaited()
+  if awaited.is_empty() { return }
+
+  var names = List<Text>(), line = ""
+  for climber in awaited {
+    names.push(app.climber_name(climber))
+    named = "Waiting for {names.join(", ")}"
+    others = awaited.size - names.size
+    longer = if others > 0 { "{named} and {others} more" } else { named }
+    if line.is_empty() or tui.display_width(longer) <= columns { line = longer }
+    if tui.display_width(named) > columns { break }
+  }
+
+  ui.label(line, Style { color: :yellow, bold: true }, align: :center)
+}
+
 // Tells each climber whose turn has just been cut short when they'll get a new one, unless they're
 // away or withdrawn. If there isn't a row for each, one line calls them all down, and their new
 // turns are shown a page at a time.
