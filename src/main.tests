@@ -5,7 +5,7 @@ import server/scenarios {
   HostProcess, becomes_true, power_loss, read_file, set_disk_fault, wait, remove_file, run_command,
   start_command, write_file,
 }
-import ./samples { round_json, slab_json }
+import ./samples { five_json, round_json, slab_json }
 
 fn screen(display: HostProcess) -> Text {
   var pane = tui.Pane.new(80, 24, 0)
@@ -129,6 +129,59 @@ test "a slow disk holds a suspension back until it's saved, and a full one doesn
   })
 }
 
+fn words_on(display: HostProcess) -> Text { screen(display).words().list().join(" ") }
+
+test "who is away or withdrawn survives a kill that comes as soon as it's shown" with scenarios {
+  at_the_gym(() => {
+    write_file("comp/round.json", five_json())
+    first = start_display()
+    first.type_text("c\x1b[Bxy\x1b[Bxy\x1b ")
+    wait(30s)
+    first.type_text("c\r\x1b")
+    wait(10s)
+    first.type_text("1")
+    while not words_on(first).contains("1-3 away") { wait(1ms) }
+    if each(false, true) { power_loss() } else { first.signal(:kill) }
+    wait(1s)
+
+    second = start_display()
+    for words in [
+      "Slab SUSPENDED",
+      "11 Ana · · 0 0 0 0 1-3 away",
+      "12 Bo · · 0 0 0 0 1-4 withdrawn",
+      "13 Cy · · 0 0 0 0 1-4 withdrawn",
+    ] {
+      expect words_on(second).contains(words)
+    }
+
+    second.type_text(" ")
+    wait(10s)
+    second.type_text("1y")
+    wait(10s)
+    second.type_text("c\r")
+    wait(100s)
+    expect words_on(second).contains("Rotation 3 of 7") and shows(second, "1 Slab      11 Ana")
+    wait(140s)
+    expect words_on(second).contains("Rotation 5 of 7") and shows(second, "2 Roof      11 Ana")
+  })
+}
+
+test "a slow disk holds a climber's mark back until it's saved" with scenarios {
+  at_the_gym(() => {
+    (earlier, keys, row) =
+      each(("", "\r", "11 Ana away"), ("\r", "\r", "11 Ana │"), ("x", "y", "11 Ana withdrawn"))
+    display = start_display()
+    display.type_text("c{earlier}")
+    wait(1s)
+    set_disk_fault(:slow(200ms))
+    display.type_text(keys)
+    wait(100ms)
+    expect not words_on(display).contains("> {row}")
+    expect becomes_true(2s, () => words_on(display).contains("> {row}"))
+    set_disk_fault(:ok)
+  })
+}
+
 table Action | keys: Str {
   space      | " "
   slab       | "1"
@@ -142,7 +195,7 @@ type Actions = List<(Delay, Action)> where it.size <= 8
 
 // Which climbs are suspended, and whether anyone has been told to come down.
 fn alerts(display: HostProcess) -> List<Bool> {
-  words = screen(display).words().list().join(" ")
+  words = words_on(display)
   ["Slab SUSPENDED", "Roof SUSPENDED", "come down"].map(alert => words.contains(alert))
 }
 
@@ -220,7 +273,7 @@ fn waits_for_bo(display: HostProcess) -> Bool {
     return false
   }
 
-  words = screen(display).words().list().join(" ")
+  words = words_on(display)
   words.contains("1 11 Ana Z1 0 1 0 1 1-2")
     and words.contains("2 12 Bo x1? 0 0 0 0 1-2")
     and not words.contains("secure")

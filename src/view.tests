@@ -535,7 +535,7 @@ test "the widest standings still show each bib" {
 
 type Key = space | slab | roof | yes | no
 type Entry = Int where 0 <= it < 3
-type Step = wait(u8) | press(Key) | mend(Bool) | judge(Entry, Bool, Verdict)
+type Step = wait(u8) | press(Key) | mend(Bool) | judge(Entry, Bool, Verdict) | mark(Entry, Bool)
 type Steps = List<Step> where it.size <= 30
 
 table Verdict | marks: Str {
@@ -615,6 +615,24 @@ fn expect_standings(screen: Str, app: App, file: Str) {
   }
 }
 
+// Marks a climber from the list, and expects that it harms nobody.
+fn Display.mark(edit self, climber: Size, is_withdrawal: Bool) {
+  before = copy @app
+  @press("c" + down.repeat(climber) + if is_withdrawal { "xy" } else { enter })
+  @press(escape)
+
+  for at, turn in before.round.schedule.turns {
+    if turn.climber != climber { expect @app.round.schedule.turns[at] == turn }
+  }
+
+  for who, shown in before.board.standings {
+    standing = @app.board.standings[who]
+    expect standing.place == shown.place and standing.best >= shown.best
+    expect standing.worst <= shown.worst
+      and (@app.calls_secure(who) or not before.calls_secure(who))
+  }
+}
+
 test "whatever is pressed and judged, the screen shows the schedule and the board" (steps: Steps) {
   var display = Display.new(), operator = Operator {}, file = "", running_ms = 0
   display.press(" ")
@@ -631,6 +649,10 @@ test "whatever is pressed and judged, the screen shows the schedule and the boar
       :judge(climber, is_roof, verdict) => {
         file.add("{11 + climber} {1 + Int(is_roof)} {verdict.marks}\n")
         display.app.read_judges(file)
+      }
+      :mark(climber, is_withdrawal) => {
+        display.mark(climber, is_withdrawal)
+        operator.press(:no)  // Escape, which closed the list
       }
     }
 

@@ -69,6 +69,18 @@ fn main() {
   terminal.add("1".bytes)
   await_words(terminal, edit screen, "1 Climber: come down")
 
+  // The others are all marked away. Then the last is back, and the one before is withdrawn.
+  terminal.add("c".bytes)
+  for bib in 1..=entrants {
+    terminal.add("\x1b[B\r".bytes)
+    if bib % 111 == 0 {
+      await_words(terminal, edit screen, "> {bib + 1} Climber away")
+    }
+  }
+
+  terminal.add("\x1b[Axy".bytes)
+  await_words(terminal, edit screen, "> 999 Climber withdrawn │ │ 1000 Climber │")
+
   // The program can't end while its output is waiting to be read.
   terminal.add("q".bytes)
   while tasks.limit_waits(30s, () => terminal.next()) is not none {}
