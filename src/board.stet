@@ -1,5 +1,5 @@
 // The scoreboard, which is where the judges' cards meet the schedule.
-import ./card { Card, can_become, can_grow_into }
+import ./card { Card, can_become, can_grow_into, has_same_holds }
 import ./schedule { Schedule, Turn }
 import ./score { Order }
 import ./standings { Standing }
@@ -140,9 +140,22 @@ fn with_unfinished_cards_open(judged: [List<Card>], schedule: Schedule) -> List<
 
   cut_short = schedule.turns.filter(turn => turn.status is :cut_short)
   var cards = copy judged
-  for turn in schedule.turns {
+  proof every_turn_needs_a_done(schedule)
+  for at, turn in schedule.turns {
     invariant every climber, own in judged {
-      every climb, card in own { is_kept(card, cards[climber][climb]) }
+      every climb, card in own {
+        is_seen = schedule.turns[..at].any(
+          seen => seen.climber == climber and seen.climb == climb and seen.status is not :cut_short
+        )
+        is_kept(card, cards[climber][climb])
+          and cards[climber][climb].is_done
+            == if is_seen {
+              (card.is_done or card.is_blank())
+                and not has_more_to_write(card, climber, climb, schedule)
+            } else {
+              card.is_done
+            }
+      }
     }
 
     if turn.status is :cut_short { continue }
@@ -154,34 +167,50 @@ fn with_unfinished_cards_open(judged: [List<Card>], schedule: Schedule) -> List<
     }
   }
 
-  proof every_turn_needs_a_done(schedule)
   cards
 }
 
-// A card's turns are its one whole turn, and those that were cut short.
+// A card's turns are those that were cut short, and one more, which says whether any is left.
 proof fn every_turn_needs_a_done(schedule: Schedule) {
   spec cut_short = schedule.turns.filter(turn => turn.status is :cut_short)
-  claim every climber in 0..schedule.climbers {
-    every climb in 0..schedule.climbs {
-      schedule.turn_count(climber, climb)
-        == 1 + cut_short.count(turn => turn.climber == climber and turn.climb == climb)
+  claim every turn in schedule.turns {
+    if turn.status is not :cut_short {
+      earlier =
+        cut_short.count(other => other.climber == turn.climber and other.climb == turn.climb)
+      schedule.turn_count(turn.climber, turn.climb) == Int(turn.status is not :forfeited) + earlier
+        and schedule.was_cut_short(turn.climber, turn.climb) == (earlier > 0)
+        and schedule.has_turn_left(turn.climber, turn.climb) == schedule.is_pending(turn)
     }
   } by {
-    turns_are_whole_or_cut_short(schedule.turns, climber, climb)
+    turns_are_whole_or_cut_short(
+      schedule.turns,
+      turn.climber,
+      turn.climb,
+      turn.status is :forfeited,
+    )
   }
 }
 
-proof fn turns_are_whole_or_cut_short(turns: [Turn], climber: Int, climb: Int) {
-  claim turns.count(turn => turn.climber == climber and turn.climb == climb)
-    == turns.count(
-      turn => turn.climber == climber and turn.climb == climb and turn.status is not :cut_short
-    )
+proof fn turns_are_whole_or_cut_short(turns: [Turn], climber: Int, climb: Int, is_forfeited: Bool) {
+  require every turn in turns {
+    if turn.climber == climber and turn.climb == climb and turn.status is not :cut_short {
+      (turn.status is :forfeited) == is_forfeited
+    }
+  }
+
+  spec whole = turns.count(
+    turn => turn.climber == climber and turn.climb == climb and turn.status is not :cut_short
+  )
+  claim turns.count(
+    turn => turn.climber == climber and turn.climb == climb and turn.status is not :forfeited
+  )
+    == (if is_forfeited { 0 } else { whole })
       + turns
         .filter(turn => turn.status is :cut_short)
         .count(turn => turn.climber == climber and turn.climb == climb)
 
   if turns.size > 0 {
-    turns_are_whole_or_cut_short(turns[..turns.size - 1], climber, climb)
+    turns_are_whole_or_cut_short(turns[..turns.size - 1], climber, climb, is_forfeited)
   }
 }
 
@@ -201,15 +230,21 @@ spec fn has_more_to_write(card: Card, climber: Int, climb: Int, schedule: Schedu
 }
 
 // Whether the judges' cards can end like this with no correction. They may add to any card that's
-// open, and to one that's marked `done` if there's more to write.
+// open, and to one that's marked `done` if there's more to write. A blank card with no turn gains
+// nothing.
 pub spec fn can_end_as(judged: [List<Card>], ending: [List<Card>], schedule: Schedule) -> Bool {
   covers_everyone(judged, schedule)
     and covers_everyone(ending, schedule)
     and every climber, own in judged {
       every climb, card in own {
-        can_become(card, ending[climber][climb])
-          or (has_more_to_write(card, climber, climb, schedule)
-            and can_grow_into(card, ending[climber][climb]))
+        later = ending[climber][climb]
+        if has_more_to_write(card, climber, climb, schedule) {
+          can_become(card, later) or can_grow_into(card, later)
+        } else if card.is_blank() {
+          has_same_holds(card, later)
+        } else {
+          can_become(card, later)
+        }
       }
     }
 }

@@ -41,6 +41,10 @@ pub spec fn can_grow_into(card: Card, later: Card) -> Bool {
     and can_reach(card.top, later.top, card.attempts)
 }
 
+pub spec fn has_same_holds(card: Card, later: Card) -> Bool {
+  later.zone == card.zone and later.top == card.top
+}
+
 spec fn can_reach(reached: Size?, later: Size?, attempts: Int) -> Bool {
   if reached is not none { return later == reached }
   if later is some(attempt) { attempt >= 1 and attempt >= attempts } else { true }

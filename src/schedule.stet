@@ -63,6 +63,14 @@ pub type Schedule {
     (turn.is_scheduled() and turn.rotation < @rotation + Int(@is_climbing))
       or turn.status == @attendance[turn.climber].status
   }
+  // What's owed is due after the turn that's running, so if that's cut short, it's owed first.
+  claim every a in @turns {
+    every b in @turns {
+      if a.climber == b.climber and a.status is :booked and b.status is :owed {
+        a.rotation < b.rotation
+      }
+    }
+  }
   // The round isn't over while anyone has a turn or is owed one.
   claim every turn in @turns {
     if @has_ended {
@@ -175,13 +183,71 @@ fn next_free_turn(missed: Turn, booked: [Turn], spacing: Size) -> Turn {
   turn
 }
 
+// Whether the owed turn `before[i]` can go in this rotation. That can't be before `from`, or before
+// it was due. The climb has to be free, and the climber rested after each turn that they've begun,
+// and after each that was due sooner and has been placed in `after`.
+spec fn can_resume(
+  i: Int,
+  rotation: Int,
+  before: [Turn],
+  after: [Turn],
+  from: Int,
+  spacing: Int,
+) -> Bool {
+  owed = before.get(i) else return false
+  before.size == after.size
+    and rotation >= from
+    and rotation >= owed.rotation
+    and every j, other in before {
+      if other.status is :booked | :cut_short {
+        (other.climb != owed.climb or other.rotation != rotation)
+          and (other.climber != owed.climber or other.rotation + spacing <= rotation)
+      } else if other.climber == owed.climber and (other.rotation, j) < (owed.rotation, i) {
+        after[j].rotation + spacing <= rotation
+      } else {
+        true
+      }
+    }
+}
+
+// Whether `after[i]` books the owed turn `before[i]` in the first rotation that it can go in.
+spec fn is_first_chance_back(
+  i: Int,
+  before: [Turn],
+  after: [Turn],
+  from: Int,
+  spacing: Int,
+) -> Bool {
+  owed = before.get(i) else return false
+  turn = after.get(i) else return false
+  (turn.climber, turn.climb, turn.status) == (owed.climber, owed.climb, :booked)
+    and can_resume(i, turn.rotation, before, after, from, spacing)
+    and every sooner in 0..turn.rotation { not can_resume(i, sooner, before, after, from, spacing) }
+}
+
 // Returns the first turn for this climber on this climb that's no earlier than `from` or than it
 // was due, that has the climb to itself, and that comes a whole rest after all of their others.
 fn resumed_turn(owed: Turn, from: Size, turns: [Turn], spacing: Size) -> Turn {
+  claim result == Turn { ..owed, rotation: result.rotation, status: :booked }
+  claim result.rotation >= from and result.rotation >= owed.rotation
+  claim is_clear(owed, result.rotation, turns, spacing)
+  claim every sooner in max(from, owed.rotation)..result.rotation {
+    not is_clear(owed, sooner, turns, spacing)
+  }
+
   related = turns.filter(other => other.climb == owed.climb or other.climber == owed.climber)
   var turn = Turn { ..owed, rotation: max(owed.rotation, from), status: :booked }
   while related.any(other => holds_back(other, turn, spacing)) { turn.rotation += 1 }
   turn
+}
+
+spec fn is_clear(owed: Turn, rotation: Int, turns: [Turn], spacing: Int) -> Bool {
+  every other in turns {
+    if other.status is :booked | :cut_short {
+      (other.climb != owed.climb or other.rotation != rotation)
+        and (other.climber != owed.climber or other.rotation + spacing <= rotation)
+    }
+  }
 }
 
 fn holds_back(other: Turn, turn: Turn, spacing: Size) -> Bool {
@@ -232,7 +298,8 @@ pub spec fn Schedule.has_same_ended_turns(self, other: Schedule) -> Bool {
     every climb in 0..@climbs {
       @has_turn_left(climber, climb) == other.has_turn_left(climber, climb)
         and (@has_turn_left(climber, climb)
-          or @turn_count(climber, climb) == other.turn_count(climber, climb))
+          or (@turn_count(climber, climb) == other.turn_count(climber, climb)
+            and @was_cut_short(climber, climb) == other.was_cut_short(climber, climb)))
     }
   }
 }
@@ -357,11 +424,32 @@ pub fn Schedule.is_still_in(self, climber: Size) -> Bool {
 pub fn Schedule.mark(edit self, climber: Size, attendance: Attendance) {
   require @is_still_in(climber)
 
+  claim identical(self, Schedule { ..old self, turns: @turns, attendance: @attendance })
+  claim every who, marked in @attendance {
+    marked == if who == climber { attendance } else { (old @attendance)[who] }
+  }
+
+  // Nobody else's turn changes, and nor does one that has begun.
+  claim @turns.size == (old @turns).size
+  claim every i, turn in old @turns {
+    if turn.climber != climber or (turn.is_scheduled() and turn.rotation < @next_start()) {
+      @turns[i] == turn
+    } else if attendance is :present and turn.status is :owed {
+      is_first_chance_back(i, old @turns, @turns, @next_start(), @spacing)
+    } else {
+      @turns[i] == Turn { ..turn, status: attendance.status }
+    }
+  }
+
   if attendance is :present { @bring_back(climber) } else { @set_aside(climber, attendance) }
 }
 
 // Takes the climber's turns that haven't begun off the schedule.
 fn Schedule.set_aside(edit self, climber: Size, attendance: Attendance) {
+  proved require attendance is not :present,
+    climber < @climbers,
+    @attendance[climber] is not :withdrawn
+
   from = @next_start()
   for edit turn in @turns {
     if turn.climber == climber and is_left(turn, from) { turn.status = attendance.status }
@@ -372,16 +460,48 @@ fn Schedule.set_aside(edit self, climber: Size, attendance: Attendance) {
 
 // Places the turns that the climber is owed, in the order that they were due.
 fn Schedule.bring_back(edit self, climber: Size) {
+  proved require climber < @climbers, @attendance[climber] is not :withdrawn
+
+  claim is_resuming(climber, old @turns, @turns, @next_start(), @spacing)
+  claim every turn in @turns { turn.climber != climber or turn.status is not :owed }
+
   from = @next_start()
   while first_owed(@turns, climber) is some(i) {
+    invariant is_resuming(climber, old @turns, @turns, from, @spacing)
+
     @turns[i] = resumed_turn(@turns[i], from, @turns, @spacing)
   }
 
   @attendance[climber] = :present
 }
 
+// Whether `after` is `before` with some of the climber's owed turns placed, from the first due.
+spec fn is_resuming(climber: Int, before: [Turn], after: [Turn], from: Int, spacing: Int) -> Bool {
+  before.size == after.size and every i, turn in before {
+    after[i] == turn
+      or (turn.climber == climber
+        and turn.status is :owed
+        and is_first_chance_back(i, before, after, from, spacing)
+        and every j, other in after {
+          if other.climber == climber and other.status is :owed {
+            (turn.rotation, i) < (other.rotation, j)
+          }
+        })
+  }
+}
+
 // Finds the turn that was due first, of those that the climber is owed.
 fn first_owed(turns: [Turn], climber: Size) -> Size? {
+  claim if result is some(i) {
+    i < turns.size and turns[i].climber == climber and turns[i].status is :owed
+  }
+
+  claim every j, turn in turns {
+    if turn.climber == climber and turn.status is :owed {
+      result is some(i) and (turns[i].rotation, i) <= (turn.rotation, j)
+    }
+  }
+
   var first: Size? = none
   for i, turn in turns {
     if turn.climber != climber or turn.status is not :owed { continue }

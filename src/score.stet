@@ -1,6 +1,6 @@
 // A climber's record, and how the gym's scoring order compares two of them.
 import json { Json }
-import ./card { Card, can_become }
+import ./card { Card, can_become, has_same_holds }
 
 // More tops and zones are better, and so are fewer attempts to reach them.
 pub table Criterion | heading: Str {
@@ -75,7 +75,9 @@ spec fn exact_merit(cards: [Card], order: [Criterion], position: Int) -> Int {
 }
 
 pub spec fn can_all_become(cards: [Card], later: [Card]) -> Bool {
-  later.size == cards.size and every i in 0..cards.size { can_become(cards[i], later[i]) }
+  later.size == cards.size and every i in 0..cards.size {
+    can_become(cards[i], later[i]) or has_same_holds(cards[i], later[i])
+  }
 }
 
 pub fn best_score(cards: [Card], order: Order) -> Score {
