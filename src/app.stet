@@ -57,6 +57,19 @@ pub type App {
       if (old @round.schedule.suspended).has(climb) { @round.schedule.suspended.has(climb) }
     }
   }
+  // Only these mark a climber, and only `ask_to_withdraw` puts the question about withdrawing one.
+  claim every method except [mark, mark_away_or_back, answer] {
+    @round.schedule.attendance == old @round.schedule.attendance
+  }
+  claim every method except [ask_to_withdraw] {
+    if @question is some(:withdraw(_)) { @question == old @question }
+  }
+  // A withdrawal is final.
+  claim every method {
+    every climber, attendance in old @round.schedule.attendance {
+      if attendance is :withdrawn { @round.schedule.attendance[climber] is :withdrawn }
+    }
+  }
 
 // The clock starts paused.
 pub fn App.new(take setup: Setup, take round: Round) -> App {
@@ -224,6 +237,12 @@ pub fn App.answer(edit self, is_confirmed: Bool, now: Duration) {
       == ((old @round.schedule.suspended).has(climb) and not is_reopened)
   }
 
+  claim if is_confirmed and old @question is some(:withdraw(climber)) {
+    @has_marked(old self, climber, :withdrawn)
+  } else {
+    @round.schedule.attendance == old @round.schedule.attendance
+  }
+
   @tick(now)
   if @question.take() is some(question) and is_confirmed {
     match question {
@@ -259,17 +278,52 @@ pub fn App.drop_withdrawal(edit self) {
 }
 
 pub fn App.mark_away_or_back(edit self, now: Duration) {
+  claim @has_caught_up(old self, now) and @is_running() == (old self).is_running()
+  claim if old @chosen is some(climber) {
+    was_away = (old @round.schedule.attendance).get(climber) == Attendance.away
+    @has_marked(old self, climber, if was_away { :present } else { :away })
+  } else {
+    @round.schedule.attendance == old @round.schedule.attendance
+  }
+
   @tick(now)
   climber = @chosen else return
   @mark(climber, if @round.schedule.attendance[climber] is :away { :present } else { :away })
 }
 
-// This does nothing to someone who has finished or withdrawn.
+// Nobody else is marked, and this climber is, unless they've finished or withdrawn.
+spec fn App.has_marked(self, before: App, climber: Size, attendance: Attendance) -> Bool {
+  @round.schedule.attendance.size == before.round.schedule.attendance.size
+    and every who, was in before.round.schedule.attendance {
+      marked = @round.schedule.attendance[who]
+      (who == climber and marked == attendance)
+        or (marked == was and (who != climber or not @round.schedule.is_still_in(who)))
+    }
+}
+
 fn App.mark(edit self, climber: Size, attendance: Attendance) {
+  claim @has_marked(old self, climber, attendance)
+  claim if not (old @round.schedule).is_still_in(climber) { identical(self, old self) }
+
+  // It moves nobody else's turn, widens no range and takes away no secure place.
+  claim every i, turn in old @round.schedule.turns {
+    turn.climber == climber or @round.schedule.turns[i] == turn
+  }
+
+  claim standings.is_narrower(@board.standings, old @board.standings)
+  claim every who in 0..@setup.entrants.size {
+    if (old self).calls_secure(who) { @calls_secure(who) }
+  }
+
+  spec before = self
   if @round.schedule.is_still_in(climber) {
     @round.mark(climber, attendance)
     @board = Board.new(@results.cards, @round.schedule, @setup.order)
   }
+
+  proof board.ranges_only_narrow(
+    before.board, @board, @results.cards, before.round.schedule, @round.schedule, @setup.order,
+  )
 }
 
 pub fn App.climber_name(self, climber: Size) -> Text {

@@ -270,6 +270,25 @@ pub proof fn late_marks_keep_the_bounds(
   standings.bounds_hold(board.standings, board.cards, ending, order, who)
 }
 
+// As long as no turn that had ended comes back, places stay as they are, and ranges only narrow.
+pub proof fn ranges_only_narrow(
+  board: Board,
+  later: Board,
+  judged: [List<Card>],
+  before: Schedule,
+  after: Schedule,
+  order: Order,
+) {
+  require board.is_for(judged, before, order), later.is_for(judged, after, order)
+  require after.keeps_ended_turns(before)
+
+  claim standings.is_narrower(later.standings, board.standings)
+
+  standings.closing_cards_narrows_ranges(
+    board.standings, board.cards, later.standings, later.cards, order,
+  )
+}
+
 // Turns can be moved or cut short without a new board, as long as none ends.
 pub proof fn outlasts_rescheduling(
   board: Board,

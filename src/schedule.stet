@@ -304,12 +304,28 @@ pub spec fn Schedule.has_same_ended_turns(self, other: Schedule) -> Bool {
   }
 }
 
+// Whether each card that has no turn left in `before` still has none, and has as many as it had.
+pub spec fn Schedule.keeps_ended_turns(self, before: Schedule) -> Bool {
+  @climbers == before.climbers and @climbs == before.climbs and every climber in 0..@climbers {
+    every climb in 0..@climbs {
+      before.has_turn_left(climber, climb)
+        or (not @has_turn_left(climber, climb)
+          and @turn_count(climber, climb) == before.turn_count(climber, climb))
+    }
+  }
+}
+
 // Ends the changeover. A turn that's due on a suspended climb is postponed.
 pub fn Schedule.start_climbing(edit self) {
   require not @is_climbing
 
   claim identical(self, Schedule { ..old self, turns: @turns, is_climbing: true })
   claim @has_same_ended_turns(old self)
+
+  // No turn begins for someone who's away or withdrawn.
+  claim every turn in @turns {
+    if @is_due(turn) { @attendance[turn.climber] is :present }
+  }
 
   // No other turn moves, and these only move later.
   claim @turns.size == (old @turns).size
@@ -361,6 +377,7 @@ pub fn Schedule.stop_climbing(edit self) {
 // one if they're away. Someone who's withdrawn gets nothing.
 pub fn Schedule.suspend(edit self, climb: Size) {
   claim identical(self, Schedule { ..old self, turns: @turns, suspended: @suspended })
+  claim @keeps_ended_turns(old self)
   claim if not @attendance.has(:withdrawn) { @has_same_ended_turns(old self) }
   claim every other: Size {
     @suspended.has(other) == (other == climb or (old @suspended).has(other))
@@ -416,6 +433,15 @@ pub fn Schedule.reopen(edit self, climb: Size) {
 
 // Whether the climber can still be marked, which they can't once they've finished or withdrawn.
 pub fn Schedule.is_still_in(self, climber: Size) -> Bool {
+  claim result
+    == (climber < @climbers
+      and @attendance[climber] is not :withdrawn
+      and any climb in 0..@climbs { @has_turn_left(climber, climb) })
+
+  prove every turn in @turns {
+    if @is_pending(turn) { @has_turn_left(turn.climber, turn.climb) }
+  }
+
   @turns.any(turn => turn.climber == climber and @is_pending(turn))
     and @attendance[climber] is not :withdrawn
 }
@@ -425,6 +451,7 @@ pub fn Schedule.mark(edit self, climber: Size, attendance: Attendance) {
   require @is_still_in(climber)
 
   claim identical(self, Schedule { ..old self, turns: @turns, attendance: @attendance })
+  claim @keeps_ended_turns(old self)
   claim every who, marked in @attendance {
     marked == if who == climber { attendance } else { (old @attendance)[who] }
   }

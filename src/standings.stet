@@ -106,6 +106,50 @@ pub proof fn bounds_hold(
   }
 }
 
+// Whether everyone has the place that they had, and a range that's within their old one.
+pub spec fn is_narrower(later: [Standing], ranked: [Standing]) -> Bool {
+  later.size == ranked.size and every climber, was in ranked {
+    now = later[climber]
+    now.place == was.place and was.best <= now.best <= now.place <= now.worst <= was.worst
+  }
+}
+
+// Whether the marks are the same, and no card that was closed has been opened.
+spec fn only_closes(cards: [Card], later: [Card]) -> Bool {
+  later.size == cards.size and every i, card in cards {
+    (later[i].attempts, later[i].zone, later[i].top) == (card.attempts, card.zone, card.top)
+      and (later[i].is_closed() or not card.is_closed())
+  }
+}
+
+pub proof fn closing_cards_narrows_ranges(
+  ranked: [Standing],
+  cards: [List<Card>],
+  later_ranked: [Standing],
+  later: [List<Card>],
+  order: Order,
+) {
+  require is_ranking(ranked, cards, order), is_ranking(later_ranked, later, order)
+  require later.size == cards.size, every i in 0..cards.size { only_closes(cards[i], later[i]) }
+
+  claim is_narrower(later_ranked, ranked)
+
+  prove every i in 0..cards.size {
+    exact_score(cards[i], order) == exact_score(later[i], order)
+      and exact_score(later[i], order)
+        <= exact_best_score(later[i], order)
+        <= exact_best_score(cards[i], order)
+  } by {
+    score.score_stays_in_bounds(cards[i], later[i], order)
+    score.score_stays_in_bounds(later[i], cards[i], order)
+    score.score_stays_in_bounds(cards[i], later[i].map(card => card.finished_perfectly()), order)
+  }
+
+  prove every i in 0..cards.size {
+    best_place_in(cards, order, i) <= best_place_in(later, order, i)
+  }
+}
+
 // The cards at the end, if the chosen climbers finish perfectly and the others gain nothing.
 pub spec fn with_perfect_finishes(cards: [List<Card>], is_chosen: fn(Int) -> Bool) -> [List<Card>] {
   range_list(0, cards.size).map(who => if is_chosen(who) {
