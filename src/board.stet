@@ -181,36 +181,6 @@ proof fn every_turn_needs_a_done(schedule: Schedule) {
         and schedule.was_cut_short(turn.climber, turn.climb) == (earlier > 0)
         and schedule.has_turn_left(turn.climber, turn.climb) == schedule.is_pending(turn)
     }
-  } by {
-    turns_are_whole_or_cut_short(
-      schedule.turns,
-      turn.climber,
-      turn.climb,
-      turn.status is :forfeited,
-    )
-  }
-}
-
-proof fn turns_are_whole_or_cut_short(turns: [Turn], climber: Int, climb: Int, is_forfeited: Bool) {
-  require every turn in turns {
-    if turn.climber == climber and turn.climb == climb and turn.status is not :cut_short {
-      (turn.status is :forfeited) == is_forfeited
-    }
-  }
-
-  spec whole = turns.count(
-    turn => turn.climber == climber and turn.climb == climb and turn.status is not :cut_short
-  )
-  claim turns.count(
-    turn => turn.climber == climber and turn.climb == climb and turn.status is not :forfeited
-  )
-    == (if is_forfeited { 0 } else { whole })
-      + turns
-        .filter(turn => turn.status is :cut_short)
-        .count(turn => turn.climber == climber and turn.climb == climb)
-
-  if turns.size > 0 {
-    turns_are_whole_or_cut_short(turns[..turns.size - 1], climber, climb, is_forfeited)
   }
 }
 
