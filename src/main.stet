@@ -103,8 +103,7 @@ fn run(folder: Path) -> ui.Ending {
       if ui.every("judges", judges_interval) { follow_judges(folder, edit draft.app) }
       view.show(edit draft.app)
 
-      // Each change to a climb or a climber is saved before it's shown, so that a crash can't undo
-      // it.
+      // Each change to a climb or a climber is saved before it's shown, so no crash can undo it.
       has_new_change = ui.has_changed("changes", "{draft.app.round.changes.size}")
       if ui.every("save", save_interval) or has_new_change { autosave(folder, edit draft) }
     })

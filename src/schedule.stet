@@ -241,6 +241,7 @@ fn resumed_turn(owed: Turn, from: Size, turns: [Turn], spacing: Size) -> Turn {
   turn
 }
 
+// Whether the climb is free in this rotation, and it's a whole rest after all the climber's turns.
 spec fn is_clear(owed: Turn, rotation: Int, turns: [Turn], spacing: Int) -> Bool {
   every other in turns {
     if other.status is :booked | :cut_short {
