@@ -1,14 +1,17 @@
 # Notes
 
 ## Open questions
-- **Should the key that drops the question about withdrawing also do its usual job?** Today it does,
-  except for `x` and Enter, which may have been meant as a yes. So Escape closes the list as well.
-- **When is a turn due, if its climber goes away a second time?** Today it's the rotation that it was
-  last given, and not the one that was first planned, so going away again never brings it forward.
+- **May a skip shorten a rest?** The ticket has `s` skip any empty rotation, but someone may be
+  resting through it, and rule 2 gives them their whole rest. Today the rule wins: `s` is refused, and
+  names the climber, for just as long as it would leave them less than the rest in round.json before
+  a turn that they have booked.
+- **Should a pause count toward that rest?** Today it doesn't, as it doesn't toward any other. So a
+  skip that's refused for a rest stays refused until the clock has run on.
 
 ## What must always hold
 1. No climb has two people on it, and nobody is called to two climbs at once.
-2. Everyone gets their whole rest between turns, however turns are moved and people come and go.
+2. Everyone gets their whole rest between turns, however turns are moved, people come and go, and
+   rotations are skipped. Time that's skipped isn't rest.
 3. Nobody is sent up a suspended climb.
 4. Nobody loses a turn to a loose hold or by being away: everyone who isn't withdrawn gets one whole
    turn on every climb.
@@ -20,14 +23,26 @@
 9. Marking someone away, back or withdrawn never moves anyone else's turn, takes away a secure place
    or puts anyone outside the range shown.
 10. No turn begins for someone who's away or withdrawn.
+11. A skip never takes a turn from anyone, or cuts one short.
+12. Only `s` makes the clock jump, and never past the start of the next rotation.
 
 ## Other rules
 - A round has at most 9 climbs, one for each digit key, and each of its times is at most a day.
 - A rest is rounded up to whole rotations, and changeovers count toward it. After a turn that's cut
-  short, it counts from when that turn would have ended.
-- The clock can't be skipped forward, since that would shorten a rest. So if the program freezes, as
-  when the disk hangs, only two seconds of that count, and the clock then runs on by itself.
-  The screen and the keys wait for the disk too.
+  short, it counts from when that turn would have ended, or from the skip if that ends its rotation.
+- Someone who's away never holds up a skip. If they're back before they've had their rest, their
+  turns are placed late enough for it.
+- A turn on a suspended climb can hold up a skip for its climber's rest, since the climb may reopen.
+- With no changeover, the turn after a skip begins once the clock runs, as the round's first does.
+- The reason for not skipping takes the title's place. It names one climber, on the lowest-numbered
+  climb if several are on the wall or called. Its five seconds run in a pause too, and start again at
+  each refusal. A skip clears it.
+- If the program freezes, as when the disk hangs, only two seconds of that count, and the clock then
+  runs on by itself. The screen and the keys wait for the disk too.
+- The key that drops the question about withdrawing also does its usual job, except for `x` and Enter,
+  which may have been meant as a yes. So Escape closes the list as well.
+- If a climber goes away a second time, a turn is due in the rotation that it was last given, so going
+  away again never brings it forward.
 - Escape answers no to the question about reopening. Alt with a key is read as Escape and that key.
 - `x` in the list drops the question about reopening even if the chosen climber can't be withdrawn,
   so that the `y` after it can't reopen a climb.
