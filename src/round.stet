@@ -9,6 +9,7 @@ pub type Event =
   | suspend(climb: Size)
   | reopen(climb: Size)
   | mark(climber: Size, attendance: Attendance)
+  | skip
 
 // What the operator did to the schedule, and when.
 pub data Change { at_ms: Size, event: Event }
@@ -27,6 +28,9 @@ pub Change is Json {
 data ChangeV1 { at_ms: Size, climb: Size, is_suspended: Bool }
 
 pub ChangeV1 is Json
+
+// Why a rotation can't be skipped.
+pub type Refusal = climbing(climber: Size, climb: Size) | called(climber: Size, climb: Size)
 
 pub type Round {
   pub readonly timing: Timing,
@@ -168,6 +172,29 @@ pub fn Round.mark(edit self, climber: Size, attendance: Attendance) {
 
   @schedule.mark(climber, attendance)
   @changes.push(Change { at_ms: @elapsed_ms, event: :mark(climber, attendance) })
+}
+
+// Why what's left of this rotation can't be skipped, or none if it can.
+pub fn Round.skip_refusal(self) -> Refusal? {
+  for climb in 0..@schedule.climbs {
+    if @schedule.suspended.has(climb) { continue }
+    climber = @schedule.climber_on(climb, @schedule.rotation) else continue
+    return if @schedule.is_climbing { :climbing(climber, climb) } else { :called(climber, climb) }
+  }
+
+  none
+}
+
+pub fn Round.can_skip(self) -> Bool { not @schedule.is_finished() and @skip_refusal() is none }
+
+// Ends this rotation at once. Even with no changeover, the next turn waits for the clock to run.
+pub fn Round.skip(edit self) {
+  require @can_skip()
+
+  @changes.push(Change { at_ms: @elapsed_ms, event: :skip })
+  @elapsed_ms = 1000 * @timing.turn_end(@schedule.rotation)
+  if not @schedule.is_climbing { @schedule.start_climbing() }
+  @schedule.stop_climbing()
 }
 
 // From the end of any turn to the start of the same climber's next, the whole rest passes.

@@ -53,6 +53,7 @@ pub fn Saved.restore(self, setup: Setup) -> Round {
       :reopen(climb) if climb < setup.climbs.size => round.reopen(climb)
       :mark(climber, attendance) if round.schedule.is_still_in(climber) =>
         round.mark(climber, attendance)
+      :skip if round.can_skip() => round.skip()
       else => fail Mismatch.impossible
     }
   }

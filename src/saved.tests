@@ -1,7 +1,13 @@
 import ./samples { round_json }
 import ./schedule { Attendance }
 
-type Step = wait_seconds(u8) | wait_ms(u8) | suspend(Bool) | reopen(Bool) | mark(u8, Attendance)
+type Step =
+  | wait_seconds(u8)
+  | wait_ms(u8)
+  | suspend(Bool)
+  | reopen(Bool)
+  | mark(u8, Attendance)
+  | skip
 
 test "a restored round is the round that was saved" (steps: List<Step>) {
   sample = Setup { ..setup.parse(round_json), changeover_seconds: each(0, 10) }
@@ -15,6 +21,7 @@ test "a restored round is the round that was saved" (steps: List<Step>) {
       :mark(key, attendance) => if round.schedule.is_still_in(key % 3) {
         round.mark(key % 3, attendance)
       }
+      :skip => if round.can_skip() { round.skip() }
     }
   }
 
@@ -40,6 +47,20 @@ test "a round that was saved before climbers could be marked still opens" {
   expect json.decode_saved<Saved>(text).restore(sample) == round
 }
 
+test "a round that was saved before rotations could be skipped still opens" {
+  sample = setup.parse(round_json)
+  text = `{"plan":{"bibs":[11,12,13],"climbs":2,"turn_seconds":60,"changeover_seconds":10,`
+    + `"rest_seconds":60},"elapsed_ms":100000,"changes":[`
+    + `{"stet_version":2,"at_ms":0,"event":{"mark":[0,"away"]}},`
+    + `{"stet_version":2,"at_ms":0,"event":{"suspend":0}}]}`
+
+  var round = Round.new(sample)
+  round.mark(0, :away)
+  round.suspend(0)
+  round.advance(100_000)
+  expect json.decode_saved<Saved>(text).restore(sample) == round
+}
+
 test "a name can be corrected, but the plan can't be changed" {
   sample = setup.parse(round_json)
   saved = Saved.new(Round.new(sample), sample)
@@ -57,6 +78,8 @@ test "a history that can't have happened is refused" {
     Saved { ..start, changes: [Change { at_ms: 0, event: :suspend(2) }] },
     Saved { ..start, changes: [Change { at_ms: 0, event: :reopen(2) }] },
     Saved { ..start, changes: [Change { at_ms: 0, event: :mark(3, :away) }] },
+    Saved { ..start, elapsed_ms: 70_000, changes: [Change { at_ms: 0, event: :skip }] },
+    Saved { ..start, elapsed_ms: 420_000, changes: [Change { at_ms: 350_000, event: :skip }] },
     Saved {
       ..start,
       changes: [Attendance.withdrawn, Attendance.present].map(attendance => Change {
