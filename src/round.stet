@@ -1,8 +1,9 @@
-// The round in progress: a clock that drives the schedule. It counts only the time for which the
-// round has been running, so a pause can lengthen a rest but never shorten it.
+// The round in progress: a clock that drives the schedule. It stands still in a pause, which
+// can lengthen a rest but never shorten it. It only jumps when an empty rotation is skipped.
 import json { Json }
 import ./schedule { Attendance, Schedule }
 import ./setup { Setup }
+import ./skips { Skips }
 import ./timing { Timing }
 
 pub type Event =
@@ -30,13 +31,17 @@ data ChangeV1 { at_ms: Size, climb: Size, is_suspended: Bool }
 pub ChangeV1 is Json
 
 // Why a rotation can't be skipped.
-pub type Refusal = climbing(climber: Size, climb: Size) | called(climber: Size, climb: Size)
+pub type Refusal =
+  | climbing(climber: Size, climb: Size)
+  | called(climber: Size, climb: Size)
+  | resting(climber: Size)
 
 pub type Round {
   pub readonly timing: Timing,
   pub readonly schedule: Schedule,
   pub readonly elapsed_ms: Size = 0,
   pub readonly changes: List<Change> = [],
+  skips: Skips = Skips.new(),
 }
   claim @schedule.spacing == @timing.spacing()
   // The schedule is always in the phase that the clock says.
@@ -170,8 +175,20 @@ pub fn Round.mark(edit self, climber: Size, attendance: Attendance) {
 
   claim @schedule.attendance[climber] == attendance and @elapsed_ms == old @elapsed_ms
 
-  @schedule.mark(climber, attendance)
+  @schedule.mark(climber, attendance, earliest: @first_rested_rotation(climber))
   @changes.push(Change { at_ms: @elapsed_ms, event: :mark(climber, attendance) })
+}
+
+// The first rotation whose turn hasn't begun, and by which the climber has rested from those that
+// have. After a skip, that can be later than the schedule's spacing says.
+fn Round.first_rested_rotation(self, climber: Size) -> Size {
+  var rotation = @schedule.next_start()
+  begun = @schedule.turns.filter(
+    turn => turn.climber == climber and turn.is_scheduled() and turn.rotation < rotation
+  )
+
+  while begun.any(turn => not @skips.leave_rest(@timing, turn.rotation, rotation)) { rotation += 1 }
+  rotation
 }
 
 // Why what's left of this rotation can't be skipped, or none if it can.
@@ -182,7 +199,34 @@ pub fn Round.skip_refusal(self) -> Refusal? {
     return if @schedule.is_climbing { :climbing(climber, climb) } else { :called(climber, climb) }
   }
 
+  :resting(try @rest_cut_by_skip())
+}
+
+// Finds someone whom a skip would leave without their whole rest before a turn that's booked.
+fn Round.rest_cut_by_skip(self) -> Size? {
+  skips = @skips_with_this_rotation()
+  for last in @schedule.turns {
+    if not last.is_scheduled() or last.rotation >= @schedule.rotation { continue }
+    if skips.leave_rest(@timing, last.rotation, @schedule.rotation + 1) { continue }
+    is_cut = @schedule.turns.any(
+      next => next.climber == last.climber
+        and next.status is :booked
+        and next.rotation > @schedule.rotation
+        and not skips.leave_rest(@timing, last.rotation, next.rotation)
+    )
+
+    if is_cut { return last.climber }
+  }
+
   none
+}
+
+fn Round.rotation_end_ms(self) -> Int { 1000 * @timing.turn_end(@schedule.rotation) }
+
+fn Round.skips_with_this_rotation(self) -> Skips {
+  var skips = copy @skips
+  skips.add(@schedule.rotation, @rotation_end_ms() - @elapsed_ms)
+  skips
 }
 
 pub fn Round.can_skip(self) -> Bool { not @schedule.is_finished() and @skip_refusal() is none }
@@ -191,8 +235,9 @@ pub fn Round.can_skip(self) -> Bool { not @schedule.is_finished() and @skip_refu
 pub fn Round.skip(edit self) {
   require @can_skip()
 
+  (skips, end_ms) = (@skips_with_this_rotation(), @rotation_end_ms())
   @changes.push(Change { at_ms: @elapsed_ms, event: :skip })
-  @elapsed_ms = 1000 * @timing.turn_end(@schedule.rotation)
+  (@skips, @elapsed_ms) = (skips, end_ms)
   if not @schedule.is_climbing { @schedule.start_climbing() }
   @schedule.stop_climbing()
 }

@@ -447,8 +447,9 @@ pub fn Schedule.is_still_in(self, climber: Size) -> Bool {
     and @attendance[climber] is not :withdrawn
 }
 
-// Marks a climber as away, back or withdrawn. A turn that's running goes on.
-pub fn Schedule.mark(edit self, climber: Size, attendance: Attendance) {
+// Marks a climber as away, back or withdrawn. A turn that's running goes on. Someone who's back
+// gets no owed turn before the rotation `earliest`.
+pub fn Schedule.mark(edit self, climber: Size, attendance: Attendance, earliest: Size = 0) {
   require @is_still_in(climber)
 
   claim identical(self, Schedule { ..old self, turns: @turns, attendance: @attendance })
@@ -463,13 +464,17 @@ pub fn Schedule.mark(edit self, climber: Size, attendance: Attendance) {
     if turn.climber != climber or (turn.is_scheduled() and turn.rotation < @next_start()) {
       @turns[i] == turn
     } else if attendance is :present and turn.status is :owed {
-      is_first_chance_back(i, old @turns, @turns, @next_start(), @spacing)
+      is_first_chance_back(i, old @turns, @turns, max(@next_start(), earliest), @spacing)
     } else {
       @turns[i] == Turn { ..turn, status: attendance.status }
     }
   }
 
-  if attendance is :present { @bring_back(climber) } else { @set_aside(climber, attendance) }
+  if attendance is :present {
+    @bring_back(climber, earliest)
+  } else {
+    @set_aside(climber, attendance)
+  }
 }
 
 // Takes the climber's turns that haven't begun off the schedule.
@@ -487,13 +492,13 @@ fn Schedule.set_aside(edit self, climber: Size, attendance: Attendance) {
 }
 
 // Places the turns that the climber is owed, in the order that they were due.
-fn Schedule.bring_back(edit self, climber: Size) {
+fn Schedule.bring_back(edit self, climber: Size, earliest: Size) {
   proved require climber < @climbers, @attendance[climber] is not :withdrawn
 
-  claim is_resuming(climber, old @turns, @turns, @next_start(), @spacing)
+  claim is_resuming(climber, old @turns, @turns, max(@next_start(), earliest), @spacing)
   claim every turn in @turns { turn.climber != climber or turn.status is not :owed }
 
-  from = @next_start()
+  from = max(@next_start(), earliest)
   while first_owed(@turns, climber) is some(i) {
     invariant is_resuming(climber, old @turns, @turns, from, @spacing)
 
