@@ -3,7 +3,7 @@
 import ./board { Board }
 import ./card { Card }
 import ./judges { Results }
-import ./round { Round }
+import ./round { Refusal, Round }
 import ./schedule { Attendance }
 import ./setup { Setup }
 import ./standings { Standing, place_in }
@@ -25,6 +25,8 @@ pub type App {
   pub readonly question: Question? = none,  // what the operator is being asked
   pub readonly chosen: Size? = none,  // who is chosen in the list of climbers, while that's open
   pub last_key_at: Duration = 0s,  // when a key was last pressed in that list
+  pub refusal: Refusal? = none,  // why a skip was just refused
+  pub refused_at: Duration = 0s,
   ticked_at: Duration? = none,  // when the clock last moved, or none while it's paused
 }
   // Ranking is too slow to repeat for every frame, so a new board is only made when the results
@@ -33,8 +35,9 @@ pub type App {
   claim @board.is_for(@results.cards, @round.schedule, @setup.order)
   // The rests that the round keeps are the ones that the gym asked for.
   claim @round.follows(@setup)
-  // The clock never goes back, or jumps over time that the climbers had no chance to see.
-  claim every method { 0 <= @round.elapsed_ms - old @round.elapsed_ms <= 2000 }
+  // The clock never goes back. Only a skip jumps over time that the climbers had no chance to see.
+  claim every method { @round.elapsed_ms >= old @round.elapsed_ms }
+  claim every method except [skip] { @round.elapsed_ms - old @round.elapsed_ms <= 2000 }
   // Only the judges' file changes a result, or clears the problem with reading it.
   claim every method except [read_judges] {
     @results == old @results and (old @read_problem is none or @read_problem is not none)
@@ -195,6 +198,22 @@ pub fn App.start_or_pause(edit self, now: Duration) {
 
   @tick(now)
   @ticked_at = if @is_running() { none } else { now }
+}
+
+// Skips what's left of an empty rotation, or else keeps the reason why not. A stopped clock stays
+// stopped.
+pub fn App.skip(edit self, now: Duration) {
+  @tick(now)
+  if @round.schedule.is_finished() { return }
+
+  @refusal = @round.skip_refusal()
+  if @refusal is not none {
+    @refused_at = now
+    return
+  }
+
+  @round.skip()
+  @board = Board.new(@results.cards, @round.schedule, @setup.order)
 }
 
 // A climb's key suspends it at once. Reopening takes a confirmation, so that a key that's pressed

@@ -11,7 +11,7 @@ const page_step = 10
 const frame_rows = 2
 const status_width = 9
 
-pub const help = "↑↓ PgUp PgDn choose   Enter away or back   x withdraw   Esc close"
+pub const help = "↑↓ PgUp PgDn choose   Enter away or back   x withdraw   s skip   Esc close"
 
 pub fn show(app: App, chosen: Size) {
   ui.with_size((_, rows) => {

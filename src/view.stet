@@ -5,11 +5,14 @@ import ./app { App, Question }
 import ./board { Unjudged }
 import ./names { climb_name }
 import ./roster_view
+import ./round { Refusal }
 import ./standings_view
 import ./wall_view
 
 // Nobody stands at a display, so it turns the pages of the standings by itself.
 const page_time = 8s
+
+const refusal_time = 5s
 
 // This leaves room, in 80 columns, to say how many `done` marks the first waiting card is missing.
 const waiting_climb_width = 20
@@ -18,7 +21,7 @@ const waiting_climb_width = 20
 pub fn show(edit app: App) {
   handle_events(edit app)
   ui.with_size((columns, rows) => {
-    ui.label(app.setup.title, Style { bold: true }, align: :center)
+    show_title(app, columns)
     wall_view.show(app, scale: if columns >= 130 and rows >= 36 { 2 } else { 1 })
     wall_view.show_awaited(app, columns)
     ui.with_size((_, rows_left) => {
@@ -34,6 +37,29 @@ pub fn show(edit app: App) {
     show_warnings(app)
     show_keys(app, columns)
   })
+}
+
+// A refusal takes the title's row, since the smallest screen may have none to spare.
+fn show_title(app: App, columns: Size) {
+  refusal = app.refusal else return ui.label(app.setup.title, Style { bold: true }, align: :center)
+  ui.label(
+    refusal_text(app, refusal, columns),
+    Style { color: :yellow, bold: true },
+    align: :center,
+  )
+}
+
+// Long names are shortened, so that they can't push the reason off the screen.
+fn refusal_text(app: App, refusal: Refusal, columns: Size) -> Text {
+  (climber, reason) = match refusal {
+    :climbing(who, climb) => (who, " is on {climb_name(app.setup, climb, columns / 3)}")
+    :called(who, climb) => (who, " is called to {climb_name(app.setup, climb, columns / 3)}")
+    :resting(who) => (who, " wouldn't get their whole rest")
+  }
+
+  opening = "Can't skip: "
+  room = max(columns - opening.size - tui.display_width(reason), 0)
+  "{opening}{tui.truncate(app.climber_name(climber), room)}{reason}"
 }
 
 fn show_warnings(app: App) {
@@ -74,7 +100,7 @@ fn show_keys(app: App, columns: Size) {
     ui.label(roster_view.help, Style { dim: true })
   } else {
     clock_action = if app.is_running() { "pause" } else { "start" }
-    help = "Space {clock_action}   1-{app.setup.climbs.size} suspend or reopen a climb   ↑↓ page   c climbers   q quit"
+    help = "Space {clock_action}  s skip  1-{app.setup.climbs.size} suspend or reopen a climb  ↑↓ page  c climbers  q quit"
     ui.label(help, Style { dim: true })
   }
 }
@@ -96,6 +122,11 @@ fn handle_events(edit app: App) {
   if ui.every("tick", 100ms) { app.tick(now) }
   roster_view.handle_events(edit app, now)
   if ui.is_pressed(:char(' ')) { app.start_or_pause(now) }
+  if ui.is_pressed(:char('s')) { app.skip(now) }
+  if app.refusal is not none and ui.after("refusal {app.refused_at.ms()}", refusal_time) {
+    app.refusal = none
+  }
+
   for climb in 0..app.setup.climbs.size {
     if ui.is_pressed(:char(Char("123456789"[climb]))) { app.press_climb_key(climb, now) }
   }
