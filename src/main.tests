@@ -182,12 +182,50 @@ test "a slow disk holds a climber's mark back until it's saved" with scenarios {
   })
 }
 
+test "a skip survives a kill that comes as soon as it's shown" with scenarios {
+  at_the_gym(() => {
+    write_file("comp/round.json", five_json())
+    first = start_display()
+    first.type_text("cxy\x1b")
+    wait(1s)
+    first.type_text("s")
+    while not words_on(first).contains("Rotation 2 of 7") { wait(1ms) }
+    if each(false, true) { power_loss() } else { first.signal(:kill) }
+    wait(1s)
+
+    second = start_display()
+    for words in ["PAUSED", "Rotation 2 of 7", "Go now", "1 Slab 12 Bo 13 Cy", "Slab in 0:10"] {
+      expect words_on(second).contains(words)
+    }
+
+    second.type_text(" ")
+    wait(9800ms)
+    expect words_on(second).contains("Go now")
+    wait(400ms)
+    expect words_on(second).contains("Climbing") and words_on(second).contains("1 Slab 12 Bo")
+  })
+}
+
+test "a slow disk holds a skip back until it's saved" with scenarios {
+  at_the_gym(() => {
+    display = start_display()
+    display.type_text("1")
+    wait(1s)
+    set_disk_fault(:slow(200ms))
+    display.type_text("s")
+    wait(100ms)
+    expect screen(display).contains("Rotation 1 of") and shows(display, "Rotation 2 of")
+    set_disk_fault(:ok)
+  })
+}
+
 table Action | keys: Str {
   space      | " "
   slab       | "1"
   roof       | "2"
   mend_slab  | "1y"
   mend_roof  | "2y"
+  skip       | "s"
 }
 
 type Delay = Int where 1 <= it <= 4000  // in milliseconds

@@ -533,7 +533,7 @@ test "the widest standings still show each bib" {
   expect display.shows("│ 1 2000 ") and display.shows(" 1-1000 ")
 }
 
-type Key = space | slab | roof | yes | no
+type Key = space | slab | roof | yes | no | skip
 type Entry = Int where 0 <= it < 3
 type Step = wait(u8) | press(Key) | mend(Bool) | judge(Entry, Bool, Verdict) | mark(Entry, Bool)
 type Steps = List<Step> where it.size <= 30
@@ -551,6 +551,7 @@ table key_text(key: Key) -> Str {
   :roof  => "2"
   :yes   => "y"
   :no    => "n"
+  :skip  => "s"
 }
 
 // What the operator believes, from the keys alone.
@@ -566,6 +567,7 @@ fn Operator.press(edit self, key: Key) {
     }
     :yes => if @asked.take() is some(climb) { _ = @suspended.swap_remove(climb) }
     :no => @asked = none
+    :skip => {}
   }
 }
 
@@ -634,7 +636,7 @@ fn Display.mark(edit self, climber: Size, is_withdrawal: Bool) {
 }
 
 test "whatever is pressed and judged, the screen shows the schedule and the board" (steps: Steps) {
-  var display = Display.new(), operator = Operator {}, file = "", running_ms = 0
+  var display = Display.new(), operator = Operator {}, file = "", clock_ms = 0
   display.press(" ")
   operator.press(:space)
   for step in steps {
@@ -642,7 +644,7 @@ test "whatever is pressed and judged, the screen shows the schedule and the boar
     match step {
       :wait(seconds) => {
         display.wait(Duration.from_seconds(seconds))
-        if operator.is_running { running_ms += 1000 * Int(seconds) }
+        if operator.is_running { clock_ms += 1000 * Int(seconds) }
       }
       :press(key) => keys = [key]
       :mend(is_roof) => keys = [if is_roof { :roof } else { :slab }, :yes]
@@ -657,6 +659,7 @@ test "whatever is pressed and judged, the screen shows the schedule and the boar
     }
 
     for key in keys {
+      if key is :skip and display.app.round.can_skip() { clock_ms += 70_000 - clock_ms % 70_000 }
       display.press(key_text(key))
       operator.press(key)
     }
@@ -666,9 +669,9 @@ test "whatever is pressed and judged, the screen shows the schedule and the boar
     expect_standings(screen, display.app, file)
     if not screen.contains("Round over") {
       // A rotation is 10 seconds of changeover, and then 60 of climbing.
-      into_rotation = running_ms % 70_000
+      into_rotation = clock_ms % 70_000
       left_ms = (if into_rotation < 10_000 { 10_000 } else { 70_000 }) - into_rotation
-      expect screen.contains("Rotation {running_ms / 70_000 + 1} of")
+      expect screen.contains("Rotation {clock_ms / 70_000 + 1} of")
       phase = if into_rotation < 10_000 { "CHANGE OVER" } else { "CLIMB" }
       expect screen.contains(phase) == operator.is_running
       drawn = display.screen()

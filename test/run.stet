@@ -81,6 +81,22 @@ fn main() {
   terminal.add("\x1b[Axy".bytes)
   await_words(terminal, edit screen, "> 999 Climber withdrawn │ │ 1000 Climber │")
 
+  // The first entrant's rest holds up the second skip. Once they're away too, every rotation is
+  // empty until the last entrant's turn on B, since A is still suspended.
+  terminal.add("ss".bytes)
+  await_words(terminal, edit screen, "Can't skip: 1 Climber wouldn't get their whole rest")
+  terminal.add("c\r".bytes)
+  for rotation in 3..=entrants {
+    terminal.add("s".bytes)
+    if rotation % 111 == 0 {
+      await_words(terminal, edit screen, "Rotation {rotation} of 1016")
+    }
+  }
+
+  terminal.add("sss".bytes)
+  await_words(terminal, edit screen, "Rotation 1002 of 1018")
+  await_words(terminal, edit screen, "Can't skip: 1000 Climber is")
+
   // The program can't end while its output is waiting to be read.
   terminal.add("q".bytes)
   while tasks.limit_waits(30s, () => terminal.next()) is not none {}
