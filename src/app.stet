@@ -169,12 +169,16 @@ pub fn App.is_running(self) -> Bool { @ticked_at is not none }
 // freeze. Any climb that was suspended or reopened was changed at the new time, and not at the last
 // tick's.
 spec fn App.has_caught_up(self, before: App, now: Duration) -> Bool {
-  passed_ms = if before.ticked_at is some(then) { now.ms() - then.ms() } else { 0 }
-  due_ms = before.round.elapsed_ms + min(passed_ms, 2000)
+  due_ms = before.due_ms(now)
   (@round.elapsed_ms == due_ms or (@round.elapsed_ms < due_ms and @round.schedule.is_finished()))
     and every at, change in @round.changes {
       at < before.round.changes.size or change.at_ms == @round.elapsed_ms
     }
+}
+
+spec fn App.due_ms(self, now: Duration) -> Int {
+  passed_ms = if @ticked_at is some(then) { now.ms() - then.ms() } else { 0 }
+  @round.elapsed_ms + min(passed_ms, 2000)
 }
 
 // Brings the round up to the present.
@@ -203,6 +207,21 @@ pub fn App.start_or_pause(edit self, now: Duration) {
 // Skips what's left of an empty rotation, or else keeps the reason why not. A stopped clock stays
 // stopped.
 pub fn App.skip(edit self, now: Duration) {
+  claim @ticked_at == if (old self).is_running() { now } else { none }
+  claim @question == old @question and @chosen == old @chosen
+
+  // It either skips one rotation, or only keeps time.
+  claim if @round.changes == old @round.changes {
+    @has_caught_up(old self, now)
+      and (@round.schedule.is_finished()
+        or (@refusal is not none and @refusal == @round.skip_refusal()))
+  } else {
+    period_ms = 1000 * (@setup.changeover_seconds + @setup.turn_seconds)
+    @round.elapsed_ms == @round.schedule.rotation * period_ms
+      and 0 <= @round.elapsed_ms - (old self).due_ms(now) <= period_ms
+      and @refusal is none
+  }
+
   @tick(now)
   if @round.schedule.is_finished() { return }
 

@@ -1,7 +1,7 @@
 // The round in progress: a clock that drives the schedule. It stands still in a pause, which
 // can lengthen a rest but never shorten it. It only jumps when an empty rotation is skipped.
 import json { Json }
-import ./schedule { Attendance, Schedule }
+import ./schedule { Attendance, Schedule, Turn }
 import ./setup { Setup }
 import ./skips { Skips }
 import ./timing { Timing }
@@ -54,6 +54,21 @@ pub type Round {
   claim every climber, attendance in @schedule.attendance {
     attendance == last_marked(climber, @changes)
   }
+  // Only a skip adds to the time that's been skipped, and it ends its rotation.
+  claim every method except [skip] { @skips == old @skips }
+  claim @skips.are_all_before(@schedule.rotation)
+  // Everyone's rests are whole, without counting any time that's been skipped.
+  claim has_whole_rests(@schedule.turns, @timing, @skips)
+
+spec fn has_whole_rests(turns: [Turn], timing: Timing, skips: Skips) -> Bool {
+  every a in turns {
+    every b in turns {
+      if a.climber == b.climber and a.is_scheduled() and b.is_scheduled() {
+        a.rotation >= b.rotation or skips.is_whole_rest(timing, a.rotation, b.rotation)
+      }
+    }
+  }
+}
 
 spec fn is_left_suspended(climb: Int, changes: [Change]) -> Bool {
   last = changes.last() else return false
@@ -144,7 +159,9 @@ pub fn Round.advance(edit self, ms: Size) {
   target_ms = @elapsed_ms + ms
   while not @schedule.is_finished() {
     invariant @schedule.rotation >= old @schedule.rotation
+    invariant has_whole_rests(@schedule.turns, @timing, @skips)
 
+    proof skips.later_is_rested(@skips, @timing, @schedule.rotation)
     phase_end_ms = @phase_end_ms()
     if target_ms < phase_end_ms {
       @elapsed_ms = target_ms
@@ -159,6 +176,7 @@ pub fn Round.advance(edit self, ms: Size) {
 pub fn Round.suspend(edit self, climb: Size) {
   claim @schedule.suspended.has(climb) and @elapsed_ms == old @elapsed_ms
 
+  proof skips.later_is_rested(@skips, @timing, @schedule.rotation)
   @schedule.suspend(climb)
   @changes.push(Change { at_ms: @elapsed_ms, event: :suspend(climb) })
 }
@@ -175,6 +193,21 @@ pub fn Round.mark(edit self, climber: Size, attendance: Attendance) {
 
   claim @schedule.attendance[climber] == attendance and @elapsed_ms == old @elapsed_ms
 
+  // Someone who's back waits no longer than their rest and the climbs' queues make them.
+  claim every i, turn in old @schedule.turns {
+    if attendance is :present and turn.climber == climber and turn.status is :owed {
+      from = (old self).first_rested_rotation(climber)
+      schedule.is_first_chance_back(
+        i,
+        old @schedule.turns,
+        @schedule.turns,
+        from,
+        @schedule.spacing,
+      )
+    }
+  }
+
+  proof skips.later_is_rested(@skips, @timing, @schedule.rotation)
   @schedule.mark(climber, attendance, earliest: @first_rested_rotation(climber))
   @changes.push(Change { at_ms: @elapsed_ms, event: :mark(climber, attendance) })
 }
@@ -182,6 +215,9 @@ pub fn Round.mark(edit self, climber: Size, attendance: Attendance) {
 // The first rotation whose turn hasn't begun, and by which the climber has rested from those that
 // have. After a skip, that can be later than the schedule's spacing says.
 fn Round.first_rested_rotation(self, climber: Size) -> Size {
+  claim result >= @schedule.next_start() and @is_rested_by(climber, result)
+  claim every sooner in @schedule.next_start()..result { not @is_rested_by(climber, sooner) }
+
   var rotation = @schedule.next_start()
   begun = @schedule.turns.filter(
     turn => turn.climber == climber and turn.is_scheduled() and turn.rotation < rotation
@@ -191,9 +227,61 @@ fn Round.first_rested_rotation(self, climber: Size) -> Size {
   rotation
 }
 
+spec fn Round.is_rested_by(self, climber: Int, rotation: Size) -> Bool {
+  every turn in @schedule.turns {
+    if turn.climber == climber and turn.is_scheduled() and turn.rotation < @schedule.next_start() {
+      @skips.is_whole_rest(@timing, turn.rotation, rotation)
+    }
+  }
+}
+
+spec fn Round.calls(self, climber: Size, climb: Size) -> Bool {
+  @schedule.turns.has(Turn { climber, climb, rotation: @schedule.rotation })
+    and not @schedule.suspended.has(climb)
+}
+
+// Whether the calls name nobody under "Go now" or "Climbing".
+pub spec fn Round.is_empty(self) -> Bool {
+  every turn in @schedule.turns {
+    if turn.rotation == @schedule.rotation and turn.status is :booked {
+      @schedule.suspended.has(turn.climb)
+    }
+  }
+}
+
+spec fn Round.rotation_left_ms(self) -> Int {
+  1000 * (@schedule.rotation + 1) * (@timing.changeover + @timing.turn) - @elapsed_ms
+}
+
+// Whether the climber needs some of what's left of this rotation, to rest between two turns.
+pub spec fn Round.needs_rest(self, climber: Int) -> Bool {
+  any last in @schedule.turns {
+    any next in @schedule.turns {
+      last.climber == climber
+        and next.climber == climber
+        and last.is_scheduled()
+        and next.is_scheduled()
+        and last.rotation < @schedule.rotation < next.rotation
+        and @skips.rest_ms(@timing, last.rotation, next.rotation) - @rotation_left_ms()
+          < 1000 * @timing.rest
+    }
+  }
+}
+
 // Why what's left of this rotation can't be skipped, or none if it can.
 pub fn Round.skip_refusal(self) -> Refusal? {
+  claim match result {
+    none => @is_empty() and every climber in 0..@schedule.climbers { not @needs_rest(climber) }
+    some(:resting(climber)) => @needs_rest(climber)
+    some(:climbing(climber, climb)) => @schedule.is_climbing and @calls(climber, climb)
+    some(:called(climber, climb)) => not @schedule.is_climbing and @calls(climber, climb)
+  }
+
   for climb in 0..@schedule.climbs {
+    invariant every turn in @schedule.turns {
+      if turn.climb < climb and @schedule.is_due(turn) { @schedule.suspended.has(turn.climb) }
+    }
+
     if @schedule.suspended.has(climb) { continue }
     climber = @schedule.climber_on(climb, @schedule.rotation) else continue
     return if @schedule.is_climbing { :climbing(climber, climb) } else { :called(climber, climb) }
@@ -204,15 +292,21 @@ pub fn Round.skip_refusal(self) -> Refusal? {
 
 // Finds someone whom a skip would leave without their whole rest before a turn that's booked.
 fn Round.rest_cut_by_skip(self) -> Size? {
-  skips = @skips_with_this_rotation()
+  claim if result is some(climber) {
+    @needs_rest(climber)
+  } else {
+    every climber in 0..@schedule.climbers { not @needs_rest(climber) }
+  }
+
+  after = @skips_with_this_rotation()
   for last in @schedule.turns {
     if not last.is_scheduled() or last.rotation >= @schedule.rotation { continue }
-    if skips.leave_rest(@timing, last.rotation, @schedule.rotation + 1) { continue }
+    if after.leave_rest(@timing, last.rotation, @schedule.rotation + 1) { continue }
     is_cut = @schedule.turns.any(
       next => next.climber == last.climber
         and next.status is :booked
         and next.rotation > @schedule.rotation
-        and not skips.leave_rest(@timing, last.rotation, next.rotation)
+        and not after.leave_rest(@timing, last.rotation, next.rotation)
     )
 
     if is_cut { return last.climber }
@@ -224,9 +318,9 @@ fn Round.rest_cut_by_skip(self) -> Size? {
 fn Round.rotation_end_ms(self) -> Int { 1000 * @timing.turn_end(@schedule.rotation) }
 
 fn Round.skips_with_this_rotation(self) -> Skips {
-  var skips = copy @skips
-  skips.add(@schedule.rotation, @rotation_end_ms() - @elapsed_ms)
-  skips
+  var after = copy @skips
+  after.add(@schedule.rotation, @rotation_end_ms() - @elapsed_ms)
+  after
 }
 
 pub fn Round.can_skip(self) -> Bool { not @schedule.is_finished() and @skip_refusal() is none }
@@ -235,14 +329,68 @@ pub fn Round.can_skip(self) -> Bool { not @schedule.is_finished() and @skip_refu
 pub fn Round.skip(edit self) {
   require @can_skip()
 
-  (skips, end_ms) = (@skips_with_this_rotation(), @rotation_end_ms())
+  claim @timing == old @timing
+  claim @changes == old @changes + [Change { at_ms: old @elapsed_ms, event: :skip }]
+
+  // The next rotation begins with its whole changeover, and all of the jump counts as skipped.
+  claim @schedule.rotation == old @schedule.rotation + 1 and not @schedule.is_climbing
+  claim @elapsed_ms == 1000 * @schedule.rotation * (@timing.changeover + @timing.turn)
+  claim @elapsed_ms >= old @elapsed_ms
+  claim @skips.has_added(old @skips, old @schedule.rotation, @elapsed_ms - old @elapsed_ms)
+
+  // Nobody loses a turn or has one cut short. One that's due is on a suspended climb, and moves.
+  claim @schedule.turns.size == (old @schedule.turns).size
+  claim every i, turn in old @schedule.turns {
+    if (old @schedule).is_due(turn) {
+      @schedule.suspended.has(turn.climb)
+        and not (old @schedule).is_climbing
+        and @schedule.turns[i].rotation >= @schedule.rotation
+        and @schedule.turns[i] == Turn { ..turn, rotation: @schedule.turns[i].rotation }
+    } else {
+      @schedule.turns[i] == turn
+    }
+  }
+
+  (after, end_ms) = (@skips_with_this_rotation(), @rotation_end_ms())
+  proof skips.later_is_rested(after, @timing, @schedule.rotation + 1)
+  proof skip_keeps_rests(self, after)
   @changes.push(Change { at_ms: @elapsed_ms, event: :skip })
-  (@skips, @elapsed_ms) = (skips, end_ms)
+  (@skips, @elapsed_ms) = (after, end_ms)
   if not @schedule.is_climbing { @schedule.start_climbing() }
   @schedule.stop_climbing()
 }
 
-// From the end of any turn to the start of the same climber's next, the whole rest passes.
+// A skip that nobody needs for their rest leaves every rest whole.
+proof fn skip_keeps_rests(round: Round, after: Skips) {
+  require every climber in 0..round.schedule.climbers { not round.needs_rest(climber) }
+  require after.has_added(round.skips, round.schedule.rotation, round.rotation_left_ms())
+
+  spec now = round.schedule.rotation
+  spec timing = round.timing
+  claim has_whole_rests(round.schedule.turns, timing, after)
+
+  // Someone who was rested for this rotation's turn is rested for the next one's.
+  claim every earlier in 0..now {
+    if not round.schedule.is_climbing and round.skips.is_whole_rest(timing, earlier, now) {
+      after.is_whole_rest(timing, earlier, now + 1)
+    }
+  }
+
+  prove every turn in round.schedule.turns { not round.needs_rest(turn.climber) }
+
+  // Only a rest that spans the rotation changes.
+  prove every earlier: Size {
+    every later: Size {
+      if earlier < later {
+        lost_ms = if earlier < now < later { round.rotation_left_ms() } else { 0 }
+        after.rest_ms(timing, earlier, later)
+          == round.skips.rest_ms(timing, earlier, later) - lost_ms
+      }
+    }
+  }
+}
+
+// From the end of any turn to the start of the same climber's next, the whole rest is on the clock.
 pub proof fn every_rest_is_whole(round: Round, i: Size, j: Size) {
   require i < round.schedule.turns.size, j < round.schedule.turns.size, i != j
   require round.schedule.turns[i].is_scheduled(), round.schedule.turns[j].is_scheduled()

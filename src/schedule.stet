@@ -211,7 +211,7 @@ spec fn can_resume(
 }
 
 // Whether `after[i]` books the owed turn `before[i]` in the first rotation that it can go in.
-spec fn is_first_chance_back(
+pub spec fn is_first_chance_back(
   i: Int,
   before: [Turn],
   after: [Turn],
