@@ -50,3 +50,49 @@ and 6.
    `#` in a file whose lines end in CR alone.
 10. **judges.txt can't be a link to a file outside the folder,** such as one on a shared drive. The
     screen says only "access is denied", and README.md doesn't mention it.
+
+## 2027-01-07, at ad34bd6
+**No bug was found.** This review looked where the one above didn't, and its ten questions still stand.
+
+### What was tried
+All of it was on the built program, in a terminal. Some rounds began from a clock.json written by hand.
+- The example round from start to end in real time. Its 420 seconds took 420.04, and memory didn't grow.
+  With 60 entrants, the pages of the standings turned every 8 seconds and showed everyone.
+- 180 screen sizes, from 0 by 0 to 1,000 by 300, with the clock running. Names with emoji, accents and
+  right-to-left text. Ctrl-Z, Ctrl-C, piped input and output, and odd folder names.
+- 35 kinds of key code and terminal reply, and floods of Page Down and the mouse wheel, also with a
+  slow disk. None suspended a climb by mistake while it arrived whole.
+- 40 rounds saved by the programs at 5dc86c4 and 2eb2fb1, from before marks and before skips. Each
+  opened with the same calls and standings. 150 kills amid keys always left a clock.json that opened.
+  A save that failed was reported, and was made once it could be.
+- 17 odd or broken round.json files, such as one with a field twice. A judges.txt in UTF-16, with
+  no-break spaces or NUL bytes, and one of 81 MB. What couldn't be read was refused or reported.
+- 10,000 entrants on 9 climbs, and 1,000 with a day's rest. No key or restart took over half a second.
+
+### For the owner to decide
+Each was seen, and could hurt someone, but may be what's wanted. The worst come first. Turns are 60
+seconds, changeovers 10 and rests 60. README.md or NOTES.md gives the rule behind 12, 13, 14, 15 and 16.
+
+11. **Marks count for a turn that hasn't begun, with no warning.** While Ana is on the only climb, a
+    judge mistypes her bib, as `12 1 attempt top`. Bo shows `1 secure` beside `Slab in 0:50`. Likewise,
+    removing clock.json "to start afresh" keeps the last round's judges.txt, so its winner is
+    `1 secure` before the start. Should such marks be flagged, and README.md say to empty that file too?
+12. **A bib written as `#11` makes its line a comment.** The file has `#11 1 attempt top`, `11 1 done`
+    and `12 1 attempt zone done`. Ana's top is dropped with no warning, and Bo ends `1 secure`.
+13. **Reordering the climbs in round.json opens a suspended one.** Ana tops Slab, and it's suspended.
+    After a restart with `["Roof", "Slab"]`, Roof is suspended and has her top, and she's next on Slab,
+    which is open. It's taken for two changes of name, though reordering entrants is refused.
+14. **The question about reopening never times out, so a `y` meant for a withdrawal can answer it.**
+    Press `1` twice, then `c` and Down, and wait 30 seconds for the list to close. `x` and `y` then reopen
+    Slab, and withdraw nobody. The bottom line does ask "Is it safe?" all the while.
+15. **A disk that stays slow makes the clock run slow, with no warning.** With 3 seconds for each save,
+    28 real seconds counted as 18, so turns would be about half as long again. `1` took 8 seconds to
+    show SUSPENDED. With 1.2 seconds for each save, the clock was right, and `1` took 3 seconds.
+16. **Lines that vanish from judges.txt aren't reported.** If an editor saves an older copy over it,
+    that's taken for a correction. Ana lost her top and her secure first place. The only sign was that
+    her card went back on the waiting list.
+17. **A key code that arrives in pieces can suspend climbs,** as it might on a bad remote link. With
+    0.1 seconds after its first byte, Page Down suspended climb 6, and one mouse click suspended 1, 2
+    and 3. A gap of 0.03 seconds did no harm. If the end of a paste is lost, every key is ignored, even
+    Ctrl-C, until another paste, and the clock runs on. These were only seen by sending such bytes on purpose.
+18. **If judges.txt is a named pipe with no writer, the display doesn't start,** and says nothing.
