@@ -110,6 +110,7 @@ pub fn App.lose_judges(edit self, problem: Str) {
 pub fn App.calls_secure(self, climber: Size) -> Bool {
   claim if result { @board.standings[climber].is_secure() }
   claim if result { @read_problem is none and @results.bad_lines.is_empty() }
+  claim if result { board.can_have_happened(@results.cards, @round.schedule) }
 
   // It holds back nothing else.
   claim if @has_read_everything() and @board.standings[climber] is Standing { place, best, worst } {

@@ -54,6 +54,17 @@ pub spec fn covers_everyone(cards: [List<Card>], schedule: Schedule) -> Bool {
   cards.size == schedule.climbers and every own in cards { own.size == schedule.climbs }
 }
 
+// Whether all that the judges have written can have happened by now. An attempt takes a turn that
+// has begun, and each `done` takes one of its own.
+pub spec fn can_have_happened(judged: [List<Card>], schedule: Schedule) -> Bool {
+  every climber, own in judged {
+    every climb, card in own {
+      begun = schedule.turns_begun(climber, climb)
+      (card.attempts == 0 or begun > 0) and card.dones <= begun
+    }
+  }
+}
+
 // Everyone is listed once, from first place to last, and in starting order within a tie.
 spec fn lists_by_place(by_place: [Size], ranked: [Standing]) -> Bool {
   by_place.size == ranked.size

@@ -288,6 +288,16 @@ pub spec fn Schedule.turn_count(self, climber: Int, climb: Int) -> Int {
   )
 }
 
+// How many turns this climber has begun on this climb, with those that were cut short.
+pub spec fn Schedule.turns_begun(self, climber: Int, climb: Int) -> Int {
+  @turns.count(
+    turn => turn.climber == climber
+      and turn.climb == climb
+      and turn.status is :booked | :cut_short
+      and (turn.rotation < @rotation or (turn.rotation == @rotation and @is_climbing))
+  )
+}
+
 // Whether this climber has had a turn cut short on this climb.
 pub spec fn Schedule.was_cut_short(self, climber: Int, climb: Int) -> Bool {
   @turns.any(turn => turn.climber == climber and turn.climb == climb and turn.status is :cut_short)
