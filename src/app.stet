@@ -30,8 +30,8 @@ pub type App {
   ticked_at: Duration? = none,  // when the clock last moved, or none while it's paused
 }
   // Ranking is too slow to repeat for every frame, so a new board is only made when the results
-  // change, when a rotation ends, when a climber is marked, and when one who's withdrawn comes
-  // down. That's enough for it never to be stale.
+  // change, when a changeover or a rotation ends, when a climber is marked, and when one who's
+  // withdrawn comes down. That's enough for it never to be stale.
   claim @board.is_for(@results.cards, @round.schedule, @setup.order)
   // The rests that the round keeps are the ones that the gym asked for.
   claim @round.follows(@setup)
@@ -105,26 +105,30 @@ pub fn App.lose_judges(edit self, problem: Str) {
   @read_problem = problem
 }
 
-// What couldn't be read may change any place, so none is called secure until it has been. Nor is
-// last place, for someone who can still climb out of it.
+// What couldn't be read, or is doubtful, may change any place, so none is called secure until
+// that's cleared up. Nor is last place, for someone who's alone there and can still climb out of
+// it.
 pub fn App.calls_secure(self, climber: Size) -> Bool {
   claim if result { @board.standings[climber].is_secure() }
   claim if result { @read_problem is none and @results.bad_lines.is_empty() }
   claim if result { board.can_have_happened(@results.cards, @round.schedule) }
 
   // It holds back nothing else.
-  claim if @has_read_everything() and @board.standings[climber] is Standing { place, best, worst } {
+  claim if @has_sound_results() and @board.standings[climber] is Standing { place, best, worst } {
     result == (worst == place and (place < @setup.entrants.size or best == place))
   }
 
   if @read_problem is not none or not @results.bad_lines.is_empty() { return false }
+  if not @board.doubts.is_empty() { return false }
   standing = @board.standings[climber]
   standing.is_secure()
     and (standing.place < @setup.entrants.size or standing.best == standing.place)
 }
 
-spec fn App.has_read_everything(self) -> Bool {
-  @read_problem is none and @results.bad_lines.is_empty()
+spec fn App.has_sound_results(self) -> Bool {
+  @read_problem is none
+    and @results.bad_lines.is_empty()
+    and board.can_have_happened(@results.cards, @round.schedule)
 }
 
 // Whatever the judges still have to write, nobody ends outside the range on the display, or below a
@@ -146,7 +150,7 @@ pub proof fn promises_are_kept(app: App, ending: [List<Card>], climber: Size) {
 // Unless it's last, a place is called secure exactly when it survives every rival finishing
 // perfectly. When every card is closed, so is last place.
 pub proof fn safe_places_are_called_secure(app: App, climber: Size) {
-  require app.has_read_everything(), climber < app.board.cards.size
+  require app.has_sound_results(), climber < app.board.cards.size
 
   spec place = app.board.standings[climber].place
   spec ending = standings.with_perfect_finishes(app.board.cards, who => who != climber)
@@ -188,10 +192,10 @@ pub fn App.tick(edit self, now: Duration) {
   claim @ticked_at == if (old self).is_running() { now } else { none }
 
   if @ticked_at is some(before) {
-    rotation = @round.schedule.rotation
+    phase = (@round.schedule.rotation, @round.schedule.is_climbing)
     @round.advance(min(now.ms() - before.ms(), max_tick_ms))
     @ticked_at = now
-    if @round.schedule.rotation != rotation {
+    if (@round.schedule.rotation, @round.schedule.is_climbing) != phase {
       @board = Board.new(@results.cards, @round.schedule, @setup.order)
     }
   }

@@ -106,11 +106,13 @@ test "however late a turn is written up, nobody ends outside a range or below a 
   expect ending.all(standing => standing.best == standing.worst)
 
   for scene in scenes {
-    expect scene.judged(scene.notes).board.unjudged.is_empty()
+    on_time = scene.judged(scene.notes).board
+    expect on_time.unjudged.is_empty() and on_time.doubts.is_empty()
     for at, late in scene.notes {
       app = scene.judged(
         scene.notes[..at] + scene.notes[at..].filter(note => note.card != late.card)
       )
+      expect app.board.doubts.is_empty()
       for climber, shown in app.board.standings {
         expect shown.best <= ending[climber].place <= shown.worst
         if app.calls_secure(climber) { expect ending[climber].place <= shown.place }

@@ -1,5 +1,6 @@
 // The scoreboard, which is where the judges' cards meet the schedule.
 import ./card { Card, can_become, can_grow_into, has_same_holds }
+import ./doubts { Doubt, lists_doubts }
 import ./schedule { Schedule, Turn }
 import ./score { Order }
 import ./standings { Standing }
@@ -13,6 +14,7 @@ pub data Board {
   standings: List<Standing>,
   by_place: List<Size>,  // the climbers from first to last, and in starting order within a tie
   unjudged: List<Unjudged>,
+  doubts: List<Doubt>,
 }
 
 pub fn Board.new(judged: [List<Card>], schedule: Schedule, order: Order) -> Board {
@@ -24,7 +26,13 @@ pub fn Board.new(judged: [List<Card>], schedule: Schedule, order: Order) -> Boar
   ranked = standings.rank(cards, order)
   by_place =
     List.filled_by(cards.size, climber => Size(climber)).sorted_by(climber => ranked[climber].place)
-  Board { unjudged: find_unjudged(cards, schedule), cards, standings: ranked, by_place }
+  Board {
+    unjudged: find_unjudged(cards, schedule),
+    doubts: doubts.find(judged, schedule),
+    cards,
+    standings: ranked,
+    by_place,
+  }
 }
 
 // Whether every part of the board is right for these cards and this schedule.
@@ -33,6 +41,7 @@ pub spec fn Board.is_for(self, judged: [List<Card>], schedule: Schedule, order: 
     and standings.is_ranking(@standings, @cards, order)
     and lists_by_place(@by_place, @standings)
     and lists_open_cards(@unjudged, @cards, schedule)
+    and lists_doubts(@doubts, judged, schedule)
 }
 
 // The cards are the judges', except that a `done` doesn't close one that has more to be written,
@@ -270,7 +279,7 @@ pub proof fn ranges_only_narrow(
   )
 }
 
-// Turns can be moved or cut short without a new board, as long as none ends.
+// Turns can be moved or cut short without a new board, as long as none begins or ends.
 pub proof fn outlasts_rescheduling(
   board: Board,
   judged: [List<Card>],
@@ -279,6 +288,7 @@ pub proof fn outlasts_rescheduling(
   order: Order,
 ) {
   require board.is_for(judged, before, order), after.has_same_ended_turns(before)
+  require after.has_same_turns_begun(before)
 
   claim board.is_for(judged, after, order)
 }

@@ -52,9 +52,18 @@ test "a key that comes straight after Escape isn't lost" with scenarios {
 
 const perfect_ana = "11 1 attempt top\n11 2 attempt top\n"
 
+// The display is paused, with Ana's second turn under way.
+fn start_with_ana_on_roof() -> HostProcess {
+  display = start_display()
+  display.type_text(" ")
+  wait(151s)
+  display.type_text(" ")
+  display
+}
+
 test "it follows the judges' file, corrections included" with scenarios {
   at_the_gym(() => {
-    display = start_display()
+    display = start_with_ana_on_roof()
     write_file("comp/judges.txt", perfect_ana)
     expect shows(display, "T1  T1") and shows(display, "1 secure")
     write_file("comp/judges.txt", "11 1 attempt zone\n")
@@ -64,7 +73,7 @@ test "it follows the judges' file, corrections included" with scenarios {
 
 test "no place is called secure while a line, or the file, can't be read" with scenarios {
   at_the_gym(() => {
-    display = start_display()
+    display = start_with_ana_on_roof()
     write_file("comp/judges.txt", perfect_ana + "21 1 attempt top\n12 1 topp\n")
     expect shows(display, "Judges' line 3 is ignored: nobody has that bib (and 1 more)")
     expect shows(display, "T1  T1") and not screen(display).contains("secure")

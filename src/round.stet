@@ -149,6 +149,12 @@ pub fn Round.advance(edit self, ms: Size) {
     @schedule.has_same_ended_turns(old @schedule)
   }
 
+  // A turn only begins as a changeover ends.
+  claim if @schedule.rotation == old @schedule.rotation
+      and @schedule.is_climbing == old @schedule.is_climbing {
+    identical(@schedule, old @schedule)
+  }
+
   // The clock never runs fast, and it only falls behind once the round is over.
   claim old @elapsed_ms <= @elapsed_ms <= old @elapsed_ms + ms
   claim @elapsed_ms == old @elapsed_ms + ms or @schedule.is_finished()

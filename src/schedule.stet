@@ -290,12 +290,36 @@ pub spec fn Schedule.turn_count(self, climber: Int, climb: Int) -> Int {
 
 // How many turns this climber has begun on this climb, with those that were cut short.
 pub spec fn Schedule.turns_begun(self, climber: Int, climb: Int) -> Int {
-  @turns.count(
-    turn => turn.climber == climber
-      and turn.climb == climb
-      and turn.status is :booked | :cut_short
-      and (turn.rotation < @rotation or (turn.rotation == @rotation and @is_climbing))
-  )
+  @turns.count(turn => @has_begun_on(turn, climber, climb))
+}
+
+spec fn Schedule.has_begun_on(self, turn: Turn, climber: Int, climb: Int) -> Bool {
+  turn.climber == climber
+    and turn.climb == climb
+    and turn.status is :booked | :cut_short
+    and (turn.rotation < @rotation or (turn.rotation == @rotation and @is_climbing))
+}
+
+// Returns a list for each climber, with the number of turns that they've begun on each climb.
+pub fn Schedule.count_turns_begun(self) -> List<List<Size>> {
+  claim result.size == @climbers and every climber, own in result {
+    own.size == @climbs and every climb, count in own { count == @turns_begun(climber, climb) }
+  }
+
+  var counts = List.filled(@climbers, List.filled(@climbs, Size(0)))
+  for at, turn in @turns {
+    invariant every climber, own in counts {
+      every climb, count in own {
+        count == @turns[..at].count(seen => @has_begun_on(seen, climber, climb))
+      }
+    }
+
+    if turn.is_scheduled() and turn.rotation < @next_start() {
+      counts[turn.climber][turn.climb] += 1
+    }
+  }
+
+  counts
 }
 
 // Whether this climber has had a turn cut short on this climb.
@@ -322,6 +346,15 @@ pub spec fn Schedule.keeps_ended_turns(self, before: Schedule) -> Bool {
       before.has_turn_left(climber, climb)
         or (not @has_turn_left(climber, climb)
           and @turn_count(climber, climb) == before.turn_count(climber, climb))
+    }
+  }
+}
+
+// Whether everyone has begun as many turns on each climb in both.
+pub spec fn Schedule.has_same_turns_begun(self, other: Schedule) -> Bool {
+  every climber in 0..@climbers {
+    every climb in 0..@climbs {
+      @turns_begun(climber, climb) == other.turns_begun(climber, climb)
     }
   }
 }
@@ -388,7 +421,7 @@ pub fn Schedule.stop_climbing(edit self) {
 // one if they're away. Someone who's withdrawn gets nothing.
 pub fn Schedule.suspend(edit self, climb: Size) {
   claim identical(self, Schedule { ..old self, turns: @turns, suspended: @suspended })
-  claim @keeps_ended_turns(old self)
+  claim @keeps_ended_turns(old self) and @has_same_turns_begun(old self)
   claim if not @attendance.has(:withdrawn) { @has_same_ended_turns(old self) }
   claim every other: Size {
     @suspended.has(other) == (other == climb or (old @suspended).has(other))
@@ -463,7 +496,7 @@ pub fn Schedule.mark(edit self, climber: Size, attendance: Attendance, earliest:
   require @is_still_in(climber)
 
   claim identical(self, Schedule { ..old self, turns: @turns, attendance: @attendance })
-  claim @keeps_ended_turns(old self)
+  claim @keeps_ended_turns(old self) and @has_same_turns_begun(old self)
   claim every who, marked in @attendance {
     marked == if who == climber { attendance } else { (old @attendance)[who] }
   }

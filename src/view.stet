@@ -3,6 +3,7 @@ import extra/term_ui as ui
 import extra/tui { Style }
 import ./app { App, Question }
 import ./board { Unjudged }
+import ./doubts { Doubt }
 import ./names { climb_name }
 import ./roster_view
 import ./round { Refusal }
@@ -34,7 +35,7 @@ pub fn show(edit app: App) {
       }
     })
 
-    show_warnings(app)
+    show_warnings(app, columns)
     show_keys(app, columns)
   })
 }
@@ -62,7 +63,7 @@ fn refusal_text(app: App, refusal: Refusal, columns: Size) -> Text {
   "{opening}{tui.truncate(app.climber_name(climber), room)}{reason}"
 }
 
-fn show_warnings(app: App) {
+fn show_warnings(app: App, columns: Size) {
   error_style = Style { color: :red, bold: true }
   if app.save_problem is some(problem) { ui.label("The clock isn't saved: {problem}", error_style) }
   if app.read_problem is some(problem) {
@@ -70,9 +71,10 @@ fn show_warnings(app: App) {
   }
 
   if app.results.bad_lines.first() is some(bad) {
-    others = app.results.bad_lines.size - 1
-    more = if others > 0 { " (and {others} more)" } else { "" }
+    more = more_text(app.results.bad_lines.size - 1)
     ui.label("Judges' line {bad.number} is ignored: {bad.fault.message}{more}", error_style)
+  } else if app.board.doubts.first() is some(doubt) {
+    ui.label(doubt_text(app, doubt, others: app.board.doubts.size - 1, columns), error_style)
   }
 
   if not app.board.unjudged.is_empty() {
@@ -81,6 +83,23 @@ fn show_warnings(app: App) {
       color: :yellow,
     })
   }
+}
+
+fn more_text(others: Int) -> Text {
+  if others > 0 { " (and {others} more)" } else { "" }
+}
+
+// A long name is shortened, so that it can't push the reason or the count off the screen.
+fn doubt_text(app: App, doubt: Doubt, others: Int, columns: Size) -> Text {
+  (marks, when) = match doubt.reason {
+    :before_turn => ("marks", " before their turn")
+    :too_many_dones => ("too many done marks", "")
+  }
+
+  opening = "Doubtful card: {app.setup.entrants[doubt.climber].bib} has {marks} on "
+  ending = "{when}{more_text(others)}"
+  room = max(columns - opening.size - ending.size, 0)
+  "{opening}{climb_name(app.setup, doubt.climb, room)}{ending}"
 }
 
 fn unjudged_text(app: App, card: Unjudged) -> Text {

@@ -1,4 +1,5 @@
 import ./board { Board }
+import ./card { Card }
 import ./digits
 import ./judges
 import ./round { Round }
@@ -150,7 +151,6 @@ test "a place becomes secure when the last threat's turn ends" {
     11 1 attempt top
     11 2 attempt attempt top
     12 1 done
-    12 2 done
     13 1 attempt done
     """)
   display.press(" ")
@@ -162,12 +162,14 @@ test "a place becomes secure when the last threat's turn ends" {
 
 test "last place is called secure only when it's settled" {
   var display = Display.new()
+  display.press(" ")
+  display.wait_until(220)
   display.app.read_judges("11 1 attempt zone\n12 1 attempt zone")
-  expect display.shows("3 13 Chidi · · 0 0 0 0 1-3 Slab")
+  expect display.shows("3 13 Chidi ·? · 0 0 0 0 1-3 Roof")
   display.app.read_judges(
     "11 1 attempt top\n11 2 attempt top\n12 1 attempt top\n12 2 attempt top\n13 1 attempt attempt"
   )
-  expect display.shows("3 13 Chidi x2 · 0 0 0 0 3 secure")
+  expect display.shows("3 13 Chidi x2? · 0 0 0 0 3 secure")
 }
 
 test "a card that the judges haven't closed is marked" {
@@ -385,6 +387,17 @@ test "a done for someone who withdrew before their turn is doubtful, and one aft
   expect not display.shows("secure") and display.shows("12 has marks on Slab before their turn")
 }
 
+test "a climb's long name doesn't hide why a card is doubtful, or how many others are" {
+  plan = Setup { ..busy_setup(entrants: 3, climbs: 1), climbs: ["岩".repeat(100)] }
+  (marks, opening, ending) = each(
+    ("", "1002 has marks on 1 岩", "… before their turn (and 1 more)"),
+    ("1001 1 done done", "1001 has too many done marks on 1 岩", "… (and 2 more)"),
+  )
+  var display = after_loose_holds(plan, 0)
+  display.app.read_judges("1003 1 attempt\n1002 1 done done\n{marks}")
+  expect display.shows(opening) and display.shows(ending)
+}
+
 test "a total of three digits is shown whole" {
   var display = Display.new()
   display.app.read_judges("11 1 attempt\n".repeat(100) + "11 1 top")
@@ -393,10 +406,12 @@ test "a total of three digits is shown whole" {
 
 test "a wide screen draws each range as a bar" {
   var display = Display.new((120, 24))
+  display.press(" ")
+  display.wait_until(150)
   display.app.read_judges("11 1 attempt top\n11 2 attempt top\n12 1 attempt attempt")
   third = 13
-  expect display.shows("1 secure {"━".repeat(third)}{"·".repeat(2 * third)} Slab")
-  expect display.shows("2-3 {"·".repeat(third)}{"━".repeat(2 * third)} Slab")
+  expect display.shows("1 secure {"━".repeat(third)}{"·".repeat(2 * third)} on Roof")
+  expect display.shows("2-3 {"·".repeat(third)}{"━".repeat(2 * third)} Roof")
 }
 
 test "standings that don't fit are shown a page at a time" {
@@ -600,7 +615,15 @@ test "the widest standings still show each bib" {
 
 type Key = space | slab | roof | yes | no | skip
 type Entry = Int where 0 <= it < 3
-type Step = wait(u8) | press(Key) | mend(Bool) | judge(Entry, Bool, Verdict) | mark(Entry, Bool)
+
+type Step =
+  | wait(u8)
+  | press(Key)
+  | mend(Bool)
+  | judge(Entry, Bool, Verdict)
+  | write_up(Verdict)  // every card that's waited for, since most of `judge`'s are doubtful
+  | mark(Entry, Bool)
+
 type Steps = List<Step> where it.size <= 30
 
 table Verdict | marks: Str {
@@ -662,10 +685,42 @@ fn expect_calls(screen: Str, app: App, suspended: Set<Size>) {
   }
 }
 
+// What's wrong with each doubtful card, going by the clock.
+fn expected_doubts(app: App) -> List<Text> {
+  var doubts = List<Text>()
+  for climber, own in app.results.cards {
+    for climb, card in own {
+      (bib, name) = (11 + climber, app.setup.climbs[climb])
+      begun = app.round.schedule.turns.count(
+        turn => (turn.climber, turn.climb) == (climber, climb)
+          and turn.is_scheduled()
+          and app.round.ms_until(turn.rotation) <= 0
+      )
+
+      if begun == 0 and card != Card.new() {
+        doubts.push("{bib} has marks on {name} before their turn")
+      } else if card.dones > begun {
+        doubts.push("{bib} has too many done marks on {name}")
+      }
+    }
+  }
+
+  doubts
+}
+
 // The board is made afresh from the file, and the rows have to be in its order.
 fn expect_standings(screen: Str, app: App, file: Str) {
   results = judges.parse(file, app.setup)
   fresh = Board.new(results.cards, app.round.schedule, app.setup.order)
+  doubts = expected_doubts(app)
+  if results.bad_lines.is_empty() and doubts.first() is some(first) {
+    more = if doubts.size > 1 { "(and {doubts.size - 1} more) " } else { "" }
+    expect screen.contains("Doubtful card: {first} {more}")
+    expect screen.contains(" more)") == (doubts.size > 1)
+  } else {
+    expect not screen.contains("Doubtful")
+  }
+
   (_, some(table_text)) = screen.cut_text("Range Next") else panic("there are no standings")
   rows = table_text.split_text("│ │").list()[1..].map(row => row.words().list())
   for at, climber in fresh.by_place {
@@ -677,7 +732,8 @@ fn expect_standings(screen: Str, app: App, file: Str) {
         .map(criterion => "{score.total(results.cards[climber], criterion)}")
         .join(" ")
     expect row[9] == if best == worst { "{best}" } else { "{best}-{worst}" }
-    is_secure = results.bad_lines.is_empty() and worst == place and (place < 3 or best == 3)
+    is_sound = results.bad_lines.is_empty() and doubts.is_empty()
+    is_secure = is_sound and worst == place and (place < 3 or best == 3)
     expect (row[10] == "secure") == is_secure
   }
 }
@@ -715,6 +771,14 @@ test "whatever is pressed and judged, the screen shows the schedule and the boar
       :mend(is_roof) => keys = [if is_roof { :roof } else { :slab }, :yes]
       :judge(climber, is_roof, verdict) => {
         file.add("{11 + climber} {1 + Int(is_roof)} {verdict.marks}\n")
+        display.app.read_judges(file)
+      }
+      :write_up(verdict) => {
+        for at, card in display.app.board.unjudged {
+          marks = if at == 0 { verdict.marks } else { "done" }
+          file.add("{11 + card.climber} {1 + card.climb} {marks}\n")
+        }
+
         display.app.read_judges(file)
       }
       :mark(climber, is_withdrawal) => {

@@ -43,10 +43,7 @@ fn await_words(terminal: net.Conn, edit screen: tui.Pane, words: Str) {
   }
 }
 
-fn main() {
-  io.make_folders("comp")
-  io.save("comp/round.json", round_json())
-
+fn start_display() -> exec.Child {
   program = settings.program("PROGRAM") else panic("PROGRAM isn't set")
   options = exec.Start {
     input: :terminal,
@@ -57,12 +54,47 @@ fn main() {
   }
 
   :started(child) = exec.start("{program} comp", options) else panic("it didn't start")
+  child
+}
+
+// The program can't end while its output is waiting to be read.
+fn quit(child: exec.Child, terminal: net.Conn) {
+  terminal.add("q".bytes)
+  while tasks.limit_waits(30s, () => terminal.next()) is not none {}
+  if not exec.wait_for_end(child) is :exited(0) { panic("it didn't end cleanly") }
+}
+
+// The round has run to its end with no changes, so no card is doubtful.
+fn check_finished_round() {
+  bibs = List.filled_by(entrants, i => "{i + 1}").join(",")
+  io.save(
+    "comp/clock.json",
+    `{"plan": {"bibs": [`
+      + bibs
+      + `], "climbs": 9, "turn_seconds": 240, "changeover_seconds": 1,`
+      + `"rest_seconds": 240}, "changes": [], "elapsed_ms": `
+      + "{1016 * 241_000}}",
+  )
+
+  child = start_display()
+  terminal = Exec.stream(child, :input) else panic("it has no terminal")
+  var screen = tui.Pane.new(120, 30, 0)
+  await_words(terminal, edit screen, "1 1000 Climber T1 T1 T1 T1 T1 T1 T1 T1 T1 9 9 9 9 1 secure")
+  quit(child, terminal)
+}
+
+fn main() {
+  io.make_folders("comp")
+  io.save("comp/round.json", round_json())
+
+  child = start_display()
   terminal = Exec.stream(child, :input) else panic("it has no terminal")
   var screen = tui.Pane.new(120, 30, 0)
   await_words(terminal, edit screen, "Rotation 1 of 1016")
 
   io.save("comp/judges.txt", judges_text())
-  await_words(terminal, edit screen, "1 1000 Climber T1 T1 T1 T1 T1 T1 T1 T1 T1 9 9 9 9 1 secure")
+  await_words(terminal, edit screen, "1 1000 Climber T1 T1 T1 T1 T1 T1 T1 T1 T1 9 9 9 9 1 A in")
+  await_words(terminal, edit screen, "1 has marks on A before their turn (and 8999 more)")
 
   terminal.add(" ".bytes)
   await_words(terminal, edit screen, "Climb Climbing Next")
@@ -97,9 +129,8 @@ fn main() {
   await_words(terminal, edit screen, "Rotation 1002 of 1018")
   await_words(terminal, edit screen, "Can't skip: 1000 Climber is")
 
-  // The program can't end while its output is waiting to be read.
-  terminal.add("q".bytes)
-  while tasks.limit_waits(30s, () => terminal.next()) is not none {}
-  if not exec.wait_for_end(child) is :exited(0) { panic("it didn't end cleanly") }
+  quit(child, terminal)
   if not io.read_text("comp/clock.json").contains(`"suspend":0`) { panic("it didn't save") }
+
+  check_finished_round()
 }
