@@ -42,6 +42,9 @@ pub type App {
   claim every method except [read_judges] {
     @results == old @results and (old @read_problem is none or @read_problem is not none)
   }
+  // A turn that has begun stays begun, so marks that were right when they were due never become
+  // doubtful, however late they're written.
+  claim every method { @round.schedule.keeps_turns_begun(old @round.schedule) }
   // Only a climb's key can suspend it.
   claim every method except [press_climb_key] {
     every climb: Size {

@@ -149,7 +149,8 @@ pub fn Round.advance(edit self, ms: Size) {
     @schedule.has_same_ended_turns(old @schedule)
   }
 
-  // A turn only begins as a changeover ends.
+  // A turn only begins as a changeover ends, and then stays begun.
+  claim @schedule.keeps_turns_begun(old @schedule)
   claim if @schedule.rotation == old @schedule.rotation
       and @schedule.is_climbing == old @schedule.is_climbing {
     identical(@schedule, old @schedule)
@@ -165,6 +166,7 @@ pub fn Round.advance(edit self, ms: Size) {
   target_ms = @elapsed_ms + ms
   while not @schedule.is_finished() {
     invariant @schedule.rotation >= old @schedule.rotation
+    invariant @schedule.keeps_turns_begun(old @schedule)
     invariant has_whole_rests(@schedule.turns, @timing, @skips)
 
     proof skips.later_is_rested(@skips, @timing, @schedule.rotation)

@@ -359,12 +359,21 @@ pub spec fn Schedule.has_same_turns_begun(self, other: Schedule) -> Bool {
   }
 }
 
+// Whether everyone has begun at least as many turns on each climb as they had in `before`.
+pub spec fn Schedule.keeps_turns_begun(self, before: Schedule) -> Bool {
+  every climber in 0..@climbers {
+    every climb in 0..@climbs {
+      @turns_begun(climber, climb) >= before.turns_begun(climber, climb)
+    }
+  }
+}
+
 // Ends the changeover. A turn that's due on a suspended climb is postponed.
 pub fn Schedule.start_climbing(edit self) {
   require not @is_climbing
 
   claim identical(self, Schedule { ..old self, turns: @turns, is_climbing: true })
-  claim @has_same_ended_turns(old self)
+  claim @has_same_ended_turns(old self) and @keeps_turns_begun(old self)
 
   // No turn begins for someone who's away or withdrawn.
   claim every turn in @turns {
@@ -411,6 +420,7 @@ pub fn Schedule.stop_climbing(edit self) {
   })
 
   claim @has_ended == every turn in @turns { not @is_pending(turn) }
+  claim @has_same_turns_begun(old self)
 
   @rotation += 1
   @is_climbing = false
