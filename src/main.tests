@@ -285,6 +285,19 @@ test "a disk that hangs skips nobody's turn" with scenarios {
   })
 }
 
+test "a y that's pressed too late while the disk hangs doesn't reopen a climb" with scenarios {
+  at_the_gym(() => {
+    display = start_display()
+    display.type_text(" 11")
+    expect shows(display, "Is it safe?")
+    set_disk_fault(:stalled("comp"))
+    wait(20s)
+    display.type_text("y")
+    set_disk_fault(:ok)
+    expect shows(display, "q quit") and screen(display).contains("SUSPENDED")
+  })
+}
+
 test "whatever fails during a save, an earlier suspension survives" with scenarios {
   set_time_limit(120s)
   at_the_gym(() => {

@@ -1074,6 +1074,33 @@ test "x and y can't reopen a climb, even on someone who can't be withdrawn" {
   expect display.shows("1 Slab SUSPENDED")
 }
 
+test "the question about reopening lapses ten seconds after its climb's key, even in a pause" {
+  (presses, time, reopens) =
+    each((1, 8s, true), (1, 9_900ms, true), (1, 10s, false), (1, 11s, false), (2, 8s, true))
+  var display = slab_at(30)
+  display.press(" 1")
+  for _ in 0..presses {
+    display.press("1")
+    display.wait(time)
+  }
+
+  expect display.shows("Is it safe?") == reopens and display.shows("q quit") == not reopens
+  display.press("y")
+  expect display.shows("SUSPENDED") == not reopens
+}
+
+test "x and y with the list closed reopen no climb, and withdraw nobody" {
+  var display = slab_at(30)
+  display.press("11")
+  if each(false, true) {
+    display.press("c{down}")
+    display.wait(31s)
+  }
+
+  display.press("xy")
+  expect display.shows("SUSPENDED") and display.app.round.changes.size == 1
+}
+
 test "someone who finishes while the question is open isn't withdrawn" {
   var display = five_climbers()
   display.press(" ")
