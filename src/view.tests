@@ -1101,6 +1101,50 @@ test "x and y with the list closed reopen no climb, and withdraw nobody" {
   expect display.shows("SUSPENDED") and display.app.round.changes.size == 1
 }
 
+const stray_keys = ["1", "2", "y", "n", "x", "c", "s", " ", "z", down, enter, escape]
+
+type StrayKey = Int where 0 <= it < stray_keys.size
+type Gap = Int where 0 <= it <= 70  // in half seconds, which is enough for the list to close
+type Stray = wait(Gap) | freeze(Gap) | key(StrayKey) | digit(Bool) | yes
+type Strays = List<Stray> where it.size <= 20
+
+test "whatever is pressed, a climb reopens only on a y within ten seconds of its own key" (
+  strays: Strays,
+) {
+  var display = five_climbers(), suspended = Set.of([Size(0)])
+  var asked: Size? = 0, asked_at = 0s
+  display.press("11")
+  for stray in strays + [:yes] {
+    var key = ""
+    match stray {
+      :wait(gap) => display.wait(500ms * gap)
+      :freeze(gap) => {
+        display.now += 500ms * gap
+        display.session.advance(500ms * gap)  // The next key comes before any frame.
+        continue
+      }
+      :key(at) => key = stray_keys[at]
+      :digit(is_roof) => key = if is_roof { "2" } else { "1" }
+      :yes => key = "y"
+    }
+
+    display.press(key)
+    if display.now - asked_at >= 10s { asked = none }
+    match key {
+      "1" | "2" => {
+        climb = Size(Int(key == "2"))
+        (asked, asked_at) = (if suspended.has(climb) { climb } else { none }, display.now)
+        suspended.add(climb)
+      }
+      "y" => if asked.take() is some(climb) { _ = suspended.swap_remove(climb) }
+      else => if key == "n" or key == "x" or key == escape { asked = none }
+    }
+
+    expect display.app.round.schedule.suspended == suspended
+    expect display.shows("Is it safe?") == (asked is not none)
+  }
+}
+
 test "someone who finishes while the question is open isn't withdrawn" {
   var display = five_climbers()
   display.press(" ")
