@@ -12,7 +12,10 @@ import ./standings { Standing, place_in }
 // disk that hangs, and nobody was being called. So the rest of that gap counts as a pause.
 const max_tick_ms = 2000
 
-pub type Question = reopen(climb: Size) | withdraw(climber: Size)
+// The question about reopening lapses, so that a later yes to something else can't answer it.
+const time_to_confirm = 10s
+
+pub type Question = reopen(climb: Size, asked_at: Duration) | withdraw(climber: Size)
 
 pub type App {
   pub readonly setup: Setup,
@@ -51,9 +54,9 @@ pub type App {
       if @round.schedule.suspended.has(climb) { (old @round.schedule.suspended).has(climb) }
     }
   }
-  // Only a climb's key can put the question about reopening it.
+  // Only a climb's key can put the question about reopening it, or give that more time.
   claim every method except [press_climb_key] {
-    if @question is some(:reopen(_)) { @question == old @question }
+    if @question is some(:reopen(_, _)) { @question == old @question }
   }
   // The question about withdrawing is always about the climber who's chosen in the open list.
   claim if @question is some(:withdraw(climber)) { @chosen == climber }
@@ -189,10 +192,19 @@ spec fn App.due_ms(self, now: Duration) -> Int {
   @round.elapsed_ms + min(passed_ms, 2000)
 }
 
-// Brings the round up to the present.
+// The question that's still open at this time.
+spec fn App.question_at(self, now: Duration) -> Question? {
+  if @question is some(:reopen(_, asked_at)) and now - asked_at >= 10s { none } else { @question }
+}
+
+// Brings the round and the question up to the present.
 pub fn App.tick(edit self, now: Duration) {
-  claim @has_caught_up(old self, now)
+  claim @has_caught_up(old self, now) and @question == (old self).question_at(now)
   claim @ticked_at == if (old self).is_running() { now } else { none }
+
+  if @question is some(:reopen(_, asked_at)) and now - asked_at >= time_to_confirm {
+    @question = none
+  }
 
   if @ticked_at is some(before) {
     phase = (@round.schedule.rotation, @round.schedule.is_climbing)
@@ -216,7 +228,7 @@ pub fn App.start_or_pause(edit self, now: Duration) {
 // stopped.
 pub fn App.skip(edit self, now: Duration) {
   claim @ticked_at == if (old self).is_running() { now } else { none }
-  claim @question == old @question and @chosen == old @chosen
+  claim @question == (old self).question_at(now) and @chosen == old @chosen
 
   // It either skips one rotation, or only keeps time.
   claim if @round.changes == old @round.changes {
@@ -252,12 +264,12 @@ pub fn App.press_climb_key(edit self, climb: Size, now: Duration) {
   }
 
   claim @question
-    == if (old @round.schedule.suspended).has(climb) { Question.reopen(climb) } else { none }
+    == if (old @round.schedule.suspended).has(climb) { Question.reopen(climb, now) } else { none }
   claim @has_caught_up(old self, now) and @is_running() == (old self).is_running()
 
   @tick(now)
   if @round.schedule.suspended.has(climb) {
-    @question = :reopen(climb)
+    @question = :reopen(climb, now)
     return
   }
 
@@ -278,7 +290,10 @@ pub fn App.answer(edit self, is_confirmed: Bool, now: Duration) {
   claim @has_caught_up(old self, now) and @is_running() == (old self).is_running()
   claim @question is none
   claim every climb: Size {
-    is_reopened = is_confirmed and old @question == Question.reopen(climb)
+    is_reopened = is_confirmed
+      and old @question is some(:reopen(asked, asked_at))
+      and asked == climb
+      and now - asked_at < 10s
     @round.schedule.suspended.has(climb)
       == ((old @round.schedule.suspended).has(climb) and not is_reopened)
   }
@@ -292,7 +307,7 @@ pub fn App.answer(edit self, is_confirmed: Bool, now: Duration) {
   @tick(now)
   if @question.take() is some(question) and is_confirmed {
     match question {
-      :reopen(climb) => @round.reopen(climb)
+      :reopen(climb, _) => @round.reopen(climb)
       :withdraw(climber) => @mark(climber, :withdrawn)
     }
   }
@@ -315,8 +330,12 @@ fn App.choose(edit self, climber: Size?) {
 // Withdrawing is final, so it takes a confirmation. A question about reopening is dropped even if
 // there's nothing to ask, so that the yes that follows can't reopen a broken climb.
 pub fn App.ask_to_withdraw(edit self) {
-  climber = @chosen else return
-  @question = if @round.schedule.is_still_in(climber) { :withdraw(climber) } else { none }
+  claim @question is not some(:reopen(_, _))
+
+  @question = none
+  if @chosen is some(climber) and @round.schedule.is_still_in(climber) {
+    @question = :withdraw(climber)
+  }
 }
 
 pub fn App.drop_withdrawal(edit self) {

@@ -126,7 +126,7 @@ fn show_keys(app: App, columns: Size) {
 
 fn question_text(app: App, question: Question, columns: Size) -> Text {
   match question {
-    :reopen(climb) =>
+    :reopen(climb, _) =>
       "Is it safe? y reopens, n keeps it suspended: {climb + 1} {app.setup.climbs[climb]}"
     :withdraw(climber) => {
       (before, after) = ("Withdraw ", "? It's final. y withdraws, any other key doesn't")
@@ -149,6 +149,9 @@ fn handle_events(edit app: App) {
   for climb in 0..app.setup.climbs.size {
     if ui.is_pressed(:char(Char("123456789"[climb]))) { app.press_climb_key(climb, now) }
   }
+
+  // With the list closed, this only drops the question about reopening.
+  if ui.is_pressed(:char('x')) { app.ask_to_withdraw() }
 
   // The question isn't a dialog, since that would block the key that suspends another climb.
   if ui.is_pressed(:char('y')) { app.answer(is_confirmed: true, now) }

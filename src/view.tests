@@ -643,7 +643,17 @@ table key_text(key: Key) -> Str {
 }
 
 // What the operator believes, from the keys alone.
-data Operator { is_running: Bool = false, suspended: Set<Size> = Set(), asked: Size? = none }
+data Operator {
+  is_running: Bool = false,
+  suspended: Set<Size> = Set(),
+  asked: Size? = none,
+  seconds_since_asked: Int = 0,
+}
+
+fn Operator.wait(edit self, seconds: Size) {
+  @seconds_since_asked += seconds
+  if @seconds_since_asked >= 10 { @asked = none }
+}
 
 fn Operator.press(edit self, key: Key) {
   match key {
@@ -651,6 +661,7 @@ fn Operator.press(edit self, key: Key) {
     :slab | :roof => {
       climb = Size(Int(key is :roof))
       @asked = if @suspended.has(climb) { climb } else { none }
+      @seconds_since_asked = 0
       @suspended.add(climb)
     }
     :yes => if @asked.take() is some(climb) { _ = @suspended.swap_remove(climb) }
@@ -765,6 +776,7 @@ test "whatever is pressed and judged, the screen shows the schedule and the boar
     match step {
       :wait(seconds) => {
         display.wait(Duration.from_seconds(seconds))
+        operator.wait(seconds)
         if operator.is_running { clock_ms += 1000 * Int(seconds) }
       }
       :press(key) => keys = [key]
@@ -1060,12 +1072,11 @@ test "any key but y drops the question about withdrawing, and marks nobody" {
   expect display.app.round.changes.is_empty()
 }
 
-test "the question about withdrawing goes when the list closes by itself, and the other stays" {
-  (keys, stays) = each(("cx", false), ("c11", true))
+test "no question is left when the list closes by itself" {
   var display = five_climbers()
-  display.press(keys)
+  display.press(each("cx", "c11"))
   display.wait(30s)
-  expect display.shows("Standings") and (display.app.question is not none) == stays
+  expect display.shows("Standings") and display.app.question is none
 }
 
 test "x and y can't reopen a climb, even on someone who can't be withdrawn" {
