@@ -79,6 +79,16 @@ pub proof fn restoring_keeps_attendance(round: Round, setup: Setup) {
   }
 }
 
+// Suspensions and marks go by a climb's number. So however round.json is edited, a round only
+// carries on if each name that was saved, and is still there, has a number that it had.
+pub proof fn restoring_moves_no_climb(round: Round, before: Setup, after: Setup) {
+  claim if Saved.new(round, before).restore(after) returns _ {
+    after.climbs.size == before.climbs.size and every climb, name in after.climbs {
+      if before.climbs.has(name) { before.climbs[climb] == name }
+    }
+  }
+}
+
 fn advance_to(edit round: Round, elapsed_ms: Size) {
   round.advance(Size.of(elapsed_ms - round.elapsed_ms) else fail Mismatch.impossible)
   if round.elapsed_ms != elapsed_ms { fail Mismatch.impossible }
