@@ -43,21 +43,32 @@ fn load_setup(folder: Path) -> Setup {
   }
 }
 
-fn load_round(folder: Path, setup: Setup) -> Round {
-  claim if succeeds { result.follows(setup) }
+// Also returns what was saved, so that climbs' names that it lacks are saved without waiting for a
+// change. A round that has no clock.json gets none until something happens.
+fn load_round(folder: Path, setup: Setup) -> (Round, Saved) {
+  claim if succeeds { result.0.follows(setup) }
 
   source = io.read("{folder}/clock.json") catch e {
-    if e.reason is :missing { return Round.new(setup) }
+    if e.reason is :missing {
+      round = Round.new(setup)
+      return (round, Saved.new(round, setup))
+    }
+
     fail Failure { message: "can't read the clock: {e}" }
   }
 
-  json.decode_saved<Saved>(source).restore(setup) catch e {
+  {
+    on_disk = json.decode_saved<Saved>(source)
+    (on_disk.restore(setup), on_disk)
+  } catch e {
     reason: LogLine = match e {
-      json.Error(problem) => "{problem}"
-      saved.Mismatch(mismatch) => mismatch.message
+      json.Error(problem) => "{problem}. Remove it to start again."
+      saved.Mismatch(mismatch) => "{mismatch.message}. Remove it to start again."
+      saved.MovedClimb { name, was } =>
+        "when it was saved, {name} was climb {was + 1}. Put the order back in round.json."
     }
 
-    fail Failure { message: "can't carry on from clock.json: {reason}. Remove it to start again." }
+    fail Failure { message: "can't carry on from clock.json: {reason}" }
   }
 }
 
@@ -95,8 +106,8 @@ fn run(folder: Path) -> ui.Ending {
     fail Failure { message: "can't lock the folder: {e}" }
   }
 
-  round = load_round(folder, setup)
-  var state = State { saved: Saved.new(round, setup), app: App.new(setup, round) }
+  (round, on_disk) = load_round(folder, setup)
+  var state = State { saved: on_disk, app: App.new(setup, round) }
   follow_judges(folder, edit state.app)
   (ending, received) = terminal.full_screen(time_to_stop, screen => with ScreenIo = screen.io() {
     ui.run(edit state, ui_options, (edit draft, edit provider) => with ui.View = edit provider {

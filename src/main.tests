@@ -469,6 +469,15 @@ test "the climbs can be renamed, but not reordered" with scenarios {
   })
 }
 
+test "nothing is saved until something happens, so the climbs can still be reordered"
+    with scenarios {
+  at_the_gym(() => {
+    _ = visit("")
+    list_climbs("Roof", "Slab")
+    expect visit("").contains("1 Roof 11 Ana") and read_file("comp/clock.json") is none
+  })
+}
+
 test "new names are saved even if nothing else changes" with scenarios {
   at_the_gym(() => {
     _ = visit("1")

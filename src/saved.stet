@@ -13,7 +13,12 @@ pub data Plan {
   rest_seconds: Size,
 }
 
-pub data Saved { plan: Plan, elapsed_ms: Size, changes: List<Change> }
+pub data Saved {
+  plan: Plan,
+  elapsed_ms: Size,
+  changes: List<Change>,
+  climb_names: List<Text> = [],  // empty in a file from before they were saved
+}
 
 pub Saved is Json { is_saved = true }
 
@@ -21,6 +26,9 @@ pub table Mismatch | message: LogLine {
   other_plan       | "it's for other entrants, climbs or times than round.json now has"
   impossible       | "its times and changes can't have happened"
 }
+
+// A climb has the name that another had when the round was saved.
+pub data MovedClimb { name: Text, was: Size }
 
 fn plan_of(setup: Setup) -> Plan {
   Plan {
@@ -33,7 +41,23 @@ fn plan_of(setup: Setup) -> Plan {
 }
 
 pub fn Saved.new(round: Round, setup: Setup) -> Saved {
-  Saved { plan: plan_of(setup), elapsed_ms: round.elapsed_ms, changes: round.changes }
+  Saved {
+    plan: plan_of(setup),
+    elapsed_ms: round.elapsed_ms,
+    changes: round.changes,
+    climb_names: setup.climbs,
+  }
+}
+
+// Any other change of name is a renaming. Climbs may share a name, and go on sharing it.
+fn Saved.moved_climb(self, setup: Setup) -> MovedClimb? {
+  for climb, name in setup.climbs {
+    if @climb_names.get(climb) != name and @climb_names.find(name) is some(was) {
+      return MovedClimb { name, was }
+    }
+  }
+
+  none
 }
 
 pub fn Saved.restore(self, setup: Setup) -> Round {
@@ -41,7 +65,14 @@ pub fn Saved.restore(self, setup: Setup) -> Round {
     result.follows(setup) and result.elapsed_ms == @elapsed_ms and result.changes == @changes
   }
 
+  claim if succeeds {
+    @plan.climbs == setup.climbs.size and every climb, name in setup.climbs {
+      if @climb_names.has(name) { @climb_names.get(climb) == name }
+    }
+  }
+
   if @plan != plan_of(setup) { fail Mismatch.other_plan }
+  if @moved_climb(setup) is some(moved) { fail moved }
 
   var round = Round.new(setup)
   for at, change in @changes {

@@ -69,6 +69,21 @@ test "a name can be corrected, but the plan can't be changed" {
   expect saved.restore(setup.parse(changed)) fails Mismatch.other_plan
 }
 
+test "climbs can take any names, except one that another climb had" {
+  sample = setup.parse(round_json)
+  before = Setup { ..sample, climbs: ["Slab", each("Roof", "Slab")] }
+  (first, second) = (each("Slab", "Roof", "Arete"), each("Slab", "Roof", "Arete"))
+  after = Setup { ..sample, climbs: [first, second] }
+  saved = Saved.new(Round.new(before), before)
+  if before.climbs[1] == "Roof" and first == "Roof" {
+    expect saved.restore(after) fails MovedClimb { name: "Roof", was: 1 }
+  } else if before.climbs[1] == "Roof" and second == "Slab" {
+    expect saved.restore(after) fails MovedClimb { name: "Slab", was: 0 }
+  } else {
+    expect saved.restore(after) == Round.new(before)
+  }
+}
+
 test "a history that can't have happened is refused" {
   sample = setup.parse(round_json)
   start = Saved.new(Round.new(sample), sample)
