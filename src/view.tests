@@ -398,6 +398,21 @@ test "a climb's long name doesn't hide why a card is doubtful, or how many other
   expect display.shows(opening) and display.shows(ending)
 }
 
+test "a bib that's written as #11 is reported, and other comments aren't" {
+  var display = slab_at(140)
+  others = "11 1 done\n12 1 attempt zone done #2 spun\n"
+  display.app.read_judges("#11 1 attempt top\n{others}")
+  expect not display.shows("secure")
+  expect display.shows(
+    "line 1 is ignored: remove the #, or put a space after it for a comment Space"
+  )
+
+  display.app.read_judges("11 1 attempt top\n{others}")
+  expect display.shows("1 11 Ana T1 1 1 1 1 1 secure") and not display.shows("ignored")
+  display.app.read_judges("# 11 1 attempt top\n{others}")
+  expect display.shows("1 12 Bo Z1 0 1 0 1 1 secure") and not display.shows("ignored")
+}
+
 test "a total of three digits is shown whole" {
   var display = Display.new()
   display.app.read_judges("11 1 attempt\n".repeat(100) + "11 1 top")
