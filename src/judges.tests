@@ -33,6 +33,15 @@ test "bytes that aren't text spoil only their own line, and are allowed in a com
   expect results.cards[0][0].attempts == 1
 }
 
+test "a line that begins with a bib is counted or reported, however it's indented" (
+  bib: u16,
+  rest: List<u8>,
+) {
+  start = each("", " ", "\t ", "\u{feff}") + each("", "#")
+  results = read_sample(concat(["{start}{bib} 1 attempt ", rest.filter(byte => byte != '\n')]))
+  expect (results.bad_lines.size == 1) == (results.cards == read_sample("").cards)
+}
+
 test "any file gives everyone a card for every climb" (source: List<u8>) {
   expect read_sample(source).cards.map(cards => cards.size) == [2, 2, 2]
 }

@@ -11,7 +11,12 @@ spec fn words_of(line: [u8]) -> [List<u8>] { line.cut('#').0.word_list() }
 
 spec fn is_text(line: [u8]) -> Bool { is_utf8(line.cut('#').0) }
 
-pub spec fn is_blank(line: [u8]) -> Bool { is_text(line) and words_of(line).size == 0 }
+// Whether the line can be passed over with no warning. One that begins like `#11` can't, since that
+// may be a bib.
+pub spec fn is_blank(line: [u8]) -> Bool {
+  may_have_bib = line.cut('#').1 is some(comment) and comment.size > 0 and '0' <= comment[0] <= '9'
+  is_text(line) and words_of(line).size == 0 and not may_have_bib
+}
 
 pub spec fn mark_named(word: [u8]) -> Mark? {
   name = word.lower_ascii()
