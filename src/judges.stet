@@ -1,5 +1,5 @@
 // The judges' file. Each line is a bib, a climb's number and some marks, as in `12 3 attempt zone`.
-// Anything after a # is a comment.
+// Anything after a # is a comment, unless the line begins like `#11`, which may be a bib.
 import ./card { BadMark, Card, Mark, marks_add_up }
 import ./judges_meaning {
   are_marks, bad_numbers, good_marks, has_every_card, has_good_marks, is_bad, is_blank, lines_of,
@@ -10,6 +10,7 @@ import ./setup { Entrant, Entrants, Setup }
 pub table Fault  | message: Str {
   not_utf8       | "it isn't UTF-8 text"
   too_short      | "expected a bib, a climb's number and a mark"
+  hash_and_digit | "remove the #, or put a space after it for a comment"
   unknown_bib    | "nobody has that bib"
   unknown_climb  | "no climb has that number"
   unknown_mark   | "a mark is attempt, zone, top or done"
@@ -86,9 +87,13 @@ fn add_line(
   claim succeeds == (is_blank(line) or fits_a_card(line, old cards, setup))
   claim is_line_added(old cards, line, cards, setup)
 
-  (before_comment, _) = line.cut('#')
+  (before_comment, comment) = line.cut('#')
   words = (before_comment.utf8() else fail Fault.not_utf8).words().list()
-  if words.is_empty() { return }
+  if words.is_empty() {
+    if comment?.first() is some('0'..='9') { fail Fault.hash_and_digit }
+    return
+  }
+
   [bib_word, climb_word, _, ..] = words else fail Fault.too_short
   bib = bib_word.to_int() else fail Fault.unknown_bib
   climber = climbers.get(bib) else fail Fault.unknown_bib

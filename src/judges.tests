@@ -13,6 +13,8 @@ test "marks go on the card that the line names" {
 test "a bad line is reported and counts for nothing, and later lines still count" {
   (line, fault) = each(
     ("11 1", Fault.too_short),
+    ("#11 1 attempt", Fault.hash_and_digit),
+    (" \t#9", Fault.hash_and_digit),
     ("99 1 attempt", Fault.unknown_bib),
     ("Ana 1 attempt", Fault.unknown_bib),
     ("11 0 attempt", Fault.unknown_climb),
@@ -25,6 +27,11 @@ test "a bad line is reported and counts for nothing, and later lines still count
   results = read_sample("\n{line}\n12 1 attempt\n")
   expect results.bad_lines == [BadLine { number: 2, fault }]
   expect results.cards == read_sample("12 1 attempt").cards
+}
+
+test "a comment can have digits anywhere but straight after a line's opening #" {
+  comment = each("#", "# 11 1 attempt", "##11", "#-1", "#a1", "#:", "#/")
+  expect read_sample("{comment}\n12 1 attempt #2") == read_sample("12 1 attempt")
 }
 
 test "bytes that aren't text spoil only their own line, and are allowed in a comment" {
