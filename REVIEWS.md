@@ -1,4 +1,6 @@
 # Reviews
+The owner has answered all 18 questions below. 1 and 11 to 14 were fixed, as README.md describes. For
+the other thirteen, the program stays as it was.
 
 ## 2027-01-07, at dcf5aff
 **No bug was found.**
