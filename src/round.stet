@@ -347,6 +347,7 @@ pub fn Round.skip(edit self) {
   claim @skips.has_added(old @skips, old @schedule.rotation, @elapsed_ms - old @elapsed_ms)
 
   // Nobody loses a turn or has one cut short. One that's due is on a suspended climb, and moves.
+  claim @schedule.keeps_turns_begun(old @schedule)
   claim @schedule.turns.size == (old @schedule.turns).size
   claim every i, turn in old @schedule.turns {
     if (old @schedule).is_due(turn) {

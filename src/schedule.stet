@@ -399,6 +399,9 @@ pub fn Schedule.start_climbing(edit self) {
   }
 
   for i in 0..@turns.size {
+    // Only turns that haven't begun are moved.
+    invariant @has_same_turns_begun(old self)
+
     turn = @turns[i]
     if @is_due(turn) and @suspended.has(turn.climb) {
       @turns[i] = next_free_turn(turn, @turns.filter(other => other != turn), @spacing)
