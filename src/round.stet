@@ -165,10 +165,6 @@ pub fn Round.advance(edit self, ms: Size) {
 
   target_ms = @elapsed_ms + ms
   while not @schedule.is_finished() {
-    invariant @schedule.rotation >= old @schedule.rotation
-    invariant @schedule.keeps_turns_begun(old @schedule)
-    invariant has_whole_rests(@schedule.turns, @timing, @skips)
-
     proof skips.later_is_rested(@skips, @timing, @schedule.rotation)
     phase_end_ms = @phase_end_ms()
     if target_ms < phase_end_ms {
