@@ -2,52 +2,14 @@ import ./board { Board }
 import ./card { Card }
 import ./digits
 import ./judges
-import ./round { Round }
 import ./samples { busy_setup, five_json, round_json, slab_json }
 import ./score
 import ./setup { Entrant, Setup }
 import ./standings { Standing }
-
-// The sample round's display, with no terminal.
-type Display { app: App, session: ui.Session, now: Duration = 0s }
-
-fn Display.new(size: (Int, Int) = (80, 24), plan: Str = round_json) -> Display {
-  Display.of(setup.parse(plan), size)
+import ./view_tests/harness {
+  Display, after_bo_comes_down, busy_wall, down, enter, escape, five_climbers, page_down, page_up,
+  slab_at, up,
 }
-
-fn Display.of(plan: Setup, size: (Int, Int) = (80, 24)) -> Display {
-  var display = Display { app: App.new(plan, Round.new(plan)), session: ui.Session.new(size) }
-  _ = display.screen()
-  display
-}
-
-fn Display.screen(edit self) -> Text {
-  @session.render((edit provider) => with ui.View = edit provider { show(edit @app) }).text()
-}
-
-fn Display.press(edit self, keys: Str) {
-  @session.send_keys(keys)
-  _ = @screen()
-}
-
-// The clock ticks every second, but only the last frame is drawn, which keeps long waits cheap.
-fn Display.wait(edit self, time: Duration) {
-  for second in 1..time.ms().ceil_div(1000) { @app.tick(@now + 1s * second) }
-  @freeze(time)
-}
-
-// Time passes with no tick, until the frame that's drawn at the end.
-fn Display.freeze(edit self, time: Duration) {
-  @now += time
-  @session.advance(time)
-  _ = @screen()
-}
-
-// The screen, with one space between its words.
-fn Display.words(edit self) -> Text { @screen().words().list().join(" ") }
-
-// Whether these words are next to each other on the screen, however they're spaced.
-fn Display.shows(edit self, words: Str) -> Bool { @words().contains(words) }
 
 test "the first climber is called, and the clock waits for Space" {
   var display = Display.new()
@@ -181,34 +143,8 @@ test "a card that the judges haven't closed is marked" {
   expect display.shows("Waiting for a top or done (1): 11 on Slab") and not display.shows("missing")
 }
 
-// Runs the clock on to this many seconds into the round.
-fn Display.wait_until(edit self, seconds: Size) {
-  @wait(Duration.from_ms(1000 * seconds - @app.round.elapsed_ms))
-}
-
-fn Display.suspend_slab(edit self, from: Size, until: Size) {
-  @wait_until(from)
-  @press("1")
-  @wait_until(until)
-  @press("1y")
-}
-
-// Ana has a zone on Slab and is done, and Bo has these marks, a line for each.
-fn Display.judge_bo(edit self, lines: [Str]) {
-  @app.read_judges("11 1 attempt zone done\n" + lines.map(marks => "12 1 {marks}\n").join(""))
-}
-
-// Bo's turn on Slab is cut short, and his new one runs from 220 seconds to 280.
-fn after_loose_hold(marks: Str) -> Display {
-  var display = Display.new(plan: slab_json)
-  display.press(" ")
-  display.suspend_slab(from: 100, until: 110)
-  display.judge_bo([marks])
-  display
-}
-
 test "the done of a turn that was cut short doesn't stand for the new turn" {
-  var display = after_loose_hold("attempt done")
+  var display = after_bo_comes_down("attempt done")
   display.wait_until(280)
   expect not display.shows("secure")
   expect display.shows("1 11 Ana Z1 0 1 0 1 1-2 finished")
@@ -235,14 +171,14 @@ fn Display.shows_ana_won(edit self, bos_card: Str) -> Bool {
 
 test "a second done closes a card that had a turn cut short" {
   (marks, bos_card) = each(("attempt done", "x2"), ("done", "x1"))
-  var display = after_loose_hold("attempt done")
+  var display = after_bo_comes_down("attempt done")
   display.wait_until(280)
   display.judge_bo(["attempt done", marks])
   expect display.shows_ana_won(bos_card)
 }
 
 test "a turn that was cut short needs its done, even after the new turn has one" {
-  var display = after_loose_hold("attempt")
+  var display = after_bo_comes_down("attempt")
   display.wait_until(280)
   display.judge_bo(["attempt", "attempt done"])
   expect display.shows_open_race("x2?") and display.shows("12 on Slab (1 done missing)")
@@ -251,7 +187,7 @@ test "a turn that was cut short needs its done, even after the new turn has one"
 }
 
 test "a done that's written late doesn't end the attempt that's under way" {
-  var display = after_loose_hold("attempt")
+  var display = after_bo_comes_down("attempt")
   display.wait_until(250)
   judged = "11 1 attempt attempt attempt top\n12 1 attempt\n12 1 attempt\n12 1 done\n"
   display.app.read_judges(judged)
@@ -261,7 +197,7 @@ test "a done that's written late doesn't end the attempt that's under way" {
 }
 
 test "a card with every done stays open until the new turn is over" {
-  var display = after_loose_hold("attempt done")
+  var display = after_bo_comes_down("attempt done")
   display.wait_until(250)
   display.judge_bo(["attempt done", "attempt done"])
   display.wait_until(279)
@@ -271,7 +207,7 @@ test "a card with every done stays open until the new turn is over" {
 }
 
 test "a card with two turns cut short needs three dones" {
-  var display = after_loose_hold("attempt done")
+  var display = after_bo_comes_down("attempt done")
   display.suspend_slab(from: 240, until: 250)
   display.judge_bo(["attempt done", "attempt done"])
   display.wait_until(420)
@@ -293,7 +229,7 @@ test "a turn that was moved before it began needs no done" {
 }
 
 test "a top closes a card at once, whatever was cut short" {
-  var display = after_loose_hold("attempt top")
+  var display = after_bo_comes_down("attempt top")
   expect display.shows("1 12 Bo T1 1 1 1 1 1 secure")
   expect display.shows("2 11 Ana Z1 0 1 0 1 2 secure")
   display.wait_until(280)
@@ -307,7 +243,7 @@ test "the waiting list says how many dones are missing, if any are" {
     ("done done attempt", ""),
     ("done done done attempt", ""),
   )
-  var display = after_loose_hold(marks)
+  var display = after_bo_comes_down(marks)
   display.wait_until(279)
   expect not display.shows("Waiting")
   display.wait_until(280)
@@ -320,14 +256,6 @@ test "a missing done isn't crowded out of a long waiting list" {
   display.suspend_slab(from: 20, until: 30)
   display.wait_until(350)
   expect display.shows("(6): 11 on Slab (2 done missing), 11 on Roof, 12 on")
-}
-
-// Ana and Bo's round on Slab, with the clock running at this many seconds.
-fn slab_at(seconds: Size) -> Display {
-  var display = Display.new(plan: slab_json)
-  display.press(" ")
-  display.wait_until(seconds)
-  display
 }
 
 test "a top under a mistyped bib is doubtful, until it's corrected or that climber's turn begins" {
@@ -361,7 +289,7 @@ test "last round's file shows no winner before the start, and a bad line takes t
 }
 
 test "a done that's written twice is doubtful, and one for the new turn isn't" {
-  var display = after_loose_hold("")
+  var display = after_bo_comes_down("")
   display.wait_until(130)
   judged = "11 1 attempt top\n12 1 attempt done\n"
   display.app.read_judges(judged + "12 1 attempt done\n")
@@ -393,7 +321,7 @@ test "a climb's long name doesn't hide why a card is doubtful, or how many other
     ("", "1002 has marks on 1 岩", "… before their turn (and 1 more)"),
     ("1001 1 done done", "1001 has too many done marks on 1 岩", "… (and 2 more)"),
   )
-  var display = after_loose_holds(plan, 0)
+  var display = busy_wall(plan, cut_short: 0)
   display.app.read_judges("1003 1 attempt\n1002 1 done done\n{marks}")
   expect display.shows(opening) and display.shows(ending)
 }
@@ -447,18 +375,8 @@ test "it can be drawn at any size" (columns: u8, rows: u8) {
   if columns >= 80 and rows >= 24 { expect display.shows("1 Slab 11 Ana 12 Bo") }
 }
 
-// Every climb is busy, and then the turns on the first few are cut short.
-fn after_loose_holds(plan: Setup, count: Size, size: (Int, Int) = (80, 24)) -> Display {
-  var display = Display.of(plan, size)
-  display.press(" ")
-  period = plan.changeover_seconds + plan.turn_seconds
-  display.wait_until((plan.climbs.size - 1) * period + plan.changeover_seconds)
-  display.press("123456789"[..count])
-  display
-}
-
 test "six turns cut short in one rotation leave room for the standings" {
-  var display = after_loose_holds(busy_setup(entrants: 9, climbs: 9), 6)
+  var display = busy_wall(busy_setup(entrants: 9, climbs: 9), cut_short: 6)
   display.app.page = 0
   expect display.shows("Come down from climbs 1, 2, 3, 4, 5, 6.")
   expect display.shows("1004 Kim: come down. Your new turn on Wall6 is in 7:00.")
@@ -468,12 +386,10 @@ test "six turns cut short in one rotation leave room for the standings" {
   expect display.shows("1009 Kim: come down. Your new turn on Wall1 is in 10:30.")
 }
 
-const down = "\x1b[B"
-
 // Expects the calls, the keys and every warning on each page, and on some page, each climber's
 // standing and each new turn. Nine climbers start, so the last is on the first climb.
 fn expect_readable(climbs: Size, cut_short: Size, has_warnings: Bool, size: (Int, Int)) {
-  var display = after_loose_holds(busy_setup(entrants: 9, climbs), cut_short, size)
+  var display = busy_wall(busy_setup(entrants: 9, climbs), cut_short, size)
   if has_warnings {
     display.app.read_judges("nonsense")
     display.app.lose_judges("no such file")
@@ -524,7 +440,7 @@ test "every screen that's large enough can be read" (
 }
 
 test "a crowded round can be drawn at any size" (columns: u8, rows: u8, cut_short: ClimbCount) {
-  display = after_loose_holds(busy_setup(entrants: 9, climbs: 9), cut_short, (columns, rows))
+  display = busy_wall(busy_setup(entrants: 9, climbs: 9), cut_short, (columns, rows))
   expect display.app.round.schedule.suspended.size == cut_short
 }
 
@@ -536,7 +452,7 @@ test "long names don't hide who has to come down, or when they climb again" {
     entrants: [Entrant { bib: 1001, name }],
   }
 
-  var display = after_loose_holds(plan, 1)
+  var display = busy_wall(plan, cut_short: 1)
   expect display.shows("│ 1 The long") and display.shows("SUSPENDED 1001 Maximiliane")
   expect display.shows(": come down. Your new turn on 1 The long") and display.shows("is in 1:10.")
   expect display.shows("│ 1 1001 Maximiliane") and display.shows("1 secure 1 The … on hold │")
@@ -558,7 +474,7 @@ test "a climb's long name doesn't hide how many dones are missing" {
     climbs: ["The long traverse under the mezzanine"],
   }
 
-  var display = after_loose_holds(plan, 1)
+  var display = busy_wall(plan, cut_short: 1)
   display.press("1y")
   display.wait_until(140)
   expect display.shows("(2 done missing)")
@@ -593,7 +509,7 @@ test "whatever the climbs are called, the standings and the waiting list say whi
     climbs: List.filled_by(climbs, climb => stem + "ABCDEFGHI"[climb..=climb]),
   }
 
-  var display = after_loose_holds(plan, climbs, (size.0, size.1))
+  var display = busy_wall(plan, climbs, (size.0, size.1))
   for climb in 1..=climbs {
     for climber in 0..3 {
       if display.app.round.schedule.next_turn_of(climber) is some(turn) {
@@ -838,30 +754,6 @@ test "whatever is pressed and judged, the screen shows the schedule and the boar
   }
 }
 
-const up = "\x1b[A"
-const page_up = "\x1b[5~"
-const page_down = "\x1b[6~"
-const enter = "\r"
-const escape = "\x1b"
-
-type Person = ana | bo | cy | di | ed
-
-fn five_climbers() -> Display { Display.new(plan: five_json()) }
-
-// Opens the list, presses these keys on one of the five climbers, and closes it.
-fn Display.press_on(edit self, person: Person, keys: Str) {
-  @press("c" + down.repeat(Int(person)) + keys)
-  @press(escape)
-}
-
-// The rotations of their whole turns on Slab and on Roof, counted from 1 as the screen does.
-fn Display.rotations(self, person: Person) -> List<Int> {
-  @app.round.schedule.turns
-    .filter(turn => turn.climber == Int(person) and turn.status is :booked)
-    .sorted_by(turn => turn.climb)
-    .map(turn => turn.rotation + 1)
-}
-
 test "c lists the climbers in starting order, in place of the standings, until Escape" {
   var display = five_climbers()
   display.app.read_judges("15 1 attempt top")
@@ -974,7 +866,7 @@ test "a long name doesn't hide that someone who's away has to come down" {
     entrants: [Entrant { bib: 1001, name: "w".repeat(100) }],
   }
 
-  var display = after_loose_holds(plan, 1)
+  var display = busy_wall(plan, cut_short: 1)
   display.press("c{enter}")
   expect display.shows("w…: come down. ") and not display.shows("new turn")
   expect display.shows("│ > 1001 w") and display.shows("w… away │")
@@ -1232,7 +1124,7 @@ test "the round names as many as fit of those it's waiting for, and counts the o
 }
 
 test "the smallest screen can be read while the round waits, with every warning and climb" {
-  var display = after_loose_holds(busy_setup(entrants: 9, climbs: 9), 9)
+  var display = busy_wall(busy_setup(entrants: 9, climbs: 9), cut_short: 9)
   display.app.read_judges("nonsense")
   display.app.lose_judges("no such file")
   display.app.save_problem = "the disk is full"
@@ -1252,16 +1144,6 @@ test "the smallest screen can be read while the round waits, with every warning 
   ] {
     expect display.shows(words)
   }
-}
-
-// Whether the large digits show this time.
-fn Display.shows_time(edit self, time: Str) -> Bool {
-  screen = @screen()
-  for at, blocks in digits.enlarge(time, 1) {
-    if not screen.lines()[2 + at].starts_with("│ {blocks} │") { return false }
-  }
-
-  true
 }
 
 test "each s skips one empty rotation, until someone is called" {
@@ -1406,7 +1288,7 @@ test "long names don't hide why s was refused, or which climb is meant" {
 }
 
 test "a refusal takes no row from the rest of a crowded screen" {
-  var display = after_loose_holds(busy_setup(entrants: 9, climbs: 9), 8)
+  var display = busy_wall(busy_setup(entrants: 9, climbs: 9), cut_short: 8)
   before = display.screen()
   display.press("s")
   after = display.screen()
