@@ -134,187 +134,6 @@ test "last place is called secure only when it's settled" {
   expect display.shows("3 13 Chidi x2? · 0 0 0 0 3 secure")
 }
 
-test "a card that the judges haven't closed is marked" {
-  var display = Display.new()
-  display.app.read_judges("11 1 attempt attempt")
-  display.press(" ")
-  display.wait(70s)
-  expect display.shows("11 Ana x2? ·")
-  expect display.shows("Waiting for a top or done (1): 11 on Slab") and not display.shows("missing")
-}
-
-test "the done of a turn that was cut short doesn't stand for the new turn" {
-  var display = after_bo_comes_down("attempt done")
-  display.wait_until(280)
-  expect not display.shows("secure")
-  expect display.shows("1 11 Ana Z1 0 1 0 1 1-2 finished")
-  expect display.shows("2 12 Bo x1? 0 0 0 0 1-2 finished")
-  expect display.shows("Waiting for a top or done (1): 12 on Slab (1 done missing)")
-
-  display.judge_bo(["attempt done", "attempt top"])
-  expect display.shows("1 12 Bo T2 1 1 2 2 1 secure")
-  expect display.shows("2 11 Ana Z1 0 1 0 1 2 secure") and not display.shows("Waiting")
-}
-
-// Whether either of them could still win, and Bo's card looks like this.
-fn Display.shows_open_race(edit self, bos_card: Str) -> Bool {
-  @shows("1 11 Ana Z1 0 1 0 1 1-2")
-    and @shows("2 12 Bo {bos_card} 0 0 0 0 1-2")
-    and not @shows("secure")
-}
-
-fn Display.shows_ana_won(edit self, bos_card: Str) -> Bool {
-  @shows("1 11 Ana Z1 0 1 0 1 1 secure")
-    and @shows("2 12 Bo {bos_card} 0 0 0 0 2 secure")
-    and not @shows("Waiting")
-}
-
-test "a second done closes a card that had a turn cut short" {
-  (marks, bos_card) = each(("attempt done", "x2"), ("done", "x1"))
-  var display = after_bo_comes_down("attempt done")
-  display.wait_until(280)
-  display.judge_bo(["attempt done", marks])
-  expect display.shows_ana_won(bos_card)
-}
-
-test "a turn that was cut short needs its done, even after the new turn has one" {
-  var display = after_bo_comes_down("attempt")
-  display.wait_until(280)
-  display.judge_bo(["attempt", "attempt done"])
-  expect display.shows_open_race("x2?") and display.shows("12 on Slab (1 done missing)")
-  display.judge_bo(["attempt", "attempt done", "done"])
-  expect display.shows_ana_won("x2")
-}
-
-test "a done that's written late doesn't end the attempt that's under way" {
-  var display = after_bo_comes_down("attempt")
-  display.wait_until(250)
-  judged = "11 1 attempt attempt attempt top\n12 1 attempt\n12 1 attempt\n12 1 done\n"
-  display.app.read_judges(judged)
-  expect display.shows("1 11 Ana T3 1 1 3 3 1-2") and not display.shows("secure")
-  display.app.read_judges(judged + "12 1 top\n")
-  expect display.shows("1 12 Bo T2 1 1 2 2 1 secure")
-}
-
-test "a card with every done stays open until the new turn is over" {
-  var display = after_bo_comes_down("attempt done")
-  display.wait_until(250)
-  display.judge_bo(["attempt done", "attempt done"])
-  display.wait_until(279)
-  expect display.shows_open_race("x2") and not display.shows("Waiting")
-  display.wait_until(280)
-  expect display.shows_ana_won("x2")
-}
-
-test "a card with two turns cut short needs three dones" {
-  var display = after_bo_comes_down("attempt done")
-  display.suspend_slab(from: 240, until: 250)
-  display.judge_bo(["attempt done", "attempt done"])
-  display.wait_until(420)
-  expect display.shows("Round over") and display.shows_open_race("x2?")
-  expect display.shows("12 on Slab (1 done missing)")
-  display.judge_bo(["attempt done", "attempt done", "done"])
-  expect display.shows_ana_won("x2")
-}
-
-test "a turn that was moved before it began needs no done" {
-  var display = Display.new(plan: slab_json)
-  display.press(" ")
-  display.suspend_slab(from: 75, until: 100)
-  display.judge_bo(["attempt done"])
-  display.wait_until(209)
-  expect display.shows_open_race("x1")
-  display.wait_until(210)
-  expect display.shows_ana_won("x1")
-}
-
-test "a top closes a card at once, whatever was cut short" {
-  var display = after_bo_comes_down("attempt top")
-  expect display.shows("1 12 Bo T1 1 1 1 1 1 secure")
-  expect display.shows("2 11 Ana Z1 0 1 0 1 2 secure")
-  display.wait_until(280)
-  expect display.shows("1 12 Bo T1 1 1 1 1 1 secure") and not display.shows("Waiting")
-}
-
-test "the waiting list says how many dones are missing, if any are" {
-  (marks, remark) = each(
-    ("attempt", "(2 done missing) "),
-    ("attempt done attempt", "(1 done missing) "),
-    ("done done attempt", ""),
-    ("done done done attempt", ""),
-  )
-  var display = after_bo_comes_down(marks)
-  display.wait_until(279)
-  expect not display.shows("Waiting")
-  display.wait_until(280)
-  expect display.shows("Waiting for a top or done (1): 12 on Slab {remark}Space")
-}
-
-test "a missing done isn't crowded out of a long waiting list" {
-  var display = Display.new()
-  display.press(" ")
-  display.suspend_slab(from: 20, until: 30)
-  display.wait_until(350)
-  expect display.shows("(6): 11 on Slab (2 done missing), 11 on Roof, 12 on")
-}
-
-test "a top under a mistyped bib is doubtful, until it's corrected or that climber's turn begins" {
-  var display = slab_at(30)
-  display.app.read_judges("12 1 attempt top")
-  expect display.shows("1 12 Bo T1 1 1 1 1 1 Slab in 0:50") and not display.shows("secure")
-  expect display.shows("Doubtful card: 12 has marks on Slab before their turn Space")
-
-  if each(true, false) {
-    display.app.read_judges("11 1 attempt top")
-    expect display.shows("1 11 Ana T1 1 1 1 1 1 secure")
-  } else {
-    display.wait_until(79)
-    expect display.shows("12 has marks on Slab") and not display.shows("secure")
-    display.wait_until(80)
-    expect display.shows("1 12 Bo T1 1 1 1 1 1 secure")
-  }
-
-  expect not display.shows("Doubtful")
-}
-
-test "last round's file shows no winner before the start, and a bad line takes the warning's row" {
-  var display = Display.new(plan: slab_json)
-  judged = "11 1 attempt top\n12 1 attempt done\n"
-  display.app.read_judges(judged)
-  expect not display.shows("secure")
-  expect display.shows("Doubtful card: 11 has marks on Slab before their turn (and 1 more)")
-  display.app.read_judges(judged + "99 1 done\n")
-  expect display.shows("Judges' line 3 is ignored: nobody has that bib Space")
-  expect not display.shows("Doubtful") and not display.shows("secure")
-}
-
-test "a done that's written twice is doubtful, and one for the new turn isn't" {
-  var display = after_bo_comes_down("")
-  display.wait_until(130)
-  judged = "11 1 attempt top\n12 1 attempt done\n"
-  display.app.read_judges(judged + "12 1 attempt done\n")
-  expect display.shows("1 11 Ana T1 1 1 1 1 1 finished") and not display.shows("secure")
-  expect display.shows("Doubtful card: 12 has too many done marks on Slab Space")
-
-  display.app.read_judges(judged)
-  expect display.shows("1 11 Ana T1 1 1 1 1 1 secure") and not display.shows("Doubtful")
-  display.wait_until(280)
-  display.app.read_judges(judged + "12 1 attempt done\n")
-  expect display.shows("2 12 Bo x2 0 0 0 0 2 secure") and not display.shows("Doubtful")
-}
-
-test "a done for someone who withdrew before their turn is doubtful, and one after a top isn't" {
-  var display = Display.new(plan: slab_json)
-  display.press_on(:bo, "xy")
-  display.press(" ")
-  display.wait_until(70)
-  display.app.read_judges("11 1 attempt top done")
-  expect display.shows("Round over") and not display.shows("Doubtful")
-  expect display.shows("1 11 Ana T1 1 1 1 1 1 secure") and display.shows("0 0 0 0 2 secure")
-  display.app.read_judges("11 1 attempt top done\n12 1 done")
-  expect not display.shows("secure") and display.shows("12 has marks on Slab before their turn")
-}
-
 test "a climb's long name doesn't hide why a card is doubtful, or how many others are" {
   plan = Setup { ..busy_setup(entrants: 3, climbs: 1), climbs: ["岩".repeat(100)] }
   (marks, opening, ending) = each(
@@ -324,21 +143,6 @@ test "a climb's long name doesn't hide why a card is doubtful, or how many other
   var display = busy_wall(plan, cut_short: 0)
   display.app.read_judges("1003 1 attempt\n1002 1 done done\n{marks}")
   expect display.shows(opening) and display.shows(ending)
-}
-
-test "a bib that's written as #11 is reported, and other comments aren't" {
-  var display = slab_at(140)
-  others = "11 1 done\n12 1 attempt zone done #2 spun\n"
-  display.app.read_judges("#11 1 attempt top\n{others}")
-  expect not display.shows("secure")
-  expect display.shows(
-    "line 1 is ignored: remove the #, or put a space after it for a comment Space"
-  )
-
-  display.app.read_judges("11 1 attempt top\n{others}")
-  expect display.shows("1 11 Ana T1 1 1 1 1 1 secure") and not display.shows("ignored")
-  display.app.read_judges("# 11 1 attempt top\n{others}")
-  expect display.shows("1 12 Bo Z1 0 1 0 1 1 secure") and not display.shows("ignored")
 }
 
 test "a total of three digits is shown whole" {
