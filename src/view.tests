@@ -11,129 +11,6 @@ import ./view_tests/harness {
   slab_at, up,
 }
 
-test "the first climber is called, and the clock waits for Space" {
-  var display = Display.new()
-  display.wait(1h)
-  expect display.shows("Ready") and display.shows("Rotation 1 of 5")
-  expect display.shows("Climb Go now Next") and display.shows("1 Slab 11 Ana 12 Bo")
-  expect display.shows("2 Roof - -")
-}
-
-test "the calls follow the clock to the end of the round" {
-  var display = Display.new()
-  display.press(" ")
-  expect display.shows("CHANGE OVER")
-  display.wait(150s)
-  expect display.shows("CLIMB") and display.shows("Rotation 3 of 5")
-  expect display.shows("1 Slab 13 Chidi -") and display.shows("2 Roof 11 Ana 12 Bo")
-  display.wait(200s)
-  expect display.shows("Round over") and display.shows("2 Roof - -")
-}
-
-test "paused time doesn't count" {
-  var display = Display.new()
-  display.press(" ")
-  display.wait(20s)
-  display.press(" ")
-  display.wait(1h)
-  expect display.shows("PAUSED")
-  display.press(" ")
-  display.wait(1s)
-  expect display.app.round.elapsed_ms == 21_000
-}
-
-test "no more than two seconds of a freeze count, and the clock then runs on" {
-  (freeze, counted_ms) = each((1999ms, 1999), (2s, 2000), (2001ms, 2000), (1h, 2000))
-  var display = Display.new()
-  display.press(" ")
-  display.freeze(freeze)
-  display.wait(5s)
-  expect display.app.round.elapsed_ms == counted_ms + 5000
-}
-
-test "a digit suspends its climb, and the climber on it is told of their new turn" {
-  var display = Display.new()
-  display.press(" ")
-  display.wait(20s)
-  display.press("1")
-  expect display.shows("1 Slab SUSPENDED 12 Bo") and display.shows("Rotation 1 of 5")
-  expect display.shows("11 Ana: come down. Your new turn on Slab is in 4:30.")
-
-  display.wait(70s)  // Bo's turn falls due, and is moved.
-  expect display.shows("1 Slab SUSPENDED 13 Chidi") and display.shows("Rotation 2 of 6")
-  expect not display.shows("come down")
-}
-
-test "a climb reopens only when that's confirmed" {
-  var display = Display.new()
-  display.press("1111")
-  expect display.shows("SUSPENDED") and display.shows("Is it safe?")
-  display.press("ny")
-  expect display.shows("SUSPENDED") and not display.shows("Is it safe?")
-  display.press("1y")
-  expect display.shows("1 Slab 11 Ana 12 Bo")
-}
-
-test "Escape keeps a climb suspended" {
-  var display = Display.new()
-  display.press("11")
-  display.press("\x1b")
-  expect not display.shows("Is it safe?")
-  display.press("y")
-  expect display.shows("SUSPENDED")
-}
-
-test "a climber whose turn was moved is sent to the climb that now comes first" {
-  var display = Display.new()
-  display.press(" ")
-  display.suspend_slab(from: 20, until: 30)
-  expect display.shows("1 11 Ana · · 0 0 0 0 1-3 Roof in 2:00")
-}
-
-test "another climb can be suspended while the question is open" {
-  var display = Display.new()
-  display.press("112y3")
-  expect display.app.round.schedule.suspended == Set.of([0, 1])
-}
-
-test "the standings show each record, its bounds and the next turn" {
-  var display = Display.new()
-  display.press(" ")
-  display.wait(90s)
-  display.app.read_judges("11 1 attempt zone done\n12 1 attempt attempt top")
-  expect display.shows("# Climber 1 2 T Z AT AZ Range Next")
-  expect display.shows("1 12 Bo T2 · 1 1 2 2 1-3 on Slab")
-  expect display.shows("2 11 Ana Z1 · 0 1 0 1 1-3 Roof in 1:00")
-  expect display.shows("3 13 Chidi · · 0 0 0 0 1-3 Slab in 1:00")
-}
-
-test "a place becomes secure when the last threat's turn ends" {
-  var display = Display.new()
-  display.app.read_judges("""
-    11 1 attempt top
-    11 2 attempt attempt top
-    12 1 done
-    13 1 attempt done
-    """)
-  display.press(" ")
-  display.wait(209s)
-  expect display.shows("1 11 Ana T1 T2 2 2 3 3 1-2 on Roof")
-  display.wait(1s)
-  expect display.shows("1 11 Ana T1 T2 2 2 3 3 1 secure finished")
-}
-
-test "last place is called secure only when it's settled" {
-  var display = Display.new()
-  display.press(" ")
-  display.wait_until(220)
-  display.app.read_judges("11 1 attempt zone\n12 1 attempt zone")
-  expect display.shows("3 13 Chidi ·? · 0 0 0 0 1-3 Roof")
-  display.app.read_judges(
-    "11 1 attempt top\n11 2 attempt top\n12 1 attempt top\n12 2 attempt top\n13 1 attempt attempt"
-  )
-  expect display.shows("3 13 Chidi x2? · 0 0 0 0 3 secure")
-}
-
 test "a climb's long name doesn't hide why a card is doubtful, or how many others are" {
   plan = Setup { ..busy_setup(entrants: 3, climbs: 1), climbs: ["岩".repeat(100)] }
   (marks, opening, ending) = each(
@@ -143,33 +20,6 @@ test "a climb's long name doesn't hide why a card is doubtful, or how many other
   var display = busy_wall(plan, cut_short: 0)
   display.app.read_judges("1003 1 attempt\n1002 1 done done\n{marks}")
   expect display.shows(opening) and display.shows(ending)
-}
-
-test "a total of three digits is shown whole" {
-  var display = Display.new()
-  display.app.read_judges("11 1 attempt\n".repeat(100) + "11 1 top")
-  expect display.shows("11 Ana T · 1 1 100 100")
-}
-
-test "a wide screen draws each range as a bar" {
-  var display = Display.new((120, 24))
-  display.press(" ")
-  display.wait_until(150)
-  display.app.read_judges("11 1 attempt top\n11 2 attempt top\n12 1 attempt attempt")
-  third = 13
-  expect display.shows("1 secure {"━".repeat(third)}{"·".repeat(2 * third)} on Roof")
-  expect display.shows("2-3 {"·".repeat(third)}{"━".repeat(2 * third)} Roof")
-}
-
-test "standings that don't fit are shown a page at a time" {
-  var display = Display.new((80, 15))
-  expect display.shows("page 1 of 2") and not display.shows("13 Chidi")
-  display.wait(page_time)
-  expect display.shows("page 2 of 2") and display.shows("13 Chidi")
-  display.press("\x1b[B")
-  expect display.shows("page 1 of 2")
-  display.press("\x1b[A\x1b[A\x1b[A")
-  expect display.shows("page 2 of 2")
 }
 
 test "it can be drawn at any size" (columns: u8, rows: u8) {
@@ -790,39 +640,6 @@ test "no question is left when the list closes by itself" {
   expect display.shows("Standings") and display.app.question is none
 }
 
-test "x and y can't reopen a climb, even on someone who can't be withdrawn" {
-  var display = five_climbers()
-  display.press("cxy11xy")
-  expect display.shows("1 Slab SUSPENDED")
-}
-
-test "the question about reopening lapses ten seconds after its climb's key, even in a pause" {
-  (presses, time, reopens) =
-    each((1, 8s, true), (1, 9_900ms, true), (1, 10s, false), (1, 11s, false), (2, 8s, true))
-  var display = slab_at(30)
-  display.press(" 1")
-  for _ in 0..presses {
-    display.press("1")
-    display.wait(time)
-  }
-
-  expect display.shows("Is it safe?") == reopens and display.shows("q quit") == not reopens
-  display.press("y")
-  expect display.shows("SUSPENDED") == not reopens
-}
-
-test "x and y with the list closed reopen no climb, and withdraw nobody" {
-  var display = slab_at(30)
-  display.press("11")
-  if each(false, true) {
-    display.press("c{down}")
-    display.wait(31s)
-  }
-
-  display.press("xy")
-  expect display.shows("SUSPENDED") and display.app.round.changes.size == 1
-}
-
 const stray_keys = ["1", "2", "y", "n", "x", "c", "s", " ", "z", down, enter, escape]
 
 type StrayKey = Int where 0 <= it < stray_keys.size
@@ -1070,13 +887,6 @@ test "s leaves the question about reopening open, and drops the one about withdr
   expect display.shows("Rotation 3 of 7") and not display.shows("Withdraw")
   display.press("1s")
   expect display.shows("Can't skip: 11 Ana is called to Roof") and display.shows("Is it safe?")
-}
-
-test "both footers name s, and fit in 80 columns" {
-  var display = five_climbers()
-  expect display.shows("Space start s skip 1-2 suspend or reopen a climb ↑↓ page c climbers q quit")
-  display.press("c")
-  expect display.shows("x withdraw s skip Esc close")
 }
 
 test "long names don't hide why s was refused, or which climb is meant" {

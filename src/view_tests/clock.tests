@@ -1,0 +1,61 @@
+// The countdown, the calls and the keys that are offered.
+import ../app { App }
+import ../board { Board }
+import ../card { Card }
+import ../digits
+import ../judges
+import ../samples { busy_setup, round_json, slab_json }
+import ../score
+import ../setup { Entrant, Setup }
+import ../standings { Standing }
+import ./harness {
+  Display, after_bo_comes_down, busy_wall, down, enter, escape, five_climbers, page_down, page_up,
+  slab_at, up,
+}
+
+test "the first climber is called, and the clock waits for Space" {
+  var display = Display.new()
+  display.wait(1h)
+  expect display.shows("Ready") and display.shows("Rotation 1 of 5")
+  expect display.shows("Climb Go now Next") and display.shows("1 Slab 11 Ana 12 Bo")
+  expect display.shows("2 Roof - -")
+}
+
+test "the calls follow the clock to the end of the round" {
+  var display = Display.new()
+  display.press(" ")
+  expect display.shows("CHANGE OVER")
+  display.wait(150s)
+  expect display.shows("CLIMB") and display.shows("Rotation 3 of 5")
+  expect display.shows("1 Slab 13 Chidi -") and display.shows("2 Roof 11 Ana 12 Bo")
+  display.wait(200s)
+  expect display.shows("Round over") and display.shows("2 Roof - -")
+}
+
+test "paused time doesn't count" {
+  var display = Display.new()
+  display.press(" ")
+  display.wait(20s)
+  display.press(" ")
+  display.wait(1h)
+  expect display.shows("PAUSED")
+  display.press(" ")
+  display.wait(1s)
+  expect display.app.round.elapsed_ms == 21_000
+}
+
+test "no more than two seconds of a freeze count, and the clock then runs on" {
+  (freeze, counted_ms) = each((1999ms, 1999), (2s, 2000), (2001ms, 2000), (1h, 2000))
+  var display = Display.new()
+  display.press(" ")
+  display.freeze(freeze)
+  display.wait(5s)
+  expect display.app.round.elapsed_ms == counted_ms + 5000
+}
+
+test "both footers name s, and fit in 80 columns" {
+  var display = five_climbers()
+  expect display.shows("Space start s skip 1-2 suspend or reopen a climb ↑↓ page c climbers q quit")
+  display.press("c")
+  expect display.shows("x withdraw s skip Esc close")
+}
