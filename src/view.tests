@@ -4,198 +4,10 @@ import ./digits
 import ./judges
 import ./samples { busy_setup, five_json, round_json, slab_json }
 import ./score
-import ./setup { Entrant, Setup }
 import ./standings { Standing }
 import ./view_tests/harness {
   Display, after_bo_comes_down, busy_wall, down, enter, escape, five_climbers, page_down, page_up,
   slab_at, up,
-}
-
-test "a climb's long name doesn't hide why a card is doubtful, or how many others are" {
-  plan = Setup { ..busy_setup(entrants: 3, climbs: 1), climbs: ["岩".repeat(100)] }
-  (marks, opening, ending) = each(
-    ("", "1002 has marks on 1 岩", "… before their turn (and 1 more)"),
-    ("1001 1 done done", "1001 has too many done marks on 1 岩", "… (and 2 more)"),
-  )
-  var display = busy_wall(plan, cut_short: 0)
-  display.app.read_judges("1003 1 attempt\n1002 1 done done\n{marks}")
-  expect display.shows(opening) and display.shows(ending)
-}
-
-test "it can be drawn at any size" (columns: u8, rows: u8) {
-  var display = Display.new((columns, rows))
-  display.press(" ")
-  display.wait(15s)
-  if columns >= 80 and rows >= 24 { expect display.shows("1 Slab 11 Ana 12 Bo") }
-}
-
-test "six turns cut short in one rotation leave room for the standings" {
-  var display = busy_wall(busy_setup(entrants: 9, climbs: 9), cut_short: 6)
-  display.app.page = 0
-  expect display.shows("Come down from climbs 1, 2, 3, 4, 5, 6.")
-  expect display.shows("1004 Kim: come down. Your new turn on Wall6 is in 7:00.")
-  expect display.shows("│ 1 1001 Kim ? ? ? ? ? ? ? ? · 0 0 0 0 1-9 on Wall9 │")
-  display.press(down)
-  expect display.shows("Come down from climbs 1, 2, 3, 4, 5, 6.")
-  expect display.shows("1009 Kim: come down. Your new turn on Wall1 is in 10:30.")
-}
-
-// Expects the calls, the keys and every warning on each page, and on some page, each climber's
-// standing and each new turn. Nine climbers start, so the last is on the first climb.
-fn expect_readable(climbs: Size, cut_short: Size, has_warnings: Bool, size: (Int, Int)) {
-  var display = busy_wall(busy_setup(entrants: 9, climbs), cut_short, size)
-  if has_warnings {
-    display.app.read_judges("nonsense")
-    display.app.lose_judges("no such file")
-    display.app.save_problem = "the disk is full"
-  }
-
-  var pages = ""
-  for _ in 0..9 {
-    page = display.words()
-    for climb in 1..=climbs {
-      bib = 1001 + climbs - climb
-      call = if climb <= cut_short { "SUSPENDED" } else { "{bib} Kim" }
-      expect page.contains("│ {climb} Wall{climb} {call}")
-    }
-
-    numbers = List.filled_by(cut_short, climb => "{climb + 1}").join(", ")
-    expect page.count(": come down.") == cut_short or page.contains("from climbs {numbers}.")
-    expect page.contains("q quit") and page.contains("Waiting for") == (climbs > 1)
-    for warning in ["isn't saved", "Can't read", "is ignored"] {
-      expect page.contains(warning) == has_warnings
-    }
-
-    pages.add(page)
-    display.press(down)
-  }
-
-  for bib in 1001..=1009 { expect pages.contains("│ 1 {bib} Kim") }
-  for climb in 1..=cut_short {
-    expect pages.contains("{1001 + climbs - climb} Kim: come down. Your new turn on Wall{climb} is")
-  }
-}
-
-test "the smallest screens can be read, however many turns are cut short" {
-  expect_readable(climbs: 9, each(0..10), each(false, true), each((80, 24), (130, 36)))
-}
-
-type Columns = Int where 80 <= it <= 255
-type Rows = Int where 24 <= it <= 60
-type ClimbCount = Int where 1 <= it <= 9
-
-test "every screen that's large enough can be read" (
-  size: (Columns, Rows),
-  climbs: ClimbCount,
-  cut_short: ClimbCount,
-  has_warnings: Bool,
-) {
-  expect_readable(climbs, min(cut_short, climbs), has_warnings, (size.0, size.1))
-}
-
-test "a crowded round can be drawn at any size" (columns: u8, rows: u8, cut_short: ClimbCount) {
-  display = busy_wall(busy_setup(entrants: 9, climbs: 9), cut_short, (columns, rows))
-  expect display.app.round.schedule.suspended.size == cut_short
-}
-
-test "long names don't hide who has to come down, or when they climb again" {
-  name = "Maximiliane Featherstonehaugh-Cholmondeley of the Upper Valley Climbing Club"
-  plan = Setup {
-    ..busy_setup(entrants: 1, climbs: 1),
-    climbs: ["The long traverse under the mezzanine, sitting start"],
-    entrants: [Entrant { bib: 1001, name }],
-  }
-
-  var display = busy_wall(plan, cut_short: 1)
-  expect display.shows("│ 1 The long") and display.shows("SUSPENDED 1001 Maximiliane")
-  expect display.shows(": come down. Your new turn on 1 The long") and display.shows("is in 1:10.")
-  expect display.shows("│ 1 1001 Maximiliane") and display.shows("1 secure 1 The … on hold │")
-}
-
-test "climbs whose names begin alike can be told apart in the standings" {
-  plan = Setup { ..setup.parse(round_json), climbs: ["Boulder 1", "Boulder 2"] }
-  var display = Display.of(plan)
-  display.press(" ")
-  display.wait(90s)
-  expect display.shows("1 11 Ana ·? · 0 0 0 0 1-3 2 Boul… in 1:00 │")
-  expect display.shows("1 12 Bo · · 0 0 0 0 1-3 on Boulder 1 │")
-  expect display.shows("1 13 Chidi · · 0 0 0 0 1-3 1 Boul… in 1:00 │")
-}
-
-test "a climb's long name doesn't hide how many dones are missing" {
-  plan = Setup {
-    ..busy_setup(entrants: 1, climbs: 1),
-    climbs: ["The long traverse under the mezzanine"],
-  }
-
-  var display = busy_wall(plan, cut_short: 1)
-  display.press("1y")
-  display.wait_until(140)
-  expect display.shows("(2 done missing)")
-}
-
-type StemLength = Int where 0 <= it <= 60
-
-// Whether the text begins with the climb's whole name, or with its number.
-fn Display.identifies(self, text: Str, climb: Size) -> Bool {
-  text.starts_with(@app.setup.climbs[climb]) or text.words().first() == "{climb + 1}"
-}
-
-// The end of this row of the standings, from where the heading "Next" begins.
-fn Display.next_column(edit self, row: Size) -> Text {
-  screen = @screen()
-  lines = screen.lines()
-  headings = lines.find_where(line => line.contains("Range")) else panic("there are no standings")
-  column = lines[headings].cut_text("Next").0.char_count()
-  lines[headings + 1 + row].char_list()[column..].map(char => "{char}").join("")
-}
-
-// The names differ only in their last letter.
-test "whatever the climbs are called, the standings and the waiting list say which they mean" (
-  size: (Columns, Rows),
-  climbs: ClimbCount,
-  stem_length: StemLength,
-  is_wide: Bool,
-) {
-  stem = (if is_wide { "岩" } else { "w" }).repeat(stem_length)
-  plan = Setup {
-    ..busy_setup(entrants: 3, climbs),
-    climbs: List.filled_by(climbs, climb => stem + "ABCDEFGHI"[climb..=climb]),
-  }
-
-  var display = busy_wall(plan, climbs, (size.0, size.1))
-  for climb in 1..=climbs {
-    for climber in 0..3 {
-      if display.app.round.schedule.next_turn_of(climber) is some(turn) {
-        expect display.identifies(display.next_column(climber).trim_prefix("on "), turn.climb)
-      }
-    }
-
-    display.press("{climb}y")
-    display.wait(70s)
-  }
-
-  display.wait(30m)
-  first = display.app.board.unjudged[0]
-  (_, some(waiting)) =
-    display.words().cut_text("): {1001 + first.climber} on ") else panic("there's no waiting list")
-  expect display.identifies(waiting, first.climb)
-  expect waiting.cut(',').0.contains("(2 done missing)")
-}
-
-test "the longest turn leaves room for the calls" {
-  plan = Setup { ..busy_setup(entrants: 2, climbs: 9), turn_seconds: 86_400 }
-  size = each((80, 24), (130, 36))
-  var display = Display.of(plan, size)
-  display.press("2")
-  wall = if size == (80, 24) { "Wal…" } else { "Wall1" }
-  expect display.shows("│ 1 {wall} 1001 Kim 1002 Kim │") and display.shows("SUSPENDED - │")
-}
-
-test "the widest standings still show each bib" {
-  var display = Display.of(busy_setup(entrants: 1000, climbs: 9))
-  display.app.read_judges("2000 1 attempt\n".repeat(each(1, 100)) + "2000 1 top")
-  expect display.shows("│ 1 2000 ") and display.shows(" 1-1000 ")
 }
 
 type Key = space | slab | roof | yes | no | skip
@@ -514,20 +326,6 @@ test "someone who's marked away on their last turn finishes, and can't be marked
   expect display.shows("> 11 Ana finished") and display.app.round.changes.size == 1
 }
 
-test "a long name doesn't hide that someone who's away has to come down" {
-  plan = Setup {
-    ..busy_setup(entrants: 1, climbs: 1),
-    entrants: [Entrant { bib: 1001, name: "w".repeat(100) }],
-  }
-
-  var display = busy_wall(plan, cut_short: 1)
-  display.press("c{enter}")
-  expect display.shows("w…: come down. ") and not display.shows("new turn")
-  expect display.shows("│ > 1001 w") and display.shows("w… away │")
-  display.press(enter)
-  expect display.shows(": come down. Your new turn on")
-}
-
 test "a turn that's cut short while its climber is away is owed, with no time" {
   var display = five_climbers()
   display.press_on(:bo, "xy")
@@ -694,17 +492,6 @@ test "someone who finishes while the question is open isn't withdrawn" {
   expect display.shows("> 11 Ana finished")
 }
 
-test "a long name doesn't hide how to answer" {
-  plan = Setup {
-    ..busy_setup(entrants: 1, climbs: 1),
-    entrants: [Entrant { bib: 1001, name: "w".repeat(100) }],
-  }
-
-  var display = Display.of(plan)
-  display.press("cx")
-  expect display.shows("Withdraw 1001 www") and display.shows("y withdraws, any other key doesn't")
-}
-
 test "the round waits for a no-show, and withdrawing them settles the places and ends it" {
   var display = five_climbers(), file = ""
   for climb in 1..=2 {
@@ -742,29 +529,6 @@ test "the round names as many as fit of those it's waiting for, and counts the o
   var display = Display.of(busy_setup(entrants, climbs: 1))
   display.press("c" + "{enter}{down}".repeat(entrants))
   expect display.shows("Waiting for 1001 Kim, 1002 Kim") and display.shows(ending)
-}
-
-test "the smallest screen can be read while the round waits, with every warning and climb" {
-  var display = busy_wall(busy_setup(entrants: 9, climbs: 9), cut_short: 9)
-  display.app.read_judges("nonsense")
-  display.app.lose_judges("no such file")
-  display.app.save_problem = "the disk is full"
-  display.press("c" + "{enter}{down}".repeat(9))
-  expect display.shows("> 1009 Kim away") and display.shows("Esc close")
-  display.press(escape)
-  for words in [
-    "9 Wall9 SUSPENDED",
-    "Waiting for 1001 Kim",
-    "Come down from climbs 1, 2, 3, 4, 5, 6, 7, 8, 9.",
-    "1-9 away │",
-    "isn't saved",
-    "Can't read",
-    "is ignored",
-    "Waiting for a top",
-    "q quit",
-  ] {
-    expect display.shows(words)
-  }
 }
 
 test "each s skips one empty rotation, until someone is called" {
@@ -887,25 +651,4 @@ test "s leaves the question about reopening open, and drops the one about withdr
   expect display.shows("Rotation 3 of 7") and not display.shows("Withdraw")
   display.press("1s")
   expect display.shows("Can't skip: 11 Ana is called to Roof") and display.shows("Is it safe?")
-}
-
-test "long names don't hide why s was refused, or which climb is meant" {
-  plan = Setup {
-    ..busy_setup(entrants: 1, climbs: 1),
-    climbs: ["岩".repeat(100)],
-    entrants: [Entrant { bib: 1001, name: "w".repeat(100) }],
-  }
-
-  var display = Display.of(plan)
-  display.press("s")
-  expect display.shows("Can't skip: 1001 www") and display.shows("w… is called to 1 岩")
-}
-
-test "a refusal takes no row from the rest of a crowded screen" {
-  var display = busy_wall(busy_setup(entrants: 9, climbs: 9), cut_short: 8)
-  before = display.screen()
-  display.press("s")
-  after = display.screen()
-  expect display.shows("Can't skip: 1001 Kim is on Wall9")
-    and after.lines()[1..] == before.lines()[1..]
 }

@@ -14,6 +14,12 @@ pub const page_down = "\x1b[6~"
 pub const enter = "\r"
 pub const escape = "\x1b"
 
+// The sizes at which everything has to be readable.
+pub type Columns = Int where 80 <= it <= 255
+pub type Rows = Int where 24 <= it <= 60
+
+pub type ClimbCount = Int where 1 <= it <= 9
+
 // The entrants of `five_climbers`, in starting order.
 pub type Person = ana | bo | cy | di | ed
 
