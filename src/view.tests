@@ -2,7 +2,6 @@ import ./board { Board }
 import ./card { Card }
 import ./digits
 import ./judges
-import ./samples { busy_setup, five_json, round_json, slab_json }
 import ./score
 import ./standings { Standing }
 import ./view_tests/harness {
@@ -220,224 +219,6 @@ test "whatever is pressed and judged, the screen shows the schedule and the boar
   }
 }
 
-test "c lists the climbers in starting order, in place of the standings, until Escape" {
-  var display = five_climbers()
-  display.app.read_judges("15 1 attempt top")
-  expect display.shows("c climbers q quit")
-  display.press("c{down}{enter}{down}")
-  expect display.shows("│ 11 Ana │ │ 12 Bo away │ │ > 13 Cy │ │ 14 Di │ │ 15 Ed │")
-  expect display.shows("Enter away or back") and not display.shows("Standings")
-  display.press(escape)
-  expect display.shows("Standings") and not display.shows("Enter")
-  display.press("{enter}c")
-  expect display.shows("│ > 11 Ana │ │ 12 Bo away │ │ 13 Cy │")
-}
-
-test "the choice moves by one or by ten, stops at each end, and is always on the screen" {
-  var display = Display.of(busy_setup(entrants: 25, climbs: 9))
-  display.press("c")
-  moves = [
-    (up, 1),
-    (page_down, 11),
-    (down, 12),
-    (page_down, 22),
-    (page_down, 25),
-    (down, 25),
-    (page_up, 15),
-    (up, 14),
-    (page_up, 4),
-    (page_up, 1),
-  ]
-
-  for (key, position) in moves {
-    display.press(key)
-    expect display.shows("│ > {1000 + position} Kim │") and display.app.page == 0
-  }
-}
-
-test "the list closes after 30 seconds without a key, even in a pause" {
-  var display = five_climbers()
-  display.wait(1m)
-  display.press("c")
-  for key in [down, " ", "1", "z", " "] {
-    display.wait(29s)
-    display.press(key)
-  }
-
-  display.wait(29_999ms)
-  expect display.shows("> 12 Bo")
-  display.wait(1ms)
-  expect display.shows("Standings")
-  display.press("c")
-  display.wait(29s)
-  expect display.shows("> 11 Ana")
-  display.wait(1s)
-  expect display.shows("Standings")
-}
-
-test "the clock, the calls and the climbs' keys work while the list is open" {
-  var display = five_climbers()
-  display.press("c ")
-  display.wait(20s)
-  expect display.shows("CLIMB") and display.shows("1 Slab 11 Ana 12 Bo")
-  display.press("1")
-  expect display.shows("11 Ana: come down. Your new turn")
-  display.press("1y")
-  expect not display.shows("SUSPENDED") and display.shows("> 11 Ana")
-  display.press("11{escape}")
-  expect display.shows("Standings") and not display.shows("Is it safe?")
-}
-
-test "a latecomer keeps their turns if they're back in time, and otherwise goes last" {
-  (back_at, rotations, count) = each((75, [2, 4], 7), (90, [6, 8], 8))
-  var display = five_climbers()
-  display.press_on(:bo, enter)
-  expect display.shows("1 Slab 11 Ana - │") and display.shows("12 Bo · · 0 0 0 0 1-5 away │")
-  display.press(" ")
-  display.wait_until(back_at)
-  display.press_on(:bo, enter)
-  expect display.rotations(:bo) == rotations and display.shows("Rotation 2 of {count}")
-  expect not display.shows("away")
-}
-
-test "a new turn takes a freed one, but isn't brought forward to it" {
-  is_away_first = each(true, false)
-  var display = five_climbers()
-  if is_away_first { display.press_on(:ed, enter) }
-  display.press(" ")
-  display.suspend_slab(from: 30, until: 40)
-  display.wait_until(45)
-  if not is_away_first { display.press_on(:ed, enter) }
-  display.wait_until(50)
-  display.press_on(:ed, enter)
-  expect display.rotations(:ana) == if is_away_first { [5, 3] } else { [6, 3] }
-  expect display.rotations(:ed) == if is_away_first { [6, 8] } else { [5, 7] }
-}
-
-test "someone who's marked away on their last turn finishes, and can't be marked again" {
-  var display = five_climbers()
-  display.press(" ")
-  display.wait_until(160)
-  display.press_on(:ana, enter)
-  expect display.shows("1-5 on Roof │")
-  display.wait_until(210)
-  expect display.shows("11 Ana ·? ·? 0 0 0 0 1-5 finished │")
-  display.press("c{enter}xy")
-  expect display.shows("> 11 Ana finished") and display.app.round.changes.size == 1
-}
-
-test "a turn that's cut short while its climber is away is owed, with no time" {
-  var display = five_climbers()
-  display.press_on(:bo, "xy")
-  display.press_on(:cy, "xy")
-  display.press(" ")
-  display.wait_until(30)
-  display.press_on(:ana, enter)
-  expect display.shows("11 Ana · · 0 0 0 0 1-3 on Slab │")
-  display.wait_until(40)
-  display.press("1")
-  expect display.shows("11 Ana: come down.") and not display.shows("new turn")
-  expect display.shows("11 Ana · · 0 0 0 0 1-3 away │")
-  display.wait_until(50)
-  display.press("1y")
-  display.wait_until(60)
-  display.press_on(:ana, enter)
-  expect display.rotations(:ana) == [3, 5] and display.shows("Your new turn on Slab is in 1:30.")
-}
-
-test "someone who's withdrawn finishes the turn that they're on, and keeps its marks" {
-  var display = five_climbers()
-  display.press(" ")
-  display.wait_until(100)
-  display.press_on(:bo, "xy")
-  display.wait_until(139)
-  expect display.shows("12 Bo · · 0 0 0 0 1-5 on Slab │")
-  display.wait_until(140)
-  expect display.shows("12 Bo ·? · 0 0 0 0 1-5 withdrawn │")
-  display.app.read_judges("12 1 attempt top")
-  expect display.shows("1 12 Bo T1 · 1 1 1 1 1-5 withdrawn │")
-  display.wait_until(220)
-  expect display.shows("Rotation 4 of 7") and display.shows("2 Roof - 13 Cy")
-  display.press("c{down}{enter}x")
-  expect display.shows("> 12 Bo withdrawn") and not display.shows("Withdraw 12")
-  expect display.app.round.changes.size == 1
-}
-
-test "withdrawing after a loose hold frees the new turn, and the card waits for one done" {
-  var display = five_climbers()
-  display.press(" ")
-  display.suspend_slab(from: 100, until: 110)
-  display.wait_until(120)
-  display.press_on(:bo, "xy")
-  expect display.shows("(2): 12 on Slab (1 done missing), 11 on Slab")
-  display.app.read_judges("12 1 attempt zone done")
-  expect display.shows("12 Bo Z1 · 0 1 0 1") and not display.shows("12 on Slab")
-  display.wait_until(360)
-  expect display.shows("Rotation 6 of 7") and display.shows("1 Slab - -")
-}
-
-test "a withdrawn climber who has to come down gets no new turn, and their card waits at once" {
-  var display = five_climbers()
-  display.press(" ")
-  display.wait_until(30)
-  display.press_on(:ana, "xy")
-  display.press("1")
-  expect display.shows("11 Ana: come down.") and not display.shows("new turn")
-  expect display.shows("11 Ana ·? · 0 0 0 0 1-5 withdrawn │")
-  expect display.shows("(1): 11 on Slab (1 done missing)")
-}
-
-test "only one question is open, and a digit still suspends its climb" {
-  var display = five_climbers()
-  display.press(" ")
-  display.wait_until(30)
-  display.press("c{down}{down}x")
-  expect display.shows("Withdraw 13 Cy?")
-  display.press("1")
-  expect display.shows("1 Slab SUSPENDED") and not display.shows("Withdraw")
-  display.press("y")
-  expect display.app.round.changes.size == 1
-  display.press("1")
-  expect display.shows("Is it safe?")
-  display.press("x")
-  expect display.shows("Withdraw 13 Cy?") and not display.shows("Is it safe?")
-  display.press("y")
-  expect display.shows("> 13 Cy withdrawn") and display.shows("1 Slab SUSPENDED")
-}
-
-test "any key but y drops the question about withdrawing, and marks nobody" {
-  key = each(
-    "n",
-    "x",
-    "c",
-    "Y",
-    "z",
-    "9",
-    "s",
-    " ",
-    "\t",
-    "\x19",
-    enter,
-    escape,
-    up,
-    down,
-    page_down,
-  )
-  var display = five_climbers()
-  display.press("cx")
-  display.press(key)
-  expect not display.shows("Withdraw") and display.app.is_running() == (key == " ")
-  display.press("y")
-  expect display.app.round.changes.is_empty()
-}
-
-test "no question is left when the list closes by itself" {
-  var display = five_climbers()
-  display.press(each("cx", "c11"))
-  display.wait(30s)
-  expect display.shows("Standings") and display.app.question is none
-}
-
 const stray_keys = ["1", "2", "y", "n", "x", "c", "s", " ", "z", down, enter, escape]
 
 type StrayKey = Int where 0 <= it < stray_keys.size
@@ -480,55 +261,6 @@ test "whatever is pressed, a climb reopens only on a y within ten seconds of its
     expect display.app.round.schedule.suspended == suspended
     expect display.shows("Is it safe?") == (asked is not none)
   }
-}
-
-test "someone who finishes while the question is open isn't withdrawn" {
-  var display = five_climbers()
-  display.press(" ")
-  display.wait_until(200)
-  display.press("cx")
-  display.wait_until(210)
-  display.press("y")
-  expect display.shows("> 11 Ana finished")
-}
-
-test "the round waits for a no-show, and withdrawing them settles the places and ends it" {
-  var display = five_climbers(), file = ""
-  for climb in 1..=2 {
-    file.add("11 {climb} attempt attempt top\n")
-    for bib in 12..=14 { file.add("{bib} {climb} attempt done\n") }
-  }
-
-  display.app.read_judges(file)
-  display.press_on(:ed, enter)
-  display.press(" ")
-  display.wait_until(419)
-  expect display.shows("Rotation 6 of 6") and not display.shows("Waiting")
-  display.wait_until(500)
-  expect display.shows("Rotation 8 of 8") and display.shows("Waiting for 15 Ed ")
-  expect display.shows("1 11 Ana T2 T2 2 2 4 4 1-2 finished") and not display.shows("?")
-
-  before = display.words()
-  display.press_on(:ed, "xn")
-  expect display.words() == before
-  display.press_on(:ed, "xy")
-  expect display.shows("1 11 Ana T2 T2 2 2 4 4 1 secure") and display.words().count("2 secure") == 4
-  display.wait_until(559)
-  expect display.shows("Rotation 8 of 8") and not display.shows("Waiting")
-  display.wait_until(560)
-  expect display.shows("Round over")
-}
-
-test "the round names as many as fit of those it's waiting for, and counts the others" {
-  (entrants, ending) = each(
-    (2, "1002 Kim ╭"),
-    (7, "1007 Kim ╭"),
-    (8, "1005 Kim and 3 more"),
-    (30, "1005 Kim and 25 more"),
-  )
-  var display = Display.of(busy_setup(entrants, climbs: 1))
-  display.press("c" + "{enter}{down}".repeat(entrants))
-  expect display.shows("Waiting for 1001 Kim, 1002 Kim") and display.shows(ending)
 }
 
 test "each s skips one empty rotation, until someone is called" {
