@@ -13,13 +13,17 @@ fn screen(display: HostProcess) -> Text {
   pane.frame(0).text()
 }
 
-fn shows(display: HostProcess, text: Str) -> Bool {
+// The screen, with one space between its words.
+fn words_on(display: HostProcess) -> Text { screen(display).words().list().join(" ") }
+
+// Waits up to two seconds for this text, spaced exactly so.
+fn soon_shows(display: HostProcess, text: Str) -> Bool {
   becomes_true(2s, () => screen(display).contains(text))
 }
 
 fn start_display() -> HostProcess {
   display = start_command("comp", has_terminal: true)
-  expect shows(display, "Winter Bloc")
+  expect soon_shows(display, "Winter Bloc")
   display
 }
 
@@ -35,7 +39,7 @@ fn at_the_gym(script: fn()) {
 test "it calls the first climbers until q is pressed" with scenarios {
   at_the_gym(() => {
     display = start_display()
-    expect shows(display, "11 Ana")
+    expect soon_shows(display, "11 Ana")
     display.type_text("q")
     expect display.wait_for_exit(1s) == 0
   })
@@ -46,7 +50,7 @@ test "a key that comes straight after Escape isn't lost" with scenarios {
     (key, effect) = each(("2", "2 Roof      SUSPENDED"), (" ", "CHANGE OVER"))
     display = start_display()
     display.type_text("11\x1b{key}")
-    expect shows(display, effect) and not screen(display).contains("Is it safe?")
+    expect soon_shows(display, effect) and not screen(display).contains("Is it safe?")
   })
 }
 
@@ -65,9 +69,9 @@ test "it follows the judges' file, corrections included" with scenarios {
   at_the_gym(() => {
     display = start_with_ana_on_roof()
     write_file("comp/judges.txt", perfect_ana)
-    expect shows(display, "T1  T1") and shows(display, "1 secure")
+    expect soon_shows(display, "T1  T1") and soon_shows(display, "1 secure")
     write_file("comp/judges.txt", "11 1 attempt zone\n")
-    expect shows(display, "Z1") and not screen(display).contains("T1")
+    expect soon_shows(display, "Z1") and not screen(display).contains("T1")
   })
 }
 
@@ -75,17 +79,17 @@ test "no place is called secure while a line, or the file, can't be read" with s
   at_the_gym(() => {
     display = start_with_ana_on_roof()
     write_file("comp/judges.txt", perfect_ana + "21 1 attempt top\n12 1 topp\n")
-    expect shows(display, "Judges' line 3 is ignored: nobody has that bib (and 1 more)")
-    expect shows(display, "T1  T1") and not screen(display).contains("secure")
+    expect soon_shows(display, "Judges' line 3 is ignored: nobody has that bib (and 1 more)")
+    expect soon_shows(display, "T1  T1") and not screen(display).contains("secure")
 
     write_file("comp/judges.txt", perfect_ana)
-    expect shows(display, "1 secure")
+    expect soon_shows(display, "1 secure")
     remove_file("comp/judges.txt")
-    expect shows(display, "Can't read the judges' file")
-    expect shows(display, "T1  T1") and not screen(display).contains("secure")
+    expect soon_shows(display, "Can't read the judges' file")
+    expect soon_shows(display, "T1  T1") and not screen(display).contains("secure")
 
     write_file("comp/judges.txt", perfect_ana)
-    expect shows(display, "1 secure") and not screen(display).contains("Can't read")
+    expect soon_shows(display, "1 secure") and not screen(display).contains("Can't read")
   })
 }
 
@@ -105,8 +109,8 @@ test "however it's stopped, the round carries on paused, with its suspensions" w
 
     wait(1m)
     second = start_display()
-    expect shows(second, "PAUSED") and shows(second, "SUSPENDED")
-    expect shows(second, "Your new turn on Slab is in 4:")
+    expect soon_shows(second, "PAUSED") and soon_shows(second, "SUSPENDED")
+    expect soon_shows(second, "Your new turn on Slab is in 4:")
   })
 }
 
@@ -121,24 +125,6 @@ test "a suspension survives a kill that comes just after it's shown" with scenar
     expect screen(start_display()).contains("SUSPENDED")
   })
 }
-
-test "a slow disk holds a suspension back until it's saved, and a full one doesn't" with scenarios {
-  at_the_gym(() => {
-    display = start_display()
-    set_disk_fault(:slow(200ms))
-    display.type_text("1")
-    wait(100ms)
-    expect not screen(display).contains("SUSPENDED") and shows(display, "SUSPENDED")
-
-    set_disk_fault(:full)
-    display.type_text("2")
-    wait(20ms)
-    expect screen(display).count("SUSPENDED") == 2 and screen(display).contains("isn't saved")
-    set_disk_fault(:ok)
-  })
-}
-
-fn words_on(display: HostProcess) -> Text { screen(display).words().list().join(" ") }
 
 test "who is away or withdrawn survives a kill that comes as soon as it's shown" with scenarios {
   at_the_gym(() => {
@@ -169,25 +155,9 @@ test "who is away or withdrawn survives a kill that comes as soon as it's shown"
     wait(10s)
     second.type_text("c\r")
     wait(100s)
-    expect words_on(second).contains("Rotation 3 of 7") and shows(second, "1 Slab      11 Ana")
+    expect words_on(second).contains("Rotation 3 of 7") and soon_shows(second, "1 Slab      11 Ana")
     wait(140s)
-    expect words_on(second).contains("Rotation 5 of 7") and shows(second, "2 Roof      11 Ana")
-  })
-}
-
-test "a slow disk holds a climber's mark back until it's saved" with scenarios {
-  at_the_gym(() => {
-    (earlier, keys, row) =
-      each(("", "\r", "11 Ana away"), ("\r", "\r", "11 Ana │"), ("x", "y", "11 Ana withdrawn"))
-    display = start_display()
-    display.type_text("c{earlier}")
-    wait(1s)
-    set_disk_fault(:slow(200ms))
-    display.type_text(keys)
-    wait(100ms)
-    expect not words_on(display).contains("> {row}")
-    expect becomes_true(2s, () => words_on(display).contains("> {row}"))
-    set_disk_fault(:ok)
+    expect words_on(second).contains("Rotation 5 of 7") and soon_shows(second, "2 Roof      11 Ana")
   })
 }
 
@@ -215,15 +185,36 @@ test "a skip survives a kill that comes as soon as it's shown" with scenarios {
   })
 }
 
-test "a slow disk holds a skip back until it's saved" with scenarios {
+test "a slow disk holds each of the operator's changes back until it's saved" with scenarios {
+  at_the_gym(() => {
+    (earlier_keys, key, before, after) = each(
+      ("", "1", "1 Slab 11 Ana", "SUSPENDED"),
+      ("c", "\r", "> 11 Ana │", "> 11 Ana away"),
+      ("c\r", "\r", "> 11 Ana away", "> 11 Ana │"),
+      ("cx", "y", "> 11 Ana │", "> 11 Ana withdrawn"),
+      ("1", "s", "Rotation 1 of", "Rotation 2 of"),
+    )
+    display = start_display()
+    display.type_text(earlier_keys)
+    wait(1s)
+    set_disk_fault(:slow(200ms))
+    display.type_text(key)
+    wait(100ms)
+    expect words_on(display).contains(before) and not words_on(display).contains(after)
+    expect becomes_true(2s, () => words_on(display).contains(after))
+    set_disk_fault(:ok)
+  })
+}
+
+test "a full disk doesn't hold a suspension back" with scenarios {
   at_the_gym(() => {
     display = start_display()
     display.type_text("1")
-    wait(1s)
-    set_disk_fault(:slow(200ms))
-    display.type_text("s")
-    wait(100ms)
-    expect screen(display).contains("Rotation 1 of") and shows(display, "Rotation 2 of")
+    expect soon_shows(display, "SUSPENDED")
+    set_disk_fault(:full)
+    display.type_text("2")
+    wait(20ms)
+    expect screen(display).count("SUSPENDED") == 2 and screen(display).contains("isn't saved")
     set_disk_fault(:ok)
   })
 }
@@ -281,7 +272,7 @@ test "a disk that hangs skips nobody's turn" with scenarios {
     display.type_text("1")
     wait(150s)
     set_disk_fault(:ok)
-    expect shows(display, "11 Ana: come down") and shows(display, "Rotation 1 of")
+    expect soon_shows(display, "11 Ana: come down") and soon_shows(display, "Rotation 1 of")
   })
 }
 
@@ -289,12 +280,12 @@ test "a y that's pressed too late while the disk hangs doesn't reopen a climb" w
   at_the_gym(() => {
     display = start_display()
     display.type_text(" 11")
-    expect shows(display, "Is it safe?")
+    expect soon_shows(display, "Is it safe?")
     set_disk_fault(:stalled("comp"))
     wait(20s)
     display.type_text("y")
     set_disk_fault(:ok)
-    expect shows(display, "q quit") and screen(display).contains("SUSPENDED")
+    expect soon_shows(display, "q quit") and screen(display).contains("SUSPENDED")
   })
 }
 
@@ -310,7 +301,7 @@ test "whatever fails during a save, an earlier suspension survives" with scenari
     })
 
     power_loss()
-    expect shows(start_display(), "2 Roof      SUSPENDED")
+    expect soon_shows(start_display(), "2 Roof      SUSPENDED")
   })
 }
 
@@ -329,7 +320,7 @@ test "a key that's pressed just before q is saved, or the failure is reported" w
 
 // Whether Ana leads, but Bo's new turn could still beat her.
 fn waits_for_bo(display: HostProcess) -> Bool {
-  if not shows(display, "Waiting for a top or done (1): 12 on Slab (1 done missing)") {
+  if not soon_shows(display, "Waiting for a top or done (1): 12 on Slab (1 done missing)") {
     return false
   }
 
@@ -358,7 +349,9 @@ test "a done that's missing after a loose hold is still missing after a restart"
     second = start_display()
     expect waits_for_bo(second)
     write_file("comp/judges.txt", judged + "12 1 attempt top\n")
-    expect shows(second, "T2") and shows(second, "1 secure") and shows(second, "2 secure")
+    expect soon_shows(second, "T2")
+      and soon_shows(second, "1 secure")
+      and soon_shows(second, "2 secure")
   })
 }
 
@@ -376,7 +369,7 @@ test "the round goes on while the disk is full, and is saved afterward" with sce
     set_disk_fault(:full)
     display.type_text(" ")
     wait(11s)
-    expect shows(display, "The clock isn't saved") and shows(display, "CLIMB")
+    expect soon_shows(display, "The clock isn't saved") and soon_shows(display, "CLIMB")
     set_disk_fault(:ok)
     wait(1s)
     expect read_file("comp/clock.json") is not none and not screen(display).contains("isn't saved")
@@ -387,7 +380,7 @@ test "a folder's long name doesn't hide why the judges' file can't be read" with
   at_the_gym(() => {
     folder = "gym/competitions/2027/winter-bloc/saturday-finals"
     write_file("{folder}/round.json", round_json)
-    expect shows(start_command(folder, has_terminal: true), "no such file")
+    expect soon_shows(start_command(folder, has_terminal: true), "no such file")
   })
 }
 
@@ -399,10 +392,10 @@ test "wherever the round is kept, each warning gives its reason" (length: Folder
     folder = "f".repeat(length)
     write_file("{folder}/round.json", round_json)
     display = start_command(folder, has_terminal: true)
-    expect shows(display, "no such file or folder")
+    expect soon_shows(display, "no such file or folder")
     set_disk_fault(:full)
     display.type_text("1")
-    expect shows(display, "the disk is full")
+    expect soon_shows(display, "the disk is full")
     set_disk_fault(:ok)
   })
 }

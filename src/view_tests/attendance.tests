@@ -9,8 +9,8 @@ import ../score
 import ../setup { Entrant, Setup }
 import ../standings { Standing }
 import ./harness {
-  Display, after_bo_comes_down, busy_wall, down, enter, escape, five_climbers, page_down, page_up,
-  slab_at, up,
+  three_climbers, Display, after_bo_comes_down, busy_wall, down, enter, escape, five_climbers,
+  page_down, page_up, slab_at, up,
 }
 
 test "a latecomer keeps their turns if they're back in time, and otherwise goes last" {
@@ -37,6 +37,21 @@ test "a new turn takes a freed one, but isn't brought forward to it" {
   display.press_on(:ed, enter)
   expect display.rotations(:ana) == if is_away_first { [5, 3] } else { [6, 3] }
   expect display.rotations(:ed) == if is_away_first { [6, 8] } else { [5, 7] }
+}
+
+test "going away again doesn't bring a turn forward" {
+  var display = three_climbers(["Slab"])
+  display.press_on(:ana, enter)
+  display.press(" ")
+  display.wait_until(30)
+  display.press(" ")
+  display.press_on(:ana, enter)
+  expect display.shows("11 Ana · 0 0 0 0 1-3 Slab in 3:10")
+  display.press_on(:cy, "xy")
+  display.press_on(:ana, enter)
+  expect display.shows("11 Ana · 0 0 0 0 1-2 away")
+  display.press_on(:ana, enter)
+  expect display.shows("11 Ana · 0 0 0 0 1-2 Slab in 3:10")
 }
 
 test "someone who's marked away on their last turn finishes, and can't be marked again" {

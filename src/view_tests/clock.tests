@@ -1,4 +1,5 @@
 // The countdown, the calls and the keys that are offered.
+import extra/tui
 import ../app { App }
 import ../board { Board }
 import ../card { Card }
@@ -9,8 +10,8 @@ import ../score
 import ../setup { Entrant, Setup }
 import ../standings { Standing }
 import ./harness {
-  Display, after_bo_comes_down, busy_wall, down, enter, escape, five_climbers, page_down, page_up,
-  slab_at, up,
+  three_climbers, Display, after_bo_comes_down, busy_wall, down, enter, escape, five_climbers,
+  page_down, page_up, slab_at, up,
 }
 
 test "the first climber is called, and the clock waits for Space" {
@@ -51,6 +52,29 @@ test "no more than two seconds of a freeze count, and the clock then runs on" {
   display.freeze(freeze)
   display.wait(5s)
   expect display.app.round.elapsed_ms == counted_ms + 5000
+}
+
+test "the large digits have the color of the phase" {
+  (seconds, is_paused, color) = each(
+    (5, false, tui.Color.yellow),
+    (59, false, tui.Color.green),
+    (60, false, tui.Color.red),
+    (65, true, tui.Color.magenta),
+  )
+  var display = three_climbers(["Slab"])
+  display.press(" ")
+  display.wait_until(seconds)
+  if is_paused { display.press(" ") }
+  for row in display.frame().runs()[2..7] {
+    blocks = row.filter(run => run.text.contains("██"))
+    expect not blocks.is_empty() and blocks.all(run => run.style.color == color)
+  }
+}
+
+test "the large digits double in size at 130 columns by 36 rows" {
+  (size, scale) = each(((130, 36), 2), ((129, 36), 1), ((130, 35), 1))
+  var display = three_climbers(["Slab"], size)
+  expect display.shows_time("0:10", scale)
 }
 
 test "both footers name s, and fit in 80 columns" {

@@ -35,6 +35,15 @@ test "a card that the judges haven't closed is marked" {
   expect display.shows("Waiting for a top or done (1): 11 on Slab") and not display.shows("missing")
 }
 
+test "a card with only a done shows x once it's closed, and a blank one never does" {
+  var display = slab_at(30)
+  display.press_on(:bo, "xy")
+  display.app.read_judges("11 1 done")
+  expect display.shows("11 Ana · 0 0 0 0")
+  display.wait_until(70)
+  expect display.shows("11 Ana x 0 0 0 0") and display.shows("12 Bo · 0 0 0 0")
+}
+
 test "the done of a turn that was cut short doesn't stand for the new turn" {
   var display = after_bo_comes_down("attempt done")
   display.wait_until(280)

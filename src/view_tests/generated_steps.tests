@@ -9,11 +9,46 @@ import ../score
 import ../setup { Entrant, Setup }
 import ../standings { Standing }
 import ./harness {
-  Display, after_bo_comes_down, busy_wall, down, enter, escape, five_climbers, page_down, page_up,
-  slab_at, up,
+  Display, Person, after_bo_comes_down, busy_wall, down, enter, escape, five_climbers, page_down,
+  page_up, slab_at, up,
 }
 
-type Key = space | slab | roof | yes | no | skip
+// What the operator believes, from the keys and the time alone. The round has two climbs.
+data Operator {
+  is_running: Bool = false,
+  suspended: Set<Size> = Set(),
+  asked: Size? = none,  // the climb that the question about reopening is open for
+  since_asked: Duration = 0s,
+}
+
+fn Operator.wait(edit self, time: Duration) {
+  @since_asked += time
+  if @since_asked >= 10s { @asked = none }
+}
+
+fn Operator.press(edit self, key: Str) {
+  match key {
+    " " => @is_running = not @is_running
+    "1" | "2" => {
+      climb = Size(Int(key == "2"))
+      @asked = if @suspended.has(climb) { climb } else { none }
+      @since_asked = 0s
+      @suspended.add(climb)
+    }
+    "y" => if @asked.take() is some(climb) { _ = @suspended.swap_remove(climb) }
+    else => if key == "n" or key == "x" or key == escape { @asked = none }
+  }
+}
+
+table Key | text: Str {
+  space   | " "
+  slab    | "1"
+  roof    | "2"
+  yes     | "y"
+  no      | "n"
+  skip    | "s"
+}
+
 type Entry = Int where 0 <= it < 3
 
 type Step =
@@ -22,7 +57,7 @@ type Step =
   | mend(Bool)
   | judge(Entry, Bool, Verdict)
   | write_up(Verdict)  // every card that's waited for, since most of `judge`'s are doubtful
-  | mark(Entry, Bool)
+  | set_attendance(Entry, Bool)
 
 type Steps = List<Step> where it.size <= 30
 
@@ -31,43 +66,6 @@ table Verdict | marks: Str {
   zone        | "attempt zone done"
   top         | "attempt top"
   unfinished  | "attempt"
-}
-
-table key_text(key: Key) -> Str {
-  :space => " "
-  :slab  => "1"
-  :roof  => "2"
-  :yes   => "y"
-  :no    => "n"
-  :skip  => "s"
-}
-
-// What the operator believes, from the keys alone.
-data Operator {
-  is_running: Bool = false,
-  suspended: Set<Size> = Set(),
-  asked: Size? = none,
-  seconds_since_asked: Int = 0,
-}
-
-fn Operator.wait(edit self, seconds: Size) {
-  @seconds_since_asked += seconds
-  if @seconds_since_asked >= 10 { @asked = none }
-}
-
-fn Operator.press(edit self, key: Key) {
-  match key {
-    :space => @is_running = not @is_running
-    :slab | :roof => {
-      climb = Size(Int(key is :roof))
-      @asked = if @suspended.has(climb) { climb } else { none }
-      @seconds_since_asked = 0
-      @suspended.add(climb)
-    }
-    :yes => if @asked.take() is some(climb) { _ = @suspended.swap_remove(climb) }
-    :no => @asked = none
-    :skip => {}
-  }
 }
 
 fn expect_calls(screen: Str, app: App, suspended: Set<Size>) {
@@ -149,34 +147,33 @@ fn expect_standings(screen: Str, app: App, file: Str) {
   }
 }
 
-// Marks a climber from the list, and expects that it harms nobody.
-fn Display.mark(edit self, climber: Size, is_withdrawal: Bool) {
-  before = copy @app
-  @press("c" + down.repeat(climber) + if is_withdrawal { "xy" } else { enter })
-  @press(escape)
+// Presses these keys on a climber in the list, and expects that it harms nobody.
+fn expect_harmless(edit display: Display, climber: Size, keys: Str) {
+  before = copy display.app
+  display.press_on(Person.all[climber], keys)
 
   for at, turn in before.round.schedule.turns {
-    if turn.climber != climber { expect @app.round.schedule.turns[at] == turn }
+    if turn.climber != climber { expect display.app.round.schedule.turns[at] == turn }
   }
 
   for who, shown in before.board.standings {
-    standing = @app.board.standings[who]
+    standing = display.app.board.standings[who]
     expect standing.place == shown.place and standing.best >= shown.best
     expect standing.worst <= shown.worst
-      and (@app.calls_secure(who) or not before.calls_secure(who))
+      and (display.app.calls_secure(who) or not before.calls_secure(who))
   }
 }
 
 test "whatever is pressed and judged, the screen shows the schedule and the board" (steps: Steps) {
   var display = Display.new(), operator = Operator {}, file = "", clock_ms = 0
   display.press(" ")
-  operator.press(:space)
+  operator.press(" ")
   for step in steps {
     var keys = List<Key>()
     match step {
       :wait(seconds) => {
         display.wait(Duration.from_seconds(seconds))
-        operator.wait(seconds)
+        operator.wait(Duration.from_seconds(seconds))
         if operator.is_running { clock_ms += 1000 * Int(seconds) }
       }
       :press(key) => keys = [key]
@@ -193,16 +190,16 @@ test "whatever is pressed and judged, the screen shows the schedule and the boar
 
         display.app.read_judges(file)
       }
-      :mark(climber, is_withdrawal) => {
-        display.mark(climber, is_withdrawal)
-        operator.press(:no)  // Escape, which closed the list
+      :set_attendance(climber, is_withdrawal) => {
+        expect_harmless(edit display, climber, if is_withdrawal { "xy" } else { enter })
+        operator.press(escape)  // It closed the list.
       }
     }
 
     for key in keys {
       if key is :skip and display.app.round.can_skip() { clock_ms += 70_000 - clock_ms % 70_000 }
-      display.press(key_text(key))
-      operator.press(key)
+      display.press(key.text)
+      operator.press(key.text)
     }
 
     screen = display.words()
@@ -215,10 +212,7 @@ test "whatever is pressed and judged, the screen shows the schedule and the boar
       expect screen.contains("Rotation {clock_ms / 70_000 + 1} of")
       phase = if into_rotation < 10_000 { "CHANGE OVER" } else { "CLIMB" }
       expect screen.contains(phase) == operator.is_running
-      drawn = display.screen()
-      for at, blocks in digits.enlarge(digits.countdown(left_ms), 1) {
-        expect drawn.lines()[2 + at].starts_with("│ {blocks} │")
-      }
+      expect display.shows_time(digits.countdown(left_ms))
     }
   }
 }
@@ -233,16 +227,19 @@ type Strays = List<Stray> where it.size <= 20
 test "whatever is pressed, a climb reopens only on a y within ten seconds of its own key" (
   strays: Strays,
 ) {
-  var display = five_climbers(), suspended = Set.of([Size(0)])
-  var asked: Size? = 0, asked_at = 0s
+  var display = five_climbers(), operator = Operator {}
   display.press("11")
+  for _ in 0..2 { operator.press("1") }
   for stray in strays + [:yes] {
     var key = ""
     match stray {
-      :wait(gap) => display.wait(500ms * gap)
+      :wait(gap) => {
+        display.wait(500ms * gap)
+        operator.wait(500ms * gap)
+      }
       :freeze(gap) => {
-        display.now += 500ms * gap
-        display.session.advance(500ms * gap)  // The next key comes before any frame.
+        display.pass_unseen(500ms * gap)  // The next key comes before any frame.
+        operator.wait(500ms * gap)
         continue
       }
       :key(at) => key = stray_keys[at]
@@ -251,18 +248,8 @@ test "whatever is pressed, a climb reopens only on a y within ten seconds of its
     }
 
     display.press(key)
-    if display.now - asked_at >= 10s { asked = none }
-    match key {
-      "1" | "2" => {
-        climb = Size(Int(key == "2"))
-        (asked, asked_at) = (if suspended.has(climb) { climb } else { none }, display.now)
-        suspended.add(climb)
-      }
-      "y" => if asked.take() is some(climb) { _ = suspended.swap_remove(climb) }
-      else => if key == "n" or key == "x" or key == escape { asked = none }
-    }
-
-    expect display.app.round.schedule.suspended == suspended
-    expect display.shows("Is it safe?") == (asked is not none)
+    operator.press(key)
+    expect display.app.round.schedule.suspended == operator.suspended
+    expect display.shows("Is it safe?") == (operator.asked is not none)
   }
 }

@@ -1,5 +1,6 @@
 // A display with no terminal, and the rounds that the tests in this folder start from.
 import extra/term_ui as ui
+import extra/tui
 import ../app { App }
 import ../digits
 import ../round { Round }
@@ -38,6 +39,13 @@ pub fn Display.of(plan: Setup, size: (Int, Int) = (80, 24)) -> Display {
 
 pub fn five_climbers() -> Display { Display.new(plan: five_json()) }
 
+// Ana, Bo and Cy, on these climbs.
+pub fn three_climbers(climbs: [Str], size: (Int, Int) = (80, 24)) -> Display {
+  five = setup.parse(five_json())
+  plan = Setup { ..five, climbs: climbs.map(name => "{name}"), entrants: copy five.entrants[..3] }
+  Display.of(plan, size)
+}
+
 // Ana and Bo's round on Slab, with the clock running at this many seconds.
 pub fn slab_at(seconds: Size) -> Display {
   var display = Display.new(plan: slab_json)
@@ -65,9 +73,11 @@ pub fn busy_wall(plan: Setup, cut_short: Size, size: (Int, Int) = (80, 24)) -> D
   display
 }
 
-pub fn Display.screen(edit self) -> Text {
-  @session.render((edit provider) => with ui.View = edit provider { view.show(edit @app) }).text()
+pub fn Display.frame(edit self) -> tui.Frame {
+  @session.render((edit provider) => with ui.View = edit provider { view.show(edit @app) })
 }
+
+pub fn Display.screen(edit self) -> Text { @frame().text() }
 
 // The screen, with one space between its words.
 pub fn Display.words(edit self) -> Text { @screen().words().list().join(" ") }
@@ -75,10 +85,10 @@ pub fn Display.words(edit self) -> Text { @screen().words().list().join(" ") }
 // Whether these words are next to each other on the screen, however they're spaced.
 pub fn Display.shows(edit self, words: Str) -> Bool { @words().contains(words) }
 
-// Whether the large digits show this time.
-pub fn Display.shows_time(edit self, time: Str) -> Bool {
+// Whether the large digits show this time, five rows tall for each step of `scale`.
+pub fn Display.shows_time(edit self, time: Str, scale: Size = 1) -> Bool {
   screen = @screen()
-  for at, blocks in digits.enlarge(time, 1) {
+  for at, blocks in digits.enlarge(time, scale) {
     if not screen.lines()[2 + at].starts_with("│ {blocks} │") { return false }
   }
 
@@ -98,7 +108,7 @@ pub fn Display.press(edit self, keys: Str) {
   _ = @screen()
 }
 
-// Opens the list, presses these keys on one of the five climbers, and closes it.
+// Opens the list, presses these keys on one of the first five climbers, and closes it.
 pub fn Display.press_on(edit self, person: Person, keys: Str) {
   @press("c" + down.repeat(Int(person)) + keys)
   @press(escape)
@@ -129,7 +139,12 @@ pub fn Display.wait_until(edit self, seconds: Size) {
 
 // Time passes with no tick, until the frame that's drawn at the end.
 pub fn Display.freeze(edit self, time: Duration) {
+  @pass_unseen(time)
+  _ = @screen()
+}
+
+// Time passes with neither a tick nor a frame.
+pub fn Display.pass_unseen(edit self, time: Duration) {
   @now += time
   @session.advance(time)
-  _ = @screen()
 }

@@ -9,8 +9,8 @@ import ../score
 import ../setup { Entrant, Setup }
 import ../standings { Standing }
 import ./harness {
-  Display, after_bo_comes_down, busy_wall, down, enter, escape, five_climbers, page_down, page_up,
-  slab_at, up,
+  slab_at, three_climbers, Display, after_bo_comes_down, busy_wall, down, enter, escape,
+  five_climbers, page_down, page_up, slab_at, up,
 }
 
 test "each s skips one empty rotation, until someone is called" {
@@ -101,6 +101,16 @@ test "s doesn't end a turn, even after a top, and says why for five seconds" {
   expect display.shows("Rotation 2 of 7")
 }
 
+test "the reason names whoever is on the first open climb" {
+  var display = three_climbers(["Slab", "Roof"])
+  display.press(" ")
+  display.wait_until(160)
+  display.press("s")
+  expect display.shows("Can't skip: 13 Cy is on Slab")
+  display.press("1s")
+  expect display.shows("Can't skip: 11 Ana is on Roof")
+}
+
 test "s is refused while it would shorten a rest, and a skip clears the reason" {
   var display = five_climbers()
   display.press_on(:bo, "xy")
@@ -122,6 +132,16 @@ test "the reason's five seconds run in a pause, and start again at each refusal"
   display.wait(4_999ms)
   expect display.shows("Can't skip: 11 Ana is called to Slab")
   display.wait(1ms)
+  expect not display.shows("Can't skip")
+}
+
+test "once the round is over, s neither clears the reason nor renews it" {
+  var display = slab_at(138)
+  display.press("s")
+  display.wait(4s)
+  display.press("s")
+  expect display.shows("Round over") and display.shows("Can't skip: 12 Bo is on Slab")
+  display.wait(1s)
   expect not display.shows("Can't skip")
 }
 

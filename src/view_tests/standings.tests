@@ -9,8 +9,8 @@ import ../score
 import ../setup { Entrant, Setup }
 import ../standings { Standing }
 import ./harness {
-  Display, after_bo_comes_down, busy_wall, down, enter, escape, five_climbers, page_down, page_up,
-  slab_at, up,
+  three_climbers, Display, after_bo_comes_down, busy_wall, down, enter, escape, five_climbers,
+  page_down, page_up, slab_at, up,
 }
 
 test "the standings show each record, its bounds and the next turn" {
@@ -49,6 +49,17 @@ test "last place is called secure only when it's settled" {
     "11 1 attempt top\n11 2 attempt top\n12 1 attempt top\n12 2 attempt top\n13 1 attempt attempt"
   )
   expect display.shows("3 13 Chidi x2? · 0 0 0 0 3 secure")
+}
+
+test "a last place that's shared is called secure, though it can still improve" {
+  var display = three_climbers(["Slab"])
+  display.press(" ")
+  display.wait_until(140)
+  display.app.read_judges("11 1 attempt top\n12 1 done")
+  expect display.shows("2 12 Bo x 0 0 0 0 2-3 finished")
+  expect display.shows("2 13 Cy · 0 0 0 0 1-2 secure")
+  display.app.read_judges("11 1 attempt top\n12 1 attempt zone done")
+  expect display.shows("3 13 Cy · 0 0 0 0 1-3 Slab in 0:10")
 }
 
 test "a total of three digits is shown whole" {
