@@ -1,17 +1,6 @@
 // What happens to the turns and cards of someone who's away, back or withdrawn.
-import ../app { App }
-import ../board { Board }
-import ../card { Card }
-import ../digits
-import ../judges
-import ../samples { busy_setup, round_json, slab_json }
-import ../score
-import ../setup { Entrant, Setup }
-import ../standings { Standing }
-import ./harness {
-  three_climbers, Display, after_bo_comes_down, busy_wall, down, enter, escape, five_climbers,
-  page_down, page_up, slab_at, up,
-}
+import ../samples { busy_setup }
+import ./harness { Display, down, enter, five_climbers, three_climbers }
 
 test "a latecomer keeps their turns if they're back in time, and otherwise goes last" {
   (back_at, rotations, count) = each((75, [2, 4], 7), (90, [6, 8], 8))

@@ -1,17 +1,6 @@
 // The list of climbers: its keys, its 30 seconds and the question about withdrawing.
-import ../app { App }
-import ../board { Board }
-import ../card { Card }
-import ../digits
-import ../judges
-import ../samples { busy_setup, round_json, slab_json }
-import ../score
-import ../setup { Entrant, Setup }
-import ../standings { Standing }
-import ./harness {
-  Display, after_bo_comes_down, busy_wall, down, enter, escape, five_climbers, page_down, page_up,
-  slab_at, up,
-}
+import ../samples { busy_setup }
+import ./harness { Display, down, enter, escape, five_climbers, page_down, page_up, up }
 
 test "c lists the climbers in starting order, in place of the standings, until Escape" {
   var display = five_climbers()

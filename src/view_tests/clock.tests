@@ -1,18 +1,6 @@
 // The countdown, the calls and the keys that are offered.
 import extra/tui
-import ../app { App }
-import ../board { Board }
-import ../card { Card }
-import ../digits
-import ../judges
-import ../samples { busy_setup, round_json, slab_json }
-import ../score
-import ../setup { Entrant, Setup }
-import ../standings { Standing }
-import ./harness {
-  three_climbers, Display, after_bo_comes_down, busy_wall, down, enter, escape, five_climbers,
-  page_down, page_up, slab_at, up,
-}
+import ./harness { Display, five_climbers, three_climbers }
 
 test "the first climber is called, and the clock waits for Space" {
   var display = Display.new()

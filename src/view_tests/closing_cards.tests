@@ -1,17 +1,6 @@
 // When a card closes, and what the waiting list says until it does.
-import ../app { App }
-import ../board { Board }
-import ../card { Card }
-import ../digits
-import ../judges
-import ../samples { busy_setup, round_json, slab_json }
-import ../score
-import ../setup { Entrant, Setup }
-import ../standings { Standing }
-import ./harness {
-  Display, after_bo_comes_down, busy_wall, down, enter, escape, five_climbers, page_down, page_up,
-  slab_at, up,
-}
+import ../samples { slab_json }
+import ./harness { Display, after_bo_comes_down, slab_at }
 
 // Whether either of them could still win, and Bo's card looks like this.
 fn Display.shows_open_race(edit self, bos_card: Str) -> Bool {

@@ -1,17 +1,7 @@
 // What can still be read when the screen is small, or has a great deal to show.
-import ../app { App }
-import ../board { Board }
-import ../card { Card }
-import ../digits
-import ../judges
-import ../samples { busy_setup, round_json, slab_json }
-import ../score
-import ../setup { Entrant, Setup }
-import ../standings { Standing }
-import ./harness {
-  ClimbCount, Columns, Display, Rows, after_bo_comes_down, busy_wall, down, enter, escape,
-  five_climbers, page_down, page_up, slab_at, up,
-}
+import ../samples { busy_setup }
+import ../setup { Setup }
+import ./harness { ClimbCount, Columns, Display, Rows, busy_wall, down, enter, escape }
 
 test "it can be drawn at any size" (columns: u8, rows: u8) {
   var display = Display.new((columns, rows))

@@ -4,14 +4,9 @@ import ../board { Board }
 import ../card { Card }
 import ../digits
 import ../judges
-import ../samples { busy_setup, round_json, slab_json }
 import ../score
-import ../setup { Entrant, Setup }
 import ../standings { Standing }
-import ./harness {
-  Display, Person, after_bo_comes_down, busy_wall, down, enter, escape, five_climbers, page_down,
-  page_up, slab_at, up,
-}
+import ./harness { Display, Person, down, enter, escape, five_climbers }
 
 // What the operator believes, from the keys and the time alone. The round has two climbs.
 data Operator {

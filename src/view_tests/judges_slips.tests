@@ -1,17 +1,6 @@
 // Doubtful cards and bad lines, which hold back every secure place.
-import ../app { App }
-import ../board { Board }
-import ../card { Card }
-import ../digits
-import ../judges
-import ../samples { busy_setup, round_json, slab_json }
-import ../score
-import ../setup { Entrant, Setup }
-import ../standings { Standing }
-import ./harness {
-  Display, after_bo_comes_down, busy_wall, down, enter, escape, five_climbers, page_down, page_up,
-  slab_at, up,
-}
+import ../samples { slab_json }
+import ./harness { Display, after_bo_comes_down, slab_at }
 
 test "a top under a mistyped bib is doubtful, until it's corrected or that climber's turn begins" {
   var display = slab_at(30)

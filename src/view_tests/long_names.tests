@@ -1,17 +1,7 @@
 // A name is shortened before it can hide the rest of its message.
-import ../app { App }
-import ../board { Board }
-import ../card { Card }
-import ../digits
-import ../judges
-import ../samples { busy_setup, round_json, slab_json }
-import ../score
+import ../samples { busy_setup, round_json }
 import ../setup { Entrant, Setup }
-import ../standings { Standing }
-import ./harness {
-  ClimbCount, Columns, Display, Rows, after_bo_comes_down, busy_wall, down, enter, escape,
-  five_climbers, page_down, page_up, slab_at, up,
-}
+import ./harness { ClimbCount, Columns, Display, Rows, busy_wall, down, enter }
 
 test "long names don't hide who has to come down, or when they climb again" {
   name = "Maximiliane Featherstonehaugh-Cholmondeley of the Upper Valley Climbing Club"

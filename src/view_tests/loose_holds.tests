@@ -1,17 +1,5 @@
 // Suspending a climb, and the question about reopening it.
-import ../app { App }
-import ../board { Board }
-import ../card { Card }
-import ../digits
-import ../judges
-import ../samples { busy_setup, round_json, slab_json }
-import ../score
-import ../setup { Entrant, Setup }
-import ../standings { Standing }
-import ./harness {
-  Display, after_bo_comes_down, busy_wall, down, enter, escape, five_climbers, page_down, page_up,
-  slab_at, up,
-}
+import ./harness { Display, down, escape, five_climbers, slab_at }
 
 test "a digit suspends its climb, and the climber on it is told of their new turn" {
   var display = Display.new()

@@ -1,17 +1,5 @@
 // Skipping an empty rotation, and the reason when that is refused.
-import ../app { App }
-import ../board { Board }
-import ../card { Card }
-import ../digits
-import ../judges
-import ../samples { busy_setup, round_json, slab_json }
-import ../score
-import ../setup { Entrant, Setup }
-import ../standings { Standing }
-import ./harness {
-  slab_at, three_climbers, Display, after_bo_comes_down, busy_wall, down, enter, escape,
-  five_climbers, page_down, page_up, slab_at, up,
-}
+import ./harness { enter, five_climbers, slab_at, three_climbers }
 
 test "each s skips one empty rotation, until someone is called" {
   var display = five_climbers()

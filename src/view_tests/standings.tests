@@ -1,17 +1,5 @@
 // The places, the ranges and the pages of the standings.
-import ../app { App }
-import ../board { Board }
-import ../card { Card }
-import ../digits
-import ../judges
-import ../samples { busy_setup, round_json, slab_json }
-import ../score
-import ../setup { Entrant, Setup }
-import ../standings { Standing }
-import ./harness {
-  three_climbers, Display, after_bo_comes_down, busy_wall, down, enter, escape, five_climbers,
-  page_down, page_up, slab_at, up,
-}
+import ./harness { Display, down, three_climbers, up }
 
 test "the standings show each record, its bounds and the next turn" {
   var display = Display.new()
