@@ -431,6 +431,41 @@ test "the rest can't be shortened by editing round.json once the round has begun
   })
 }
 
+test "the title and the scoring order can be changed once the round is over" with scenarios {
+  at_the_gym(() => {
+    plan = slab_json.replace(`["Slab"]`, `["Slab", "Roof"]`)
+    write_file("comp/round.json", plan)
+    write_file(
+      "comp/judges.txt",
+      "11 1 attempt top\n11 2 done\n12 1 attempt zone done\n12 2 attempt zone done\n",
+    )
+    first = start_display()
+    first.type_text(" ")
+    wait(280s)
+    expect soon_shows(first, "Round over")
+    expect words_on(first).contains("1 11 Ana T1 x 1 1 1 1 1 secure")
+    first.type_text("q")
+    expect first.wait_for_exit(1s) == 0
+
+    write_file(
+      "comp/round.json",
+      plan
+        .replace("Winter Bloc", "Finals")
+        .replace(`"tops", "zones", "top_attempts", "zone_attempts"`, `"zones", "tops"`),
+    )
+    second = start_command("comp", has_terminal: true)
+    expect soon_shows(second, "Finals")
+    for words in [
+      "Round over",
+      "# Climber 1 2 Z T Range",
+      "1 12 Bo Z1 Z1 2 0 1 secure",
+      "2 11 Ana T1 x 1 1 2 secure",
+    ] {
+      expect words_on(second).contains(words)
+    }
+  })
+}
+
 fn list_climbs(first: Str, second: Str) {
   write_file("comp/round.json", round_json.replace(`"Slab", "Roof"`, "\"{first}\", \"{second}\""))
 }
