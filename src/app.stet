@@ -1,8 +1,9 @@
-// The state of the display, and what the operator can do to it. This module knows nothing about
+// The round with its results, and what the operator can do to it. This module knows nothing about
 // the screen or the files. Each `now` is how long the program has been running.
 import ./board { Board }
 import ./card { Card }
 import ./judges { Results }
+import ./lapses { Lapse }
 import ./round { Refusal, Round }
 import ./schedule { Attendance }
 import ./setup { Setup }
@@ -12,10 +13,9 @@ import ./standings { Standing, place_in }
 // disk that hangs, and nobody was being called. So the rest of that gap counts as a pause.
 const max_tick_ms = 2000
 
-// The question about reopening lapses, so that a later yes to something else can't answer it.
-const time_to_confirm = 10s
-
 pub type Question = reopen(climb: Size, asked_at: Duration) | withdraw(climber: Size)
+
+pub type SkipOutcome = skipped | refused(Refusal) | round_over
 
 pub type App {
   pub readonly setup: Setup,
@@ -24,12 +24,8 @@ pub type App {
   pub readonly read_problem: Text? = none,  // why it can't be read now
   pub readonly board: Board,
   pub save_problem: Text? = none,
-  pub page: Int = 0,  // which page of the standings is shown, counted round and round
   pub readonly question: Question? = none,  // what the operator is being asked
   pub readonly chosen: Size? = none,  // who is chosen in the list of climbers, while that's open
-  pub last_key_at: Duration = 0s,  // when a key was last pressed in that list
-  pub refusal: Refusal? = none,  // why a skip was just refused
-  pub refused_at: Duration = 0s,
   ticked_at: Duration? = none,  // when the clock last moved, or none while it's paused
 }
   // Ranking is too slow to repeat for every frame, so a new board is only made when the results
@@ -202,7 +198,7 @@ pub fn App.tick(edit self, now: Duration) {
   claim @has_caught_up(old self, now) and @question == (old self).question_at(now)
   claim @ticked_at == if (old self).is_running() { now } else { none }
 
-  if @question is some(:reopen(_, asked_at)) and now - asked_at >= time_to_confirm {
+  if @question is some(:reopen(_, asked_at)) and now - asked_at >= Lapse.question.time {
     @question = none
   }
 
@@ -224,35 +220,34 @@ pub fn App.start_or_pause(edit self, now: Duration) {
   @ticked_at = if @is_running() { none } else { now }
 }
 
-// Skips what's left of an empty rotation, or else keeps the reason why not. A stopped clock stays
+// Skips what's left of an empty rotation, or else says why not. A stopped clock stays
 // stopped.
-pub fn App.skip(edit self, now: Duration) {
+pub fn App.skip(edit self, now: Duration) -> SkipOutcome {
   claim @ticked_at == if (old self).is_running() { now } else { none }
   claim @question == (old self).question_at(now) and @chosen == old @chosen
 
   // It either skips one rotation, or only keeps time.
   claim if @round.changes == old @round.changes {
     @has_caught_up(old self, now)
-      and (@round.schedule.is_finished()
-        or (@refusal is not none and @refusal == @round.skip_refusal()))
+      and if result is :refused(refusal) {
+        refusal == @round.skip_refusal()
+      } else {
+        result is :round_over and @round.schedule.is_finished()
+      }
   } else {
     period_ms = 1000 * (@setup.changeover_seconds + @setup.turn_seconds)
     @round.elapsed_ms == @round.schedule.rotation * period_ms
       and 0 <= @round.elapsed_ms - (old self).due_ms(now) <= period_ms
-      and @refusal is none
+      and result is :skipped
   }
 
   @tick(now)
-  if @round.schedule.is_finished() { return }
-
-  @refusal = @round.skip_refusal()
-  if @refusal is not none {
-    @refused_at = now
-    return
-  }
+  if @round.schedule.is_finished() { return :round_over }
+  if @round.skip_refusal() is some(refusal) { return :refused(refusal) }
 
   @round.skip()
   @board = Board.new(@results.cards, @round.schedule, @setup.order)
+  :skipped
 }
 
 // A climb's key suspends it at once. Reopening takes a confirmation, so that a key that's pressed

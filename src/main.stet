@@ -8,6 +8,7 @@ import screen_io { ScreenIo }
 import terminal
 import extra/term_ui as ui
 import ./app { App }
+import ./controls { ScreenState }
 import ./round { Round }
 import ./saved { Saved }
 import ./setup { Setup }
@@ -32,7 +33,7 @@ const ui_options = ui.Options { uses_alt: false }
 type Failure { message: LogLine }
 
 // `saved` is what a restart would carry on from.
-type State { app: App, saved: Saved }
+type State { app: App, screen: ScreenState = ScreenState.new(), saved: Saved }
 
 fn load_setup(folder: Path) -> Setup {
   setup.parse(io.read("{folder}/round.json")) catch e {
@@ -112,7 +113,8 @@ fn run(folder: Path) -> ui.Ending {
   (ending, received) = terminal.full_screen(time_to_stop, screen => with ScreenIo = screen.io() {
     ui.run(edit state, ui_options, (edit draft, edit provider) => with ui.View = edit provider {
       if ui.every("judges", judges_interval) { follow_judges(folder, edit draft.app) }
-      view.show(edit draft.app)
+      controls.handle_events(edit draft.app, edit draft.screen)
+      view.show(draft.app, draft.screen)
 
       // Each change to a climb or a climber is saved before it's shown, so no crash can undo it.
       has_new_change = ui.has_changed("changes", "{draft.app.round.changes.size}")

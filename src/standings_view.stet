@@ -55,12 +55,12 @@ fn layout_for(app: App, climbers: [Size], columns: Size) -> Layout {
 // There's room for "10-12 secure".
 fn range_width(place_width: Size) -> Size { 2 * place_width + 8 }
 
-pub fn show(app: App) {
+pub fn show(app: App, pages_turned: Int) {
   ui.with_size((columns, rows) => {
     climbers = app.board.by_place
     page_size = max(rows - frame_rows, 1)
     pages = climbers.size.ceil_div(page_size)
-    page = app.page.floor_mod(pages)
+    page = pages_turned.floor_mod(pages)
     title = if pages == 1 { "Standings" } else { "Standings, page {page + 1} of {pages}" }
     shown = climbers[page * page_size..].first_items(page_size)
     layout = layout_for(app, shown, max(columns - 4, 0))

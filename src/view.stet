@@ -1,8 +1,9 @@
-// How the screen is laid out, and what each key does.
+// How the screen is laid out, and its title, warnings and last line.
 import extra/term_ui as ui
 import extra/tui { Style }
 import ./app { App, Question }
 import ./board { Unjudged }
+import ./controls { ScreenState }
 import ./doubts { Doubt }
 import ./names { climb_name }
 import ./roster_view
@@ -10,28 +11,21 @@ import ./round { Refusal }
 import ./standings_view
 import ./wall_view
 
-// Nobody stands at a display, so it turns the pages of the standings by itself.
-const page_time = 8s
-
-const refusal_time = 5s
-
 // This leaves room, in 80 columns, to say how many `done` marks the first waiting card is missing.
 const waiting_climb_width = 20
 
-// This runs again after every key or timer, so it changes the state only inside a handler.
-pub fn show(edit app: App) {
-  handle_events(edit app)
+pub fn show(app: App, screen: ScreenState) {
   ui.with_size((columns, rows) => {
-    show_title(app, columns)
+    show_title(app, screen.refusal, columns)
     wall_view.show(app, scale: if columns >= 130 and rows >= 36 { 2 } else { 1 })
     wall_view.show_awaited(app, columns)
     ui.with_size((_, rows_left) => {
       spare_rows = max(rows_left - standings_view.min_rows, 0)
-      wall_view.show_interruptions(app, columns, max_rows: spare_rows)
+      wall_view.show_interruptions(app, screen.page, columns, max_rows: spare_rows)
       if app.chosen is some(climber) {
         roster_view.show(app, climber)
       } else {
-        standings_view.show(app)
+        standings_view.show(app, screen.page)
       }
     })
 
@@ -41,13 +35,9 @@ pub fn show(edit app: App) {
 }
 
 // A refusal takes the title's row, since the smallest screen may have none to spare.
-fn show_title(app: App, columns: Size) {
-  refusal = app.refusal else return ui.label(app.setup.title, Style { bold: true }, align: :center)
-  ui.label(
-    refusal_text(app, refusal, columns),
-    Style { color: :yellow, bold: true },
-    align: :center,
-  )
+fn show_title(app: App, refusal: Refusal?, columns: Size) {
+  reason = refusal else return ui.label(app.setup.title, Style { bold: true }, align: :center)
+  ui.label(refusal_text(app, reason, columns), Style { color: :yellow, bold: true }, align: :center)
 }
 
 // Long names are shortened, so that they can't push the reason off the screen.
@@ -134,30 +124,4 @@ fn question_text(app: App, question: Question, columns: Size) -> Text {
       "{before}{tui.truncate(app.climber_name(climber), room)}{after}"
     }
   }
-}
-
-fn handle_events(edit app: App) {
-  now = ui.elapsed()
-  if ui.every("tick", 100ms) { app.tick(now) }
-  roster_view.handle_events(edit app, now)
-  if ui.is_pressed(:char(' ')) { app.start_or_pause(now) }
-  if ui.is_pressed(:char('s')) { app.skip(now) }
-  if app.refusal is not none and ui.after("refusal {app.refused_at.ms()}", refusal_time) {
-    app.refusal = none
-  }
-
-  for climb in 0..app.setup.climbs.size {
-    if ui.is_pressed(:char(Char("123456789"[climb]))) { app.press_climb_key(climb, now) }
-  }
-
-  // With the list closed, this only drops the question about reopening.
-  if ui.is_pressed(:char('x')) { app.ask_to_withdraw() }
-
-  // The question isn't a dialog, since that would block the key that suspends another climb.
-  if ui.is_pressed(:char('y')) { app.answer(is_confirmed: true, now) }
-  if ui.is_pressed(:char('n')) or ui.is_pressed(:escape) { app.answer(is_confirmed: false, now) }
-
-  if ui.is_pressed(:down) or ui.after("page {app.page}", page_time) { app.page += 1 }
-  if ui.is_pressed(:up) { app.page -= 1 }
-  if ui.is_pressed(:char('q')) { ui.quit() }
 }

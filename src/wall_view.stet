@@ -115,7 +115,7 @@ pub fn show_awaited(app: App, columns: Size) {
 // Tells each climber whose turn has just been cut short when they'll get a new one, unless they're
 // away or withdrawn. If there isn't a row for each, one line calls them all down, and their new
 // turns are shown a page at a time.
-pub fn show_interruptions(app: App, columns: Size, max_rows: Size) {
+pub fn show_interruptions(app: App, pages_turned: Int, columns: Size, max_rows: Size) {
   schedule = app.round.schedule
   turns =
     schedule.turns.filter(turn => turn.status is :cut_short and turn.rotation == schedule.rotation)
@@ -126,7 +126,7 @@ pub fn show_interruptions(app: App, columns: Size, max_rows: Size) {
 
   climbs = turns.map(turn => turn.climb + 1).sorted().map(number => "{number}")
   page_size = max(max_rows - 1, 1)
-  page = app.page.floor_mod(turns.size.ceil_div(page_size))
+  page = pages_turned.floor_mod(turns.size.ceil_div(page_size))
 
   // A short last page keeps its height, or the standings' pages would change size and skip people.
   ui.column(height: :fixed(max_rows), () => {

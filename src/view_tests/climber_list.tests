@@ -33,7 +33,7 @@ test "the choice moves by one or by ten, stops at each end, and is always on the
 
   for (key, position) in moves {
     display.press(key)
-    expect display.shows("│ > {1000 + position} Kim │") and display.app.page == 0
+    expect display.shows("│ > {1000 + position} Kim │") and display.screen_state.page == 0
   }
 }
 

@@ -1,4 +1,5 @@
 // What can still be read when the screen is small, or has a great deal to show.
+import ../controls { ScreenState }
 import ../samples { busy_setup }
 import ../setup { Setup }
 import ./harness { ClimbCount, Columns, Display, Rows, busy_wall, down, enter, escape }
@@ -17,7 +18,7 @@ test "a crowded round can be drawn at any size" (columns: u8, rows: u8, cut_shor
 
 test "six turns cut short in one rotation leave room for the standings" {
   var display = busy_wall(busy_setup(entrants: 9, climbs: 9), cut_short: 6)
-  display.app.page = 0
+  display.screen_state = ScreenState.new()  // back on the first page
   expect display.shows("Come down from climbs 1, 2, 3, 4, 5, 6.")
   expect display.shows("1004 Kim: come down. Your new turn on Wall6 is in 7:00.")
   expect display.shows("│ 1 1001 Kim ? ? ? ? ? ? ? ? · 0 0 0 0 1-9 on Wall9 │")

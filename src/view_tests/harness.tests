@@ -2,6 +2,7 @@
 import extra/term_ui as ui
 import extra/tui
 import ../app { App }
+import ../controls { ScreenState }
 import ../digits
 import ../round { Round }
 import ../samples { five_json, round_json, slab_json }
@@ -24,7 +25,12 @@ pub type ClimbCount = Int where 1 <= it <= 9
 // The entrants of `five_climbers`, in starting order.
 pub type Person = ana | bo | cy | di | ed
 
-pub data Display { app: App, session: ui.Session, now: Duration = 0s }
+pub data Display {
+  app: App,
+  screen_state: ScreenState = ScreenState.new(),
+  session: ui.Session,
+  now: Duration = 0s,
+}
 
 // The sample round's display, unless it's given another plan.
 pub fn Display.new(size: (Int, Int) = (80, 24), plan: Str = round_json) -> Display {
@@ -74,7 +80,10 @@ pub fn busy_wall(plan: Setup, cut_short: Size, size: (Int, Int) = (80, 24)) -> D
 }
 
 pub fn Display.frame(edit self) -> tui.Frame {
-  @session.render((edit provider) => with ui.View = edit provider { view.show(edit @app) })
+  @session.render((edit provider) => with ui.View = edit provider {
+    controls.handle_events(edit @app, edit @screen_state)
+    view.show(@app, @screen_state)
+  })
 }
 
 pub fn Display.screen(edit self) -> Text { @frame().text() }
