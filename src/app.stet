@@ -29,7 +29,7 @@ pub type App {
   ticked_at: Duration? = none,  // when the clock last moved, or none while it's paused
 }
   // Ranking is too slow to repeat for every frame, so a new board is only made when the results
-  // change, when a changeover or a rotation ends, when a climber is marked, and when one who's
+  // change, when a changeover or a rotation ends, when attendance changes, and when someone who's
   // withdrawn comes down. That's enough for it never to be stale.
   claim @board.is_for(@results.cards, @round.schedule, @setup.order)
   // The rests that the round keeps are the ones that the gym asked for.
@@ -62,8 +62,8 @@ pub type App {
       if (old @round.schedule.suspended).has(climb) { @round.schedule.suspended.has(climb) }
     }
   }
-  // Only these mark a climber, and only `ask_to_withdraw` puts the question about withdrawing one.
-  claim every method except [mark, mark_away_or_back, answer] {
+  // Only these change attendance, and only `ask_to_withdraw` puts the question about withdrawing.
+  claim every method except [set_attendance, toggle_away, answer] {
     @round.schedule.attendance == old @round.schedule.attendance
   }
   claim every method except [ask_to_withdraw] {
@@ -294,7 +294,7 @@ pub fn App.answer(edit self, is_confirmed: Bool, now: Duration) {
   }
 
   claim if is_confirmed and old @question is some(:withdraw(climber)) {
-    @has_marked(old self, climber, :withdrawn)
+    @has_set_attendance(old self, climber, :withdrawn)
   } else {
     @round.schedule.attendance == old @round.schedule.attendance
   }
@@ -303,7 +303,7 @@ pub fn App.answer(edit self, is_confirmed: Bool, now: Duration) {
   if @question.take() is some(question) and is_confirmed {
     match question {
       :reopen(climb, _) => @round.reopen(climb)
-      :withdraw(climber) => @mark(climber, :withdrawn)
+      :withdraw(climber) => @set_attendance(climber, :withdrawn)
     }
   }
 }
@@ -337,32 +337,36 @@ pub fn App.drop_withdrawal(edit self) {
   if @question is some(:withdraw(_)) { @question = none }
 }
 
-pub fn App.mark_away_or_back(edit self, now: Duration) {
+pub fn App.toggle_away(edit self, now: Duration) {
   claim @has_caught_up(old self, now) and @is_running() == (old self).is_running()
   claim if old @chosen is some(climber) {
     was_away = (old @round.schedule.attendance).get(climber) == Attendance.away
-    @has_marked(old self, climber, if was_away { :present } else { :away })
+    @has_set_attendance(old self, climber, if was_away { :present } else { :away })
   } else {
     @round.schedule.attendance == old @round.schedule.attendance
   }
 
   @tick(now)
   climber = @chosen else return
-  @mark(climber, if @round.schedule.attendance[climber] is :away { :present } else { :away })
+  @set_attendance(
+    climber,
+    if @round.schedule.attendance[climber] is :away { :present } else { :away },
+  )
 }
 
-// Nobody else is marked, and this climber is, unless they've finished or withdrawn.
-spec fn App.has_marked(self, before: App, climber: Size, attendance: Attendance) -> Bool {
+// Nobody else's attendance changes, and this climber's is set, unless they've finished or
+// withdrawn.
+spec fn App.has_set_attendance(self, before: App, climber: Size, attendance: Attendance) -> Bool {
   @round.schedule.attendance.size == before.round.schedule.attendance.size
     and every who, was in before.round.schedule.attendance {
-      marked = @round.schedule.attendance[who]
-      (who == climber and marked == attendance)
-        or (marked == was and (who != climber or not @round.schedule.is_still_in(who)))
+      current = @round.schedule.attendance[who]
+      (who == climber and current == attendance)
+        or (current == was and (who != climber or not @round.schedule.is_still_in(who)))
     }
 }
 
-fn App.mark(edit self, climber: Size, attendance: Attendance) {
-  claim @has_marked(old self, climber, attendance)
+fn App.set_attendance(edit self, climber: Size, attendance: Attendance) {
+  claim @has_set_attendance(old self, climber, attendance)
   claim if not (old @round.schedule).is_still_in(climber) { identical(self, old self) }
 
   // It moves nobody else's turn, widens no range and takes away no secure place.
@@ -377,7 +381,7 @@ fn App.mark(edit self, climber: Size, attendance: Attendance) {
 
   spec before = self
   if @round.schedule.is_still_in(climber) {
-    @round.mark(climber, attendance)
+    @round.set_attendance(climber, attendance)
     @board = Board.new(@results.cards, @round.schedule, @setup.order)
   }
 

@@ -45,7 +45,7 @@ test "the clock doesn't close a card, since the judges may be late" {
 
 test "an owed card stays open, and isn't waited for" {
   var schedule = Schedule.new(2, 1, spacing: 2)
-  schedule.mark(1, :away)
+  schedule.set_attendance(1, :away)
   schedule.climb_rotations(5)
   board = board_for(schedule, each("", "attempt done"))
   expect not board.standings[0].is_secure() and board.standings[1].best == 1
@@ -63,7 +63,7 @@ fn after_withdrawal(cut_short: Size) -> Schedule {
     schedule.stop_climbing()
   }
 
-  schedule.mark(1, :withdrawn)
+  schedule.set_attendance(1, :withdrawn)
   schedule
 }
 
@@ -95,7 +95,7 @@ test "a withdrawn climber's running turn keeps its card open until it ends or is
   var schedule = Schedule.new(2, 1, spacing: 2)
   schedule.climb_rotations(1)
   schedule.start_climbing()
-  schedule.mark(1, :withdrawn)
+  schedule.set_attendance(1, :withdrawn)
   expect not board_for(schedule).standings[0].is_secure()
   expect board_for(schedule, "").unjudged == [Unjudged { climber: 0, climb: 0 }]
   if each(false, true) { schedule.suspend(0) } else { schedule.stop_climbing() }

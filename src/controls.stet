@@ -56,7 +56,7 @@ fn handle_key(edit app: App, edit screen: ScreenState, event: tui.Event, now: Du
 
     // With the list closed, this only drops the question about reopening.
     :char('x') => app.ask_to_withdraw()
-    :enter if is_list_open => app.mark_away_or_back(now)
+    :enter if is_list_open => app.toggle_away(now)
     :up => if is_list_open { app.move_choice(-1) } else { screen.page -= 1 }
     :down => if is_list_open { app.move_choice(1) } else { screen.page += 1 }
     :page_up if is_list_open => app.move_choice(-page_step)

@@ -1,4 +1,4 @@
-// The list of climbers, in which the operator marks who is away or withdrawn. It takes the
+// The list of climbers, in which the operator says who is away or withdrawn. It takes the
 // standings' place.
 import extra/term_ui as ui
 import extra/tui { Style }

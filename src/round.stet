@@ -9,8 +9,11 @@ import ./timing { Timing }
 pub type Event =
   | suspend(climb: Size)
   | reopen(climb: Size)
-  | mark(climber: Size, attendance: Attendance)
+  | set_attendance(climber: Size, attendance: Attendance)
   | skip
+
+// clock.json keeps the name that this case was first saved under.
+pub Event is Json { set_attendance as "mark" }
 
 // What the operator did to the schedule, and when.
 pub data Change { at_ms: Size, event: Event }
@@ -25,7 +28,7 @@ pub Change is Json {
   }
 }
 
-// This is how a change was saved before climbers could be marked.
+// This is how a change was saved before climbers could be away or withdrawn.
 data ChangeV1 { at_ms: Size, climb: Size, is_suspended: Bool }
 
 pub ChangeV1 is Json
@@ -52,7 +55,7 @@ pub type Round {
   }
   // They also say who is away or withdrawn.
   claim every climber, attendance in @schedule.attendance {
-    attendance == last_marked(climber, @changes)
+    attendance == last_attendance(climber, @changes)
   }
   // Only a skip adds to the time that's been skipped, and it ends its rotation.
   claim every method except [skip] { @skips == old @skips }
@@ -79,11 +82,11 @@ spec fn is_left_suspended(climb: Int, changes: [Change]) -> Bool {
   }
 }
 
-spec fn last_marked(climber: Int, changes: [Change]) -> Attendance {
+spec fn last_attendance(climber: Int, changes: [Change]) -> Attendance {
   last = changes.last() else return :present
   match last.event {
-    :mark(who, attendance) if who == climber => attendance
-    else => last_marked(climber, changes[..changes.size - 1])
+    :set_attendance(who, attendance) if who == climber => attendance
+    else => last_attendance(climber, changes[..changes.size - 1])
   }
 }
 
@@ -192,7 +195,7 @@ pub fn Round.reopen(edit self, climb: Size) {
   @changes.push(Change { at_ms: @elapsed_ms, event: :reopen(climb) })
 }
 
-pub fn Round.mark(edit self, climber: Size, attendance: Attendance) {
+pub fn Round.set_attendance(edit self, climber: Size, attendance: Attendance) {
   require @schedule.is_still_in(climber)
 
   claim @schedule.attendance[climber] == attendance and @elapsed_ms == old @elapsed_ms
@@ -212,8 +215,8 @@ pub fn Round.mark(edit self, climber: Size, attendance: Attendance) {
   }
 
   proof skips.later_is_rested(@skips, @timing, @schedule.rotation)
-  @schedule.mark(climber, attendance, earliest: @first_rested_rotation(climber))
-  @changes.push(Change { at_ms: @elapsed_ms, event: :mark(climber, attendance) })
+  @schedule.set_attendance(climber, attendance, earliest: @first_rested_rotation(climber))
+  @changes.push(Change { at_ms: @elapsed_ms, event: :set_attendance(climber, attendance) })
 }
 
 // The first rotation whose turn hasn't begun, and by which the climber has rested from those that

@@ -53,7 +53,7 @@ test "a rotation isn't empty while someone is called or climbing, even if they'v
   var round = sample_round()
   expect round.skip_refusal() == :called(0, 0)
   round.advance(10_000)
-  round.mark(0, :withdrawn)
+  round.set_attendance(0, :withdrawn)
   expect round.skip_refusal() == :climbing(0, 0)
   round.advance(200_000)
   expect round.skip_refusal() == :called(1, 1)
@@ -61,7 +61,7 @@ test "a rotation isn't empty while someone is called or climbing, even if they'v
 
 test "with no changeover, a skip doesn't begin the next turn before the clock runs" {
   var round = Round.new(Setup { ..setup.parse(round_json), changeover_seconds: 0 })
-  round.mark(0, :away)
+  round.set_attendance(0, :away)
   round.skip()
   expect round.phase() == (1, false, 0)
   round.advance(1)
@@ -109,16 +109,16 @@ test "the rest after a turn that's cut short counts from the skip that ends its 
 test "someone who's away holds up no skip, and still gets their rest when they're back" {
   (waited_ms, rotation) = each((0, 3), (49_999, 3), (50_000, 2))
   var round = after_anas_slab(rest_seconds: 60)
-  round.mark(0, :away)
+  round.set_attendance(0, :away)
   round.advance(waited_ms)
   round.skip()
-  round.mark(0, :present)
+  round.set_attendance(0, :present)
   expect round.schedule.turn_of(0, 1).rotation == rotation
 }
 
 type Few = Int where 1 <= it <= 3
 type Brief = Int where 0 <= it <= 12
-type Step = wait(Few) | skip | suspend(Few) | reopen(Few) | mark(Few, Attendance)
+type Step = wait(Few) | skip | suspend(Few) | reopen(Few) | set_attendance(Few, Attendance)
 type Steps = List<Step> where it.size <= 60
 
 // Watches the wall with a stopwatch, which no skip moves.
@@ -198,15 +198,17 @@ test "whatever is skipped, everyone gets every turn, and their whole rest by a s
       :skip => steward.skip()
       :suspend(key) => steward.round.suspend(key % climbs)
       :reopen(key) => steward.round.reopen(key % climbs)
-      :mark(key, attendance) => if steward.round.schedule.is_still_in(key % climbers) {
-        steward.round.mark(key % climbers, attendance)
+      :set_attendance(key, attendance) => if steward.round.schedule.is_still_in(key % climbers) {
+        steward.round.set_attendance(key % climbers, attendance)
       }
     }
   }
 
   for climb in 0..climbs { steward.round.reopen(climb) }
   for climber in 0..climbers {
-    if steward.round.schedule.is_still_in(climber) { steward.round.mark(climber, :present) }
+    if steward.round.schedule.is_still_in(climber) {
+      steward.round.set_attendance(climber, :present)
+    }
   }
 
   while not steward.round.schedule.is_finished() {

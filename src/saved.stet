@@ -82,8 +82,8 @@ pub fn Saved.restore(self, setup: Setup) -> Round {
     match change.event {
       :suspend(climb) if climb < setup.climbs.size => round.suspend(climb)
       :reopen(climb) if climb < setup.climbs.size => round.reopen(climb)
-      :mark(climber, attendance) if round.schedule.is_still_in(climber) =>
-        round.mark(climber, attendance)
+      :set_attendance(climber, attendance) if round.schedule.is_still_in(climber) =>
+        round.set_attendance(climber, attendance)
       :skip if round.can_skip() => round.skip()
       else => fail Mismatch.impossible
     }

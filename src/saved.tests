@@ -6,7 +6,7 @@ type Step =
   | wait_ms(u8)
   | suspend(Bool)
   | reopen(Bool)
-  | mark(u8, Attendance)
+  | set_attendance(u8, Attendance)
   | skip
 
 test "a restored round is the round that was saved" (steps: List<Step>) {
@@ -18,8 +18,8 @@ test "a restored round is the round that was saved" (steps: List<Step>) {
       :wait_ms(ms) => round.advance(ms)
       :suspend(is_second) => round.suspend(Int(is_second))
       :reopen(is_second) => round.reopen(Int(is_second))
-      :mark(key, attendance) => if round.schedule.is_still_in(key % 3) {
-        round.mark(key % 3, attendance)
+      :set_attendance(key, attendance) => if round.schedule.is_still_in(key % 3) {
+        round.set_attendance(key % 3, attendance)
       }
       :skip => if round.can_skip() { round.skip() }
     }
@@ -55,7 +55,7 @@ test "a round that was saved before rotations could be skipped still opens" {
     + `{"stet_version":2,"at_ms":0,"event":{"suspend":0}}]}`
 
   var round = Round.new(sample)
-  round.mark(0, :away)
+  round.set_attendance(0, :away)
   round.suspend(0)
   round.advance(100_000)
   expect json.decode_saved<Saved>(text).restore(sample) == round
@@ -92,20 +92,20 @@ test "a history that can't have happened is refused" {
     Saved { ..start, changes: [Change { at_ms: 1, event: :suspend(0) }] },
     Saved { ..start, changes: [Change { at_ms: 0, event: :suspend(2) }] },
     Saved { ..start, changes: [Change { at_ms: 0, event: :reopen(2) }] },
-    Saved { ..start, changes: [Change { at_ms: 0, event: :mark(3, :away) }] },
+    Saved { ..start, changes: [Change { at_ms: 0, event: :set_attendance(3, :away) }] },
     Saved { ..start, elapsed_ms: 70_000, changes: [Change { at_ms: 0, event: :skip }] },
     Saved { ..start, elapsed_ms: 420_000, changes: [Change { at_ms: 350_000, event: :skip }] },
     Saved {
       ..start,
       changes: [Attendance.withdrawn, Attendance.present].map(attendance => Change {
         at_ms: 0,
-        event: :mark(0, attendance),
+        event: :set_attendance(0, attendance),
       }),
     },
     Saved {
       ..start,
       elapsed_ms: 210_000,
-      changes: [Change { at_ms: 210_000, event: :mark(0, :away) }],
+      changes: [Change { at_ms: 210_000, event: :set_attendance(0, :away) }],
     },
   )
   expect damaged.restore(sample) fails Mismatch.impossible

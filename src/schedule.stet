@@ -488,7 +488,7 @@ pub fn Schedule.reopen(edit self, climb: Size) {
   _ = @suspended.swap_remove(climb)
 }
 
-// Whether the climber can still be marked, which they can't once they've finished or withdrawn.
+// Whether the climber's attendance can change, which it can't once they've finished or withdrawn.
 pub fn Schedule.is_still_in(self, climber: Size) -> Bool {
   claim result
     == (climber < @climbers
@@ -503,15 +503,20 @@ pub fn Schedule.is_still_in(self, climber: Size) -> Bool {
     and @attendance[climber] is not :withdrawn
 }
 
-// Marks a climber as away, back or withdrawn. A turn that's running goes on. Someone who's back
+// Sets a climber as away, back or withdrawn. A turn that's running goes on. Someone who's back
 // gets no owed turn before the rotation `earliest`.
-pub fn Schedule.mark(edit self, climber: Size, attendance: Attendance, earliest: Size = 0) {
+pub fn Schedule.set_attendance(
+  edit self,
+  climber: Size,
+  attendance: Attendance,
+  earliest: Size = 0,
+) {
   require @is_still_in(climber)
 
   claim identical(self, Schedule { ..old self, turns: @turns, attendance: @attendance })
   claim @keeps_ended_turns(old self) and @has_same_turns_begun(old self)
-  claim every who, marked in @attendance {
-    marked == if who == climber { attendance } else { (old @attendance)[who] }
+  claim every who, current in @attendance {
+    current == if who == climber { attendance } else { (old @attendance)[who] }
   }
 
   // Nobody else's turn changes, and nor does one that has begun.

@@ -65,25 +65,25 @@ test "the round waits for a suspended climb" {
 
 test "turns are freed while their climber is away, and placed in order when they're back" {
   var schedule = Schedule.new(5, 2, spacing: 2)
-  schedule.mark(1, :away)
+  schedule.set_attendance(1, :away)
   expect chart(schedule) == ["A.CDE..", "..A.CDE"]
   schedule.climb_in(0)
   schedule.step()
   is_late = each(false, true)
   if is_late { schedule.step() }
-  schedule.mark(1, :present)
+  schedule.set_attendance(1, :present)
   expect chart(schedule) == if is_late { ["A.CDEB..", "..A.CDEB"] } else { ["ABCDE..", "..ABCDE"] }
 }
 
 test "a freed turn is taken by one that moves afterward, and nobody is brought forward" {
   is_away_first = each(true, false)
   var schedule = Schedule.new(5, 2, spacing: 2)
-  if is_away_first { schedule.mark(4, :away) }
+  if is_away_first { schedule.set_attendance(4, :away) }
   schedule.climb_in(0)
   schedule.suspend(0)
   schedule.reopen(0)
-  if not is_away_first { schedule.mark(4, :away) }
-  schedule.mark(4, :present)
+  if not is_away_first { schedule.set_attendance(4, :away) }
+  schedule.set_attendance(4, :present)
   expect chart(schedule)
     == if is_away_first { ["aBCDAE..", "..ABCD.E"] } else { ["aBCDEA.", "..ABCDE"] }
 }
@@ -91,11 +91,11 @@ test "a freed turn is taken by one that moves afterward, and nobody is brought f
 test "a turn that's cut short while its climber is away is the first that they're owed" {
   var schedule = Schedule.new(1, 2, spacing: 2)
   schedule.climb_in(0)
-  schedule.mark(0, :away)
+  schedule.set_attendance(0, :away)
   expect chart(schedule) == ["A", "."]
   schedule.suspend(0)
   expect chart(schedule) == ["a", "."]
-  schedule.mark(0, :present)
+  schedule.set_attendance(0, :present)
   expect chart(schedule) == ["a.A..", "....A"]
 }
 
@@ -104,16 +104,16 @@ test "owed turns keep the order that a suspension gave them" {
   schedule.climb_in(0)
   schedule.suspend(0)
   schedule.reopen(0)
-  schedule.mark(0, :away)
+  schedule.set_attendance(0, :away)
   schedule.climb_in(5)
-  schedule.mark(0, :present)
+  schedule.set_attendance(0, :present)
   expect chart(schedule) == ["a.......A", "......A.."]
 }
 
 test "the round waits for someone who's away, once everyone else has finished" {
   var schedule = Schedule.new(3, 2, spacing: 1)
-  schedule.mark(2, :away)
-  schedule.mark(0, :away)
+  schedule.set_attendance(2, :away)
+  schedule.set_attendance(0, :away)
   schedule.climb_in(2)
   expect schedule.awaited().is_empty()
   schedule.climb_in(7)
@@ -124,7 +124,7 @@ test "the round waits for someone who's away, once everyone else has finished" {
 test "the round doesn't wait for someone who's marked away during their last turn" {
   var schedule = Schedule.new(1, 1, spacing: 2)
   schedule.climb_in(0)
-  schedule.mark(0, :away)
+  schedule.set_attendance(0, :away)
   schedule.step()
   expect schedule.is_finished() and not schedule.is_still_in(0)
 }
@@ -132,8 +132,8 @@ test "the round doesn't wait for someone who's marked away during their last tur
 test "someone who's withdrawn is owed nothing, even for a turn that's then cut short" {
   var schedule = Schedule.new(2, 2, spacing: 2)
   schedule.climb_in(0)
-  if each(false, true) { schedule.mark(0, :away) }
-  schedule.mark(0, :withdrawn)
+  if each(false, true) { schedule.set_attendance(0, :away) }
+  schedule.set_attendance(0, :withdrawn)
   expect chart(schedule) == ["AB..", "...B"] and not schedule.is_still_in(0)
   schedule.suspend(0)
   schedule.reopen(0)
@@ -145,7 +145,7 @@ test "someone who's withdrawn is owed nothing, even for a turn that's then cut s
 
 test "withdrawing the last climber doesn't end the round until the rotation does" {
   var schedule = Schedule.new(1, 2, spacing: 2)
-  schedule.mark(0, :withdrawn)
+  schedule.set_attendance(0, :withdrawn)
   expect schedule.rotation_count() == 1 and not schedule.is_finished()
   schedule.step()
   schedule.step()
@@ -153,7 +153,7 @@ test "withdrawing the last climber doesn't end the round until the rotation does
 }
 
 type Few = Int where 1 <= it <= 4
-type Step = wait | suspend(u8) | reopen(u8) | mark(u8, Attendance)
+type Step = wait | suspend(u8) | reopen(u8) | set_attendance(u8, Attendance)
 
 // This watches the wall as a steward would, and knows nothing of how turns are moved.
 test "whatever is suspended and whoever comes and goes, the round ends with every turn climbed" (
@@ -168,20 +168,20 @@ test "whatever is suspended and whoever comes and goes, the round ends with ever
   var script = Deque<Step>()
   for step in steps { script.push_back(step) }
   for climb in 0..climbs { script.push_back(:reopen(u8(climb))) }
-  for climber in 0..climbers { script.push_back(:mark(u8(climber), :present)) }
+  for climber in 0..climbers { script.push_back(:set_attendance(u8(climber), :present)) }
 
   while not schedule.is_finished() {
     match script.pop_front() else :wait {
       :suspend(key) => schedule.suspend(key % climbs)
       :reopen(key) => schedule.reopen(key % climbs)
-      :mark(key, attendance) => {
+      :set_attendance(key, attendance) => {
         climber = key % climbers
         has_finished = completed.count(card => card.0 == climber) == climbs
         expect schedule.is_still_in(climber)
           == (not has_finished and told[climber] is not :withdrawn)
         if schedule.is_still_in(climber) {
           others = schedule.turns.filter(turn => turn.climber != climber)
-          schedule.mark(climber, attendance)
+          schedule.set_attendance(climber, attendance)
           told[climber] = attendance
           expect schedule.turns.filter(turn => turn.climber != climber) == others
         }
