@@ -308,9 +308,9 @@ pub fn App.answer(edit self, is_confirmed: Bool, now: Duration) {
   }
 }
 
-pub fn App.open_roster(edit self) { @choose(0) }
+pub fn App.open_climber_list(edit self) { @choose(0) }
 
-pub fn App.close_roster(edit self) { @choose(none) }
+pub fn App.close_climber_list(edit self) { @choose(none) }
 
 // The choice stops at each end of the list.
 pub fn App.move_choice(edit self, by: Int) {

@@ -107,7 +107,7 @@ test "however late a turn is written up, nobody ends outside a range or below a 
 
   for scene in scenes {
     on_time = scene.judged(scene.notes).board
-    expect on_time.unjudged.is_empty() and on_time.doubts.is_empty()
+    expect on_time.waiting_list.is_empty() and on_time.doubts.is_empty()
     for at, late in scene.notes {
       app = scene.judged(
         scene.notes[..at] + scene.notes[at..].filter(note => note.card != late.card)
@@ -118,8 +118,8 @@ test "however late a turn is written up, nobody ends outside a range or below a 
         if app.calls_secure(climber) { expect ending[climber].place <= shown.place }
       }
 
-      awaited = app.board.unjudged.map(card => (card.climber, card.climb))
-      expect awaited == scene.climbed.filter(card => card == late.card)
+      waiting = app.board.waiting_list.map(card => (card.climber, card.climb))
+      expect waiting == scene.climbed.filter(card => card == late.card)
     }
   }
 }

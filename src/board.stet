@@ -5,15 +5,15 @@ import ./schedule { Schedule, Turn }
 import ./score { Order }
 import ./standings { Standing }
 
-// A card that the judges haven't closed, though it has no turn left. `missing_dones` is 0 unless
-// it had a turn cut short.
-pub data Unjudged { climber: Size, climb: Size, missing_dones: Size = 0 }
+// A card in the waiting list, which the judges haven't closed, though it has no turn left.
+// `missing_dones` is 0 unless it had a turn cut short.
+pub data WaitingCard { climber: Size, climb: Size, missing_dones: Size = 0 }
 
 pub data Board {
   cards: List<List<Card>>,
   standings: List<Standing>,
   by_place: List<Size>,  // the climbers from first to last, and in starting order within a tie
-  unjudged: List<Unjudged>,
+  waiting_list: List<WaitingCard>,
   doubts: List<Doubt>,
 }
 
@@ -27,7 +27,7 @@ pub fn Board.new(judged: [List<Card>], schedule: Schedule, order: Order) -> Boar
   by_place =
     List.filled_by(cards.size, climber => Size(climber)).sorted_by(climber => ranked[climber].place)
   Board {
-    unjudged: find_unjudged(cards, schedule),
+    waiting_list: waiting_list_for(cards, schedule),
     doubts: doubts.find(judged, schedule),
     cards,
     standings: ranked,
@@ -40,7 +40,7 @@ pub spec fn Board.is_for(self, judged: [List<Card>], schedule: Schedule, order: 
   shows_cards(@cards, judged, schedule)
     and standings.is_ranking(@standings, @cards, order)
     and lists_by_place(@by_place, @standings)
-    and lists_open_cards(@unjudged, @cards, schedule)
+    and lists_waiting_cards(@waiting_list, @cards, schedule)
     and lists_doubts(@doubts, judged, schedule)
 }
 
@@ -87,19 +87,27 @@ spec fn lists_by_place(by_place: [Size], ranked: [Standing]) -> Bool {
 }
 
 // The waiting list has just the open cards that have no turn left, with the right counts.
-spec fn lists_open_cards(unjudged: [Unjudged], cards: [List<Card>], schedule: Schedule) -> Bool {
+spec fn lists_waiting_cards(
+  waiting: [WaitingCard],
+  cards: [List<Card>],
+  schedule: Schedule,
+) -> Bool {
   are_all_listed = every climber, own in cards {
     every climb, card in own {
       if not schedule.has_turn_left(climber, climb) and not card.is_closed() {
-        unjudged.any(listed => listed.climber == climber and listed.climb == climb)
+        waiting.any(listed => listed.climber == climber and listed.climb == climb)
       }
     }
   }
 
-  are_all_listed and every listed in unjudged { is_awaited(listed, cards, schedule) }
+  are_all_listed and every listed in waiting { belongs_in_waiting_list(listed, cards, schedule) }
 }
 
-spec fn is_awaited(listed: Unjudged, cards: [List<Card>], schedule: Schedule) -> Bool {
+spec fn belongs_in_waiting_list(
+  listed: WaitingCard,
+  cards: [List<Card>],
+  schedule: Schedule,
+) -> Bool {
   own = cards.get(listed.climber) else return false
   card = own.get(listed.climb) else return false
   turns = schedule.turn_count(listed.climber, listed.climb)
@@ -115,21 +123,21 @@ spec fn is_awaited(listed: Unjudged, cards: [List<Card>], schedule: Schedule) ->
 
 // The screen may have room for only a few. Those that are missing a `done` come first, since their
 // judges may think that they've finished.
-fn find_unjudged(cards: [List<Card>], schedule: Schedule) -> List<Unjudged> {
+fn waiting_list_for(cards: [List<Card>], schedule: Schedule) -> List<WaitingCard> {
   proved require has_every_card(cards, schedule)
 
-  claim lists_open_cards(result, cards, schedule)
+  claim lists_waiting_cards(result, cards, schedule)
 
   cut_short = schedule.turns.filter(turn => turn.status is :cut_short)
   proof every_turn_needs_a_done(schedule)
-  var unjudged = List<Unjudged>()
+  var waiting = List<WaitingCard>()
   for at, turn in schedule.turns {
-    invariant every listed in unjudged { is_awaited(listed, cards, schedule) }
+    invariant every listed in waiting { belongs_in_waiting_list(listed, cards, schedule) }
     invariant every seen in schedule.turns[..at] {
       seen.status is :cut_short
         or schedule.is_pending(seen)
         or cards[seen.climber][seen.climb].is_closed()
-        or unjudged.any(listed => listed.climber == seen.climber and listed.climb == seen.climb)
+        or waiting.any(listed => listed.climber == seen.climber and listed.climb == seen.climb)
     }
 
     card = cards[turn.climber][turn.climb]
@@ -137,10 +145,10 @@ fn find_unjudged(cards: [List<Card>], schedule: Schedule) -> List<Unjudged> {
     needed = dones_needed(turn, cut_short)
     was_cut_short = needed > Int(turn.status is :booked)
     missing_dones = if was_cut_short { max(needed - card.dones, 0) } else { 0 }
-    unjudged.push(Unjudged { climber: turn.climber, climb: turn.climb, missing_dones })
+    waiting.push(WaitingCard { climber: turn.climber, climb: turn.climb, missing_dones })
   }
 
-  unjudged.sorted_by(card => card.missing_dones == 0)
+  waiting.sorted_by(card => card.missing_dones == 0)
 }
 
 // The judges' lines have no times, so only the number of `done` marks shows that every turn has

@@ -40,7 +40,7 @@ test "the clock doesn't close a card, since the judges may be late" {
   schedule.climb_rotations(2)
   board = Board.new([cards_of("attempt"), cards_of("attempt zone done")], schedule, [:tops, :zones])
   expect board.by_place == [1, 0] and not board.standings[1].is_secure()
-  expect board.unjudged == [Unjudged { climber: 0, climb: 0 }]
+  expect board.waiting_list == [WaitingCard { climber: 0, climb: 0 }]
 }
 
 test "an owed card stays open, and isn't waited for" {
@@ -49,7 +49,7 @@ test "an owed card stays open, and isn't waited for" {
   schedule.climb_rotations(5)
   board = board_for(schedule, each("", "attempt done"))
   expect not board.standings[0].is_secure() and board.standings[1].best == 1
-  expect board.unjudged == [Unjudged { climber: 0, climb: 0 }]
+  expect board.waiting_list == [WaitingCard { climber: 0, climb: 0 }]
 }
 
 // The second climber withdraws after this many turns that were cut short, and none that was whole.
@@ -87,7 +87,7 @@ test "a withdrawn climber's card needs a done for each turn begun, and to end in
   for (cut_short, marks, missing) in cases {
     board = board_for(after_withdrawal(cut_short), marks)
     expect board.cards[1][0].is_closed() == (missing is none)
-    expect board.unjudged.first_where(card => card.climber == 1)?.missing_dones == missing
+    expect board.waiting_list.first_where(card => card.climber == 1)?.missing_dones == missing
   }
 }
 
@@ -97,8 +97,8 @@ test "a withdrawn climber's running turn keeps its card open until it ends or is
   schedule.start_climbing()
   schedule.set_attendance(1, :withdrawn)
   expect not board_for(schedule).standings[0].is_secure()
-  expect board_for(schedule, "").unjudged == [Unjudged { climber: 0, climb: 0 }]
+  expect board_for(schedule, "").waiting_list == [WaitingCard { climber: 0, climb: 0 }]
   if each(false, true) { schedule.suspend(0) } else { schedule.stop_climbing() }
   expect board_for(schedule).standings[0].is_secure()
-  expect board_for(schedule, "").unjudged.size == 2
+  expect board_for(schedule, "").waiting_list.size == 2
 }

@@ -42,12 +42,12 @@ fn handle_key(edit app: App, edit screen: ScreenState, event: tui.Event, now: Du
   match key {
     :char(' ') => app.start_or_pause(now)
     :char('s') => skip(edit app, edit screen, now)
-    :char('c') => app.open_roster()
+    :char('c') => app.open_climber_list()
     :char('q') => ui.quit()
     :char('y') => app.answer(is_confirmed: true, now)
     :char('n') => app.answer(is_confirmed: false, now)
     :escape => {
-      app.close_roster()
+      app.close_climber_list()
       app.answer(is_confirmed: false, now)
     }
 
@@ -86,7 +86,7 @@ fn handle_timers(edit app: App, edit screen: ScreenState, now: Duration) {
   }
 
   if app.chosen is not none and has_lapsed(:climber_list, since: screen.last_key_at) {
-    app.close_roster()
+    app.close_climber_list()
   }
 
   if ui.after("page {screen.page}", page_time) { screen.page += 1 }

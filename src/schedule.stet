@@ -651,7 +651,7 @@ pub fn Schedule.next_turn_of(self, climber: Size) -> Turn? {
 }
 
 // Who the round is waiting for, in starting order. It only waits when all that's left is owed.
-pub fn Schedule.awaited(self) -> List<Size> {
+pub fn Schedule.overdue_climbers(self) -> List<Size> {
   if @turns.any(turn => turn.status is :booked and @is_pending(turn)) { return [] }
   var climbers = @turns.filter(turn => turn.status is :owed).map(turn => turn.climber).sorted()
   climbers.dedup()

@@ -115,9 +115,9 @@ test "the round waits for someone who's away, once everyone else has finished" {
   schedule.set_attendance(2, :away)
   schedule.set_attendance(0, :away)
   schedule.climb_in(2)
-  expect schedule.awaited().is_empty()
+  expect schedule.overdue_climbers().is_empty()
   schedule.climb_in(7)
-  expect schedule.awaited() == [0, 2] and schedule.rotation_count() == 8
+  expect schedule.overdue_climbers() == [0, 2] and schedule.rotation_count() == 8
   expect not schedule.is_finished()
 }
 

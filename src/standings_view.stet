@@ -103,8 +103,9 @@ fn show_climber(app: App, climber: Size, layout: Layout) {
     )
     ui.label(app.climber_name(climber), width: :fill)
     for climb, card in cards {
-      is_unjudged = app.board.unjudged.any(open => open.climber == climber and open.climb == climb)
-      show_card(card, is_unjudged, layout.card_width)
+      is_waiting =
+        app.board.waiting_list.any(open => open.climber == climber and open.climb == climb)
+      show_card(card, is_waiting, layout.card_width)
     }
 
     for criterion in app.setup.order {
@@ -128,8 +129,9 @@ fn show_climber(app: App, climber: Size, layout: Layout) {
   })
 }
 
-// The letter says how far the climber has got, and the number how many attempts that took.
-fn show_card(card: Card, is_unjudged: Bool, width: Size) {
+// The letter says how far the climber has got, and the number how many attempts that took. A `?`
+// says that the card is in the waiting list.
+fn show_card(card: Card, is_waiting: Bool, width: Size) {
   (letter, attempts, color) = match (card.top, card.zone) {
     (some(attempt), _) => ("T", attempt, tui.Color.green)
     (none, some(attempt)) => ("Z", attempt, tui.Color.yellow)
@@ -140,9 +142,9 @@ fn show_card(card: Card, is_unjudged: Bool, width: Size) {
     )
   }
 
-  doubt = if is_unjudged { "?" } else { "" }
-  full = if attempts > 0 { "{letter}{attempts}{doubt}" } else { "{letter}{doubt}" }
-  brief = if is_unjudged { "?" } else { letter }
+  sign = if is_waiting { "?" } else { "" }
+  full = if attempts > 0 { "{letter}{attempts}{sign}" } else { "{letter}{sign}" }
+  brief = if is_waiting { "?" } else { letter }
   ui.label(
     if tui.display_width(full) <= width { full } else { brief },
     Style { color },

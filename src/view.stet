@@ -2,11 +2,11 @@
 import extra/term_ui as ui
 import extra/tui { Style }
 import ./app { App, Question }
-import ./board { Unjudged }
+import ./board { WaitingCard }
 import ./controls { ScreenState }
 import ./doubts { Doubt }
 import ./names { climb_name }
-import ./roster_view
+import ./climber_list_view
 import ./round { Refusal }
 import ./standings_view
 import ./wall_view
@@ -18,12 +18,12 @@ pub fn show(app: App, screen: ScreenState) {
   ui.with_size((columns, rows) => {
     show_title(app, screen.refusal, columns)
     wall_view.show(app, scale: if columns >= 130 and rows >= 36 { 2 } else { 1 })
-    wall_view.show_awaited(app, columns)
+    wall_view.show_overdue_climbers(app, columns)
     ui.with_size((_, rows_left) => {
       spare_rows = max(rows_left - standings_view.min_rows, 0)
       wall_view.show_interruptions(app, screen.page, columns, max_rows: spare_rows)
       if app.chosen is some(climber) {
-        roster_view.show(app, climber)
+        climber_list_view.show(app, climber)
       } else {
         standings_view.show(app, screen.page)
       }
@@ -67,11 +67,12 @@ fn show_warnings(app: App, columns: Size) {
     ui.label(doubt_text(app, doubt, others: app.board.doubts.size - 1, columns), error_style)
   }
 
-  if not app.board.unjudged.is_empty() {
-    cards = app.board.unjudged.first_items(20).map(card => unjudged_text(app, card))
-    ui.label("Waiting for a top or done ({app.board.unjudged.size}): {cards.join(", ")}", Style {
-      color: :yellow,
-    })
+  if not app.board.waiting_list.is_empty() {
+    cards = app.board.waiting_list.first_items(20).map(card => waiting_card_text(app, card))
+    ui.label(
+      "Waiting for a top or done ({app.board.waiting_list.size}): {cards.join(", ")}",
+      Style { color: :yellow },
+    )
   }
 }
 
@@ -92,7 +93,7 @@ fn doubt_text(app: App, doubt: Doubt, others: Int, columns: Size) -> Text {
   "{opening}{climb_name(app.setup, doubt.climb, room)}{ending}"
 }
 
-fn unjudged_text(app: App, card: Unjudged) -> Text {
+fn waiting_card_text(app: App, card: WaitingCard) -> Text {
   climb = climb_name(app.setup, card.climb, waiting_climb_width)
   name = "{app.setup.entrants[card.climber].bib} on {climb}"
   if card.missing_dones > 0 { "{name} ({card.missing_dones} done missing)" } else { name }
@@ -106,7 +107,7 @@ fn show_keys(app: App, columns: Size) {
       reverse: true,
     })
   } else if app.chosen is not none {
-    ui.label(roster_view.help, Style { dim: true })
+    ui.label(climber_list_view.help, Style { dim: true })
   } else {
     clock_action = if app.is_running() { "pause" } else { "start" }
     help = "Space {clock_action}  s skip  1-{app.setup.climbs.size} suspend or reopen a climb  ↑↓ page  c climbers  q quit"

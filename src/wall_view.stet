@@ -95,15 +95,15 @@ fn show_call(app: App, climb: Size) {
 }
 
 // Says who the round is waiting for. It names as many as there's room for, and counts the others.
-pub fn show_awaited(app: App, columns: Size) {
-  awaited = app.round.schedule.awaited()
-  if awaited.is_empty() { return }
+pub fn show_overdue_climbers(app: App, columns: Size) {
+  overdue = app.round.schedule.overdue_climbers()
+  if overdue.is_empty() { return }
 
   var names = List<Text>(), line = ""
-  for climber in awaited {
+  for climber in overdue {
     names.push(app.climber_name(climber))
     named = "Waiting for {names.join(", ")}"
-    others = awaited.size - names.size
+    others = overdue.size - names.size
     longer = if others > 0 { "{named} and {others} more" } else { named }
     if line.is_empty() or tui.display_width(longer) <= columns { line = longer }
     if tui.display_width(named) > columns { break }

@@ -178,7 +178,7 @@ test "whatever is pressed and judged, the screen shows the schedule and the boar
         display.app.read_judges(file)
       }
       :write_up(verdict) => {
-        for at, card in display.app.board.unjudged {
+        for at, card in display.app.board.waiting_list {
           marks = if at == 0 { verdict.marks } else { "done" }
           file.add("{11 + card.climber} {1 + card.climb} {marks}\n")
         }

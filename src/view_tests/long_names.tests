@@ -129,7 +129,7 @@ test "whatever the climbs are called, the standings and the waiting list say whi
   }
 
   display.wait(30m)
-  first = display.app.board.unjudged[0]
+  first = display.app.board.waiting_list[0]
   (_, some(waiting)) =
     display.words().cut_text("): {1001 + first.climber} on ") else panic("there's no waiting list")
   expect display.identifies(waiting, first.climb)
