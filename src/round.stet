@@ -204,13 +204,7 @@ pub fn Round.set_attendance(edit self, climber: Size, attendance: Attendance) {
   claim every i, turn in old @schedule.turns {
     if attendance is :present and turn.climber == climber and turn.status is :owed {
       from = (old self).first_rested_rotation(climber)
-      schedule.is_first_chance_back(
-        i,
-        old @schedule.turns,
-        @schedule.turns,
-        from,
-        @schedule.spacing,
-      )
+      schedule.is_first_resumption(i, old @schedule.turns, @schedule.turns, from, @schedule.spacing)
     }
   }
 

@@ -1,5 +1,7 @@
 // Who is on which climb in each rotation. Climbers and climbs are known by their positions in the
 // setup's lists.
+part schedule/postponing, schedule/resuming
+
 import json { Json }
 
 pub type Status =
@@ -141,122 +143,6 @@ spec fn is_laid_out(turns: [Turn], climbs: Int, spacing: Int, climber: Int, clim
   are_on_time and are_distinct and are_all_there
 }
 
-// Two turns clash if they put two people on a climb, or leave one climber too little rest.
-fn clash(a: Turn, b: Turn, spacing: Size) -> Bool {
-  shares_climb = a.climb == b.climb and a.rotation == b.rotation
-  cuts_rest = a.climber == b.climber and (a.rotation - b.rotation).abs() < spacing
-  a.is_scheduled() and b.is_scheduled() and (shares_climb or cuts_rest)
-}
-
-// Whether the climb is free in this rotation, and the climber has a whole rest before and after it.
-spec fn has_room(missed: Turn, rotation: Int, booked: [Turn], spacing: Int) -> Bool {
-  every other in booked {
-    if other.status is :booked | :cut_short {
-      (other.climb != missed.climb or other.rotation != rotation)
-        and (other.climber != missed.climber
-          or other.rotation + spacing <= rotation
-          or rotation + spacing <= other.rotation)
-    }
-  }
-}
-
-// Whether `turn` makes up for `missed`, in the first later rotation that has room for it.
-spec fn is_first_chance(turn: Turn, missed: Turn, booked: [Turn], spacing: Int) -> Bool {
-  (turn.climber, turn.climb, turn.status) == (missed.climber, missed.climb, :booked)
-    and turn.rotation > missed.rotation
-    and has_room(missed, turn.rotation, booked, spacing)
-    and every sooner in missed.rotation + 1..turn.rotation {
-      not has_room(missed, sooner, booked, spacing)
-    }
-}
-
-// Returns the first later turn for this climber on this climb that clashes with none of `booked`.
-fn next_free_turn(missed: Turn, booked: [Turn], spacing: Size) -> Turn {
-  claim result.climber == missed.climber and result.climb == missed.climb
-  claim result.rotation > missed.rotation and result.status is :booked
-  claim every other in booked { not clash(result, other, spacing) }
-  claim is_first_chance(result, missed, booked, spacing)
-
-  related = booked.filter(other => other.climb == missed.climb or other.climber == missed.climber)
-  var turn = Turn { ..missed, rotation: missed.rotation + 1, status: :booked }
-  while related.any(other => clash(turn, other, spacing)) { turn.rotation += 1 }
-  turn
-}
-
-// Whether the owed turn `before[i]` can go in this rotation. That can't be before `from`, or before
-// it was due. The climb has to be free, and the climber rested after each turn that they've begun,
-// and after each that was due sooner and has been placed in `after`.
-spec fn can_resume(
-  i: Int,
-  rotation: Int,
-  before: [Turn],
-  after: [Turn],
-  from: Int,
-  spacing: Int,
-) -> Bool {
-  owed = before.get(i) else return false
-  before.size == after.size
-    and rotation >= from
-    and rotation >= owed.rotation
-    and every j, other in before {
-      if other.status is :booked | :cut_short {
-        (other.climb != owed.climb or other.rotation != rotation)
-          and (other.climber != owed.climber or other.rotation + spacing <= rotation)
-      } else if other.climber == owed.climber and (other.rotation, j) < (owed.rotation, i) {
-        after[j].rotation + spacing <= rotation
-      } else {
-        true
-      }
-    }
-}
-
-// Whether `after[i]` books the owed turn `before[i]` in the first rotation that it can go in.
-pub spec fn is_first_chance_back(
-  i: Int,
-  before: [Turn],
-  after: [Turn],
-  from: Int,
-  spacing: Int,
-) -> Bool {
-  owed = before.get(i) else return false
-  turn = after.get(i) else return false
-  (turn.climber, turn.climb, turn.status) == (owed.climber, owed.climb, :booked)
-    and can_resume(i, turn.rotation, before, after, from, spacing)
-    and every sooner in 0..turn.rotation { not can_resume(i, sooner, before, after, from, spacing) }
-}
-
-// Returns the first turn for this climber on this climb that's no earlier than `from` or than it
-// was due, that has the climb to itself, and that comes a whole rest after all of their others.
-fn resumed_turn(owed: Turn, from: Size, turns: [Turn], spacing: Size) -> Turn {
-  claim result == Turn { ..owed, rotation: result.rotation, status: :booked }
-  claim result.rotation >= from and result.rotation >= owed.rotation
-  claim is_clear(owed, result.rotation, turns, spacing)
-  claim every sooner in max(from, owed.rotation)..result.rotation {
-    not is_clear(owed, sooner, turns, spacing)
-  }
-
-  related = turns.filter(other => other.climb == owed.climb or other.climber == owed.climber)
-  var turn = Turn { ..owed, rotation: max(owed.rotation, from), status: :booked }
-  while related.any(other => holds_back(other, turn, spacing)) { turn.rotation += 1 }
-  turn
-}
-
-// Whether the climb is free in this rotation, and it's a whole rest after all the climber's turns.
-spec fn is_clear(owed: Turn, rotation: Int, turns: [Turn], spacing: Int) -> Bool {
-  every other in turns {
-    if other.status is :booked | :cut_short {
-      (other.climb != owed.climb or other.rotation != rotation)
-        and (other.climber != owed.climber or other.rotation + spacing <= rotation)
-    }
-  }
-}
-
-fn holds_back(other: Turn, turn: Turn, spacing: Size) -> Bool {
-  shares_climb = other.climb == turn.climb and other.rotation == turn.rotation
-  is_too_soon = other.climber == turn.climber and turn.rotation - other.rotation < spacing
-  other.is_scheduled() and (shares_climb or is_too_soon)
-}
-
 // The first rotation whose turn hasn't begun.
 pub fn Schedule.next_start(self) -> Size { @rotation + Int(@is_climbing) }
 
@@ -394,7 +280,7 @@ pub fn Schedule.start_climbing(edit self) {
   // Each moves no further than it has to.
   claim every i, turn in old @turns {
     if @is_due(turn) and @suspended.has(turn.climb) {
-      is_first_chance(@turns[i], turn, (old @turns).filter(other => other != turn), @spacing)
+      is_first_postponement(@turns[i], turn, (old @turns).filter(other => other != turn), @spacing)
     }
   }
 
@@ -404,7 +290,7 @@ pub fn Schedule.start_climbing(edit self) {
 
     turn = @turns[i]
     if @is_due(turn) and @suspended.has(turn.climb) {
-      @turns[i] = next_free_turn(turn, @turns.filter(other => other != turn), @spacing)
+      @turns[i] = postponed_turn(turn, @turns.filter(other => other != turn), @spacing)
     }
   }
 
@@ -456,7 +342,7 @@ pub fn Schedule.suspend(edit self, climb: Size) {
   claim every turn in old @turns {
     if @is_climbing and @is_due(turn) and turn.climb == climb {
       @turns.size == (old @turns).size + 1 and match @attendance[turn.climber] {
-        :present => is_first_chance(@turns[@turns.size - 1], turn, old @turns, @spacing)
+        :present => is_first_postponement(@turns[@turns.size - 1], turn, old @turns, @spacing)
         :away => @turns[@turns.size - 1] == Turn { ..turn, status: :owed }
         :withdrawn => @turns[@turns.size - 1] == Turn { ..turn, status: :forfeited }
       }
@@ -466,7 +352,7 @@ pub fn Schedule.suspend(edit self, climb: Size) {
   if @is_climbing and @turns.find_where(turn => @is_due(turn) and turn.climb == climb) is some(i) {
     attendance = @attendance[@turns[i].climber]
     new_turn = if attendance is :present {
-      next_free_turn(@turns[i], @turns, @spacing)
+      postponed_turn(@turns[i], @turns, @spacing)
     } else {
       Turn { ..@turns[i], status: attendance.status }
     }
@@ -525,7 +411,7 @@ pub fn Schedule.set_attendance(
     if turn.climber != climber or (turn.is_scheduled() and turn.rotation < @next_start()) {
       @turns[i] == turn
     } else if attendance is :present and turn.status is :owed {
-      is_first_chance_back(i, old @turns, @turns, max(@next_start(), earliest), @spacing)
+      is_first_resumption(i, old @turns, @turns, max(@next_start(), earliest), @spacing)
     } else {
       @turns[i] == Turn { ..turn, status: attendance.status }
     }
@@ -556,54 +442,17 @@ fn Schedule.set_aside(edit self, climber: Size, attendance: Attendance) {
 fn Schedule.bring_back(edit self, climber: Size, earliest: Size) {
   proved require climber < @climbers, @attendance[climber] is not :withdrawn
 
-  claim is_resuming(climber, old @turns, @turns, max(@next_start(), earliest), @spacing)
+  claim has_resumed_some(climber, old @turns, @turns, max(@next_start(), earliest), @spacing)
   claim every turn in @turns { turn.climber != climber or turn.status is not :owed }
 
   from = max(@next_start(), earliest)
   while first_owed(@turns, climber) is some(i) {
-    invariant is_resuming(climber, old @turns, @turns, from, @spacing)
+    invariant has_resumed_some(climber, old @turns, @turns, from, @spacing)
 
     @turns[i] = resumed_turn(@turns[i], from, @turns, @spacing)
   }
 
   @attendance[climber] = :present
-}
-
-// Whether `after` is `before` with some of the climber's owed turns placed, from the first due.
-spec fn is_resuming(climber: Int, before: [Turn], after: [Turn], from: Int, spacing: Int) -> Bool {
-  before.size == after.size and every i, turn in before {
-    after[i] == turn
-      or (turn.climber == climber
-        and turn.status is :owed
-        and is_first_chance_back(i, before, after, from, spacing)
-        and every j, other in after {
-          if other.climber == climber and other.status is :owed {
-            (turn.rotation, i) < (other.rotation, j)
-          }
-        })
-  }
-}
-
-// Finds the turn that was due first, of those that the climber is owed.
-fn first_owed(turns: [Turn], climber: Size) -> Size? {
-  claim if result is some(i) {
-    i < turns.size and turns[i].climber == climber and turns[i].status is :owed
-  }
-
-  claim every j, turn in turns {
-    if turn.climber == climber and turn.status is :owed {
-      result is some(i) and (turns[i].rotation, i) <= (turn.rotation, j)
-    }
-  }
-
-  var first: Size? = none
-  for i, turn in turns {
-    if turn.climber != climber or turn.status is not :owed { continue }
-    if first is some(sooner) and turns[sooner].rotation <= turn.rotation { continue }
-    first = i
-  }
-
-  first
 }
 
 // Who has a whole turn on this climb in this rotation.
