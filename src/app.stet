@@ -389,8 +389,3 @@ fn App.set_attendance(edit self, climber: Size, attendance: Attendance) {
     before.board, @board, @results.cards, before.round.schedule, @round.schedule, @setup.order,
   )
 }
-
-pub fn App.climber_name(self, climber: Size) -> Text {
-  entrant = @setup.entrants[climber]
-  "{entrant.bib} {entrant.name}"
-}

@@ -3,6 +3,7 @@
 import extra/term_ui as ui
 import extra/tui { Style }
 import ./app { App }
+import ./names { climber_name }
 
 const frame_rows = 2
 const status_width = 9
@@ -25,7 +26,7 @@ pub fn show(app: App, chosen: Size) {
 fn show_climber(app: App, climber: Size, is_chosen: Bool) {
   ui.row(gap: 1, style: Style { bold: is_chosen, reverse: is_chosen }, () => {
     ui.label(if is_chosen { ">" } else { "" }, width: :fixed(1))
-    ui.label(app.climber_name(climber), width: :fill)
+    ui.label(climber_name(app.setup, climber), width: :fill)
     ui.label(status_text(app, climber), width: :fixed(status_width))
   })
 }

@@ -4,7 +4,7 @@ import extra/tui { Run, Style }
 import ./app { App }
 import ./card { Card }
 import ./digits
-import ./names { climb_name }
+import ./names { climber_name, fit_climb }
 import ./score
 import ./standings { Standing }
 
@@ -101,7 +101,7 @@ fn show_climber(app: App, climber: Size, layout: Layout) {
       align: :right,
       width: :fixed(layout.place_width),
     )
-    ui.label(app.climber_name(climber), width: :fill)
+    ui.label(climber_name(app.setup, climber), width: :fill)
     for climb, card in cards {
       is_waiting =
         app.board.waiting_list.any(open => open.climber == climber and open.climb == climb)
@@ -181,7 +181,7 @@ fn next_text(app: App, climber: Size, width: Size) -> Text {
   }
 
   if schedule.is_climbing and schedule.is_due(turn) {
-    return "on " + climb_name(app.setup, turn.climb, max(width - "on ".size, 0))
+    return fit_climb(app.setup, "on ", turn.climb, "", width)
   }
 
   // The time on a suspended climb can't be promised.
@@ -191,5 +191,5 @@ fn next_text(app: App, climber: Size, width: Size) -> Text {
     " in {digits.countdown(app.round.ms_until(turn.rotation))}"
   }
 
-  climb_name(app.setup, turn.climb, max(width - ending.size, 0)) + ending
+  fit_climb(app.setup, "", turn.climb, ending, width)
 }

@@ -5,7 +5,7 @@ import ./app { App, Question }
 import ./board { WaitingCard }
 import ./controls { ScreenState }
 import ./doubts { Doubt }
-import ./names { climb_name }
+import ./names { climb_name, fit_climb, fit_climber }
 import ./climber_list_view
 import ./round { Refusal }
 import ./standings_view
@@ -40,7 +40,7 @@ fn show_title(app: App, refusal: Refusal?, columns: Size) {
   ui.label(refusal_text(app, reason, columns), Style { color: :yellow, bold: true }, align: :center)
 }
 
-// Long names are shortened, so that they can't push the reason off the screen.
+// A climb's name takes at most a third of the row.
 fn refusal_text(app: App, refusal: Refusal, columns: Size) -> Text {
   (climber, reason) = match refusal {
     :climbing(who, climb) => (who, " is on {climb_name(app.setup, climb, columns / 3)}")
@@ -48,9 +48,7 @@ fn refusal_text(app: App, refusal: Refusal, columns: Size) -> Text {
     :resting(who) => (who, " wouldn't get their whole rest")
   }
 
-  opening = "Can't skip: "
-  room = max(columns - opening.size - tui.display_width(reason), 0)
-  "{opening}{tui.truncate(app.climber_name(climber), room)}{reason}"
+  fit_climber(app.setup, "Can't skip: ", climber, reason, columns)
 }
 
 fn show_warnings(app: App, columns: Size) {
@@ -80,7 +78,6 @@ fn more_text(others: Int) -> Text {
   if others > 0 { " (and {others} more)" } else { "" }
 }
 
-// A long name is shortened, so that it can't push the reason or the count off the screen.
 fn doubt_text(app: App, doubt: Doubt, others: Int, columns: Size) -> Text {
   (marks, when) = match doubt.reason {
     :before_turn => ("marks", " before their turn")
@@ -88,9 +85,7 @@ fn doubt_text(app: App, doubt: Doubt, others: Int, columns: Size) -> Text {
   }
 
   opening = "Doubtful card: {app.setup.entrants[doubt.climber].bib} has {marks} on "
-  ending = "{when}{more_text(others)}"
-  room = max(columns - opening.size - ending.size, 0)
-  "{opening}{climb_name(app.setup, doubt.climb, room)}{ending}"
+  fit_climb(app.setup, opening, doubt.climb, "{when}{more_text(others)}", columns)
 }
 
 fn waiting_card_text(app: App, card: WaitingCard) -> Text {
@@ -120,9 +115,8 @@ fn question_text(app: App, question: Question, columns: Size) -> Text {
     :reopen(climb, _) =>
       "Is it safe? y reopens, n keeps it suspended: {climb + 1} {app.setup.climbs[climb]}"
     :withdraw(climber) => {
-      (before, after) = ("Withdraw ", "? It's final. y withdraws, any other key doesn't")
-      room = max(columns - before.size - after.size, 0)
-      "{before}{tui.truncate(app.climber_name(climber), room)}{after}"
+      ending = "? It's final. y withdraws, any other key doesn't"
+      fit_climber(app.setup, "Withdraw ", climber, ending, columns)
     }
   }
 }

@@ -3,7 +3,7 @@ import extra/term_ui as ui
 import extra/tui { Style }
 import ./app { App }
 import ./digits
-import ./names { climb_name }
+import ./names { climber_name, fit_climber, fit_climber_and_climb }
 import ./schedule { Turn }
 
 // The countdown turns red when a turn has this long to go.
@@ -101,7 +101,7 @@ pub fn show_overdue_climbers(app: App, columns: Size) {
 
   var names = List<Text>(), line = ""
   for climber in overdue {
-    names.push(app.climber_name(climber))
+    names.push(climber_name(app.setup, climber))
     named = "Waiting for {names.join(", ")}"
     others = overdue.size - names.size
     longer = if others > 0 { "{named} and {others} more" } else { named }
@@ -137,31 +137,21 @@ pub fn show_interruptions(app: App, pages_turned: Int, columns: Size, max_rows: 
   })
 }
 
-// Long names are shortened, so that they can't push the rest of the message off the screen.
 fn show_new_turn(app: App, cut_short: Turn, columns: Size) {
-  new_turn = app.round.schedule.turn_of(cut_short.climber, cut_short.climb)
-  name = app.climber_name(cut_short.climber)
-  if not new_turn.is_scheduled() {
-    return ui.label(
-      tui.truncate(name, max(columns - come_down.size, 0)) + come_down,
-      alarm_style,
-      align: :center,
-    )
+  Turn { climber, climb, .. } = cut_short
+  new_turn = app.round.schedule.turn_of(climber, climb)
+  message = if new_turn.is_scheduled() {
+    wait = digits.countdown(app.round.ms_until(new_turn.rotation))
+    between = "{come_down} Your new turn on "
+    fit_climber_and_climb(app.setup, climber, between, climb, " is in {wait}.", columns)
+  } else {
+    fit_climber(app.setup, "", climber, come_down, columns)
   }
 
-  wait = digits.countdown(app.round.ms_until(new_turn.rotation))
-  room = max(columns - new_turn_text("", "", wait).size, 0)
-  climb_room = max(room - tui.display_width(name), room / 2)
-  climb = climb_name(app.setup, cut_short.climb, climb_room)
-  message = new_turn_text(tui.truncate(name, max(room - tui.display_width(climb), 0)), climb, wait)
   ui.label(message, alarm_style, align: :center)
-}
-
-fn new_turn_text(name: Str, climb: Str, wait: Str) -> Text {
-  "{name}{come_down} Your new turn on {climb} is in {wait}."
 }
 
 fn who_is_on(app: App, climb: Size, rotation: Size) -> Text {
   climber = app.round.schedule.climber_on(climb, rotation) else return "-"
-  app.climber_name(climber)
+  climber_name(app.setup, climber)
 }

@@ -4,6 +4,7 @@ import ../board { Board }
 import ../card { Card }
 import ../digits
 import ../judges
+import ../names { climber_name }
 import ../score
 import ../standings { Standing }
 import ./harness { Display, Person, down, enter, escape, five_climbers }
@@ -69,7 +70,7 @@ fn expect_calls(screen: Str, app: App, suspended: Set<Size>) {
     whole_turns = schedule.turns.filter(turn => turn.climb == climb and turn.status is :booked)
     called = [0, 1].map(later => {
       turn = whole_turns.first_where(turn => turn.rotation == schedule.rotation + later)
-      if turn is some(due) { app.climber_name(due.climber) } else { "-" }
+      if turn is some(due) { climber_name(app.setup, due.climber) } else { "-" }
     })
 
     row = if suspended.has(climb) {
@@ -85,7 +86,7 @@ fn expect_calls(screen: Str, app: App, suspended: Set<Size>) {
     schedule.turns.filter(turn => turn.status is :cut_short and turn.rotation == schedule.rotation)
   expect screen.count("come down") == cut_short.size
   for turn in cut_short {
-    expect screen.contains("{app.climber_name(turn.climber)}: come down")
+    expect screen.contains("{climber_name(app.setup, turn.climber)}: come down")
   }
 }
 
@@ -130,7 +131,7 @@ fn expect_standings(screen: Str, app: App, file: Str) {
   for at, climber in fresh.by_place {
     Standing { place, best, worst } = fresh.standings[climber]
     row = rows[at]
-    expect row[..3].join(" ") == "{place} {app.climber_name(climber)}"
+    expect row[..3].join(" ") == "{place} {climber_name(app.setup, climber)}"
     expect row[5..9].join(" ")
       == app.setup.order
         .map(criterion => "{score.total(results.cards[climber], criterion)}")
