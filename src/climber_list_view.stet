@@ -3,7 +3,7 @@
 import extra/term_ui as ui
 import extra/tui { Style }
 import ./app { App }
-import ./names { climber_name }
+import ./names { climber_name, climber_status }
 
 const frame_rows = 2
 const status_width = 9
@@ -27,15 +27,6 @@ fn show_climber(app: App, climber: Size, is_chosen: Bool) {
   ui.row(gap: 1, style: Style { bold: is_chosen, reverse: is_chosen }, () => {
     ui.label(if is_chosen { ">" } else { "" }, width: :fixed(1))
     ui.label(climber_name(app.setup, climber), width: :fill)
-    ui.label(status_text(app, climber), width: :fixed(status_width))
+    ui.label(climber_status(app.round.schedule, climber), width: :fixed(status_width))
   })
-}
-
-fn status_text(app: App, climber: Size) -> Str {
-  match app.round.schedule.attendance[climber] {
-    :withdrawn => "withdrawn"
-    _ if not app.round.schedule.is_still_in(climber) => "finished"
-    :away => "away"
-    :present => ""
-  }
 }

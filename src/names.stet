@@ -1,11 +1,22 @@
 // What the screen calls climbers and climbs. A name in a message is shortened, so that it can't
 // push the rest of the message off the screen.
 import extra/tui
+import ./schedule { Schedule }
 import ./setup { Setup }
 
 pub fn climber_name(setup: Setup, climber: Size) -> Text {
   entrant = setup.entrants[climber]
   "{entrant.bib} {entrant.name}"
+}
+
+// This is empty for someone who's present and has a turn left.
+pub fn climber_status(schedule: Schedule, climber: Size) -> Str {
+  match schedule.attendance[climber] {
+    :withdrawn => "withdrawn"
+    _ if not schedule.is_still_in(climber) => "finished"
+    :away => "away"
+    :present => ""
+  }
 }
 
 // Names such as "Boulder 1" and "Boulder 2" differ only at the end. So one that has to be shortened

@@ -4,7 +4,7 @@ import extra/tui { Run, Style }
 import ./app { App }
 import ./card { Card }
 import ./digits
-import ./names { climber_name, fit_climb }
+import ./names { climber_name, climber_status, fit_climb }
 import ./score
 import ./standings { Standing }
 
@@ -175,11 +175,7 @@ fn range_bar(standing: Standing, places: Size, bar_width: Size, style: Style) ->
 
 fn next_text(app: App, climber: Size, width: Size) -> Text {
   schedule = app.round.schedule
-  turn = schedule.next_turn_of(climber) else {
-    if schedule.attendance[climber] is :withdrawn { return "withdrawn" }
-    return if schedule.is_still_in(climber) { "away" } else { "finished" }
-  }
-
+  turn = schedule.next_turn_of(climber) else return climber_status(schedule, climber)
   if schedule.is_climbing and schedule.is_due(turn) {
     return fit_climb(app.setup, "on ", turn.climb, "", width)
   }

@@ -9,10 +9,14 @@ import ./names { climb_name, fit_climb, fit_climber }
 import ./climber_list_view
 import ./round { Refusal }
 import ./standings_view
-import ./wall_view
+import ./wall_view { alarm_style }
 
 // This leaves room, in 80 columns, to say how many `done` marks the first waiting card is missing.
 const waiting_climb_width = 20
+
+// The waiting list can have thousands of cards, and its one line is made again for every frame.
+// This many fill a line of 190 columns, even with the shortest bibs and names.
+const max_waiting_cards = 20
 
 pub fn show(app: App, screen: ScreenState) {
   ui.with_size((columns, rows) => {
@@ -52,21 +56,21 @@ fn refusal_text(app: App, refusal: Refusal, columns: Size) -> Text {
 }
 
 fn show_warnings(app: App, columns: Size) {
-  error_style = Style { color: :red, bold: true }
-  if app.save_problem is some(problem) { ui.label("The clock isn't saved: {problem}", error_style) }
+  if app.save_problem is some(problem) { ui.label("The clock isn't saved: {problem}", alarm_style) }
   if app.read_problem is some(problem) {
-    ui.label("Can't read the judges' file: {problem}", error_style)
+    ui.label("Can't read the judges' file: {problem}", alarm_style)
   }
 
   if app.results.bad_lines.first() is some(bad) {
     more = more_text(app.results.bad_lines.size - 1)
-    ui.label("Judges' line {bad.number} is ignored: {bad.fault.message}{more}", error_style)
+    ui.label("Judges' line {bad.number} is ignored: {bad.fault.message}{more}", alarm_style)
   } else if app.board.doubts.first() is some(doubt) {
-    ui.label(doubt_text(app, doubt, others: app.board.doubts.size - 1, columns), error_style)
+    ui.label(doubt_text(app, doubt, others: app.board.doubts.size - 1, columns), alarm_style)
   }
 
   if not app.board.waiting_list.is_empty() {
-    cards = app.board.waiting_list.first_items(20).map(card => waiting_card_text(app, card))
+    cards = app.board.waiting_list.first_items(max_waiting_cards)
+      .map(card => waiting_card_text(app, card))
     ui.label(
       "Waiting for a top or done ({app.board.waiting_list.size}): {cards.join(", ")}",
       Style { color: :yellow },

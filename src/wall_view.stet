@@ -9,7 +9,7 @@ import ./schedule { Turn }
 // The countdown turns red when a turn has this long to go.
 const last_call_ms = 10_000
 
-const alarm_style = Style { color: :red, bold: true }
+pub const alarm_style = Style { color: :red, bold: true }
 const come_down = ": come down."
 
 table Phase  | title: Str    | color: tui.Color {
@@ -85,8 +85,8 @@ fn show_call(app: App, climb: Size) {
       ui.label("SUSPENDED", Style { color: :red, bold: true, reverse: true }, width: :weighted(3))
 
       // This is who will climb if it reopens before the next turn starts.
-      next_rotation = schedule.rotation + Int(schedule.is_climbing)
-      ui.label(who_is_on(app, climb, next_rotation), Style { dim: true }, width: :weighted(3))
+      next = who_is_on(app, climb, schedule.next_start())
+      ui.label(next, Style { dim: true }, width: :weighted(3))
     } else {
       ui.label(who_is_on(app, climb, schedule.rotation), Style { bold: true }, width: :weighted(3))
       ui.label(who_is_on(app, climb, schedule.rotation + 1), width: :weighted(3))
