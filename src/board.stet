@@ -1,5 +1,5 @@
 // The scoreboard, which is where the judges' cards meet the schedule.
-import ./card { Card, can_become, can_grow_into, has_same_holds }
+import ./card { Card, can_become, can_grow_into, covers_everyone, has_same_holds }
 import ./doubts { Doubt, lists_doubts }
 import ./schedule { Schedule, Turn }
 import ./score { Order }
@@ -18,6 +18,8 @@ pub data Board {
 }
 
 pub fn Board.new(judged: [List<Card>], schedule: Schedule, order: Order) -> Board {
+  proved require covers_everyone(judged, schedule)
+
   claim result.cards == with_unfinished_cards_open(judged, schedule)
   claim result.standings == standings.rank(result.cards, order)
   claim result.is_for(judged, schedule, order)
@@ -57,10 +59,6 @@ spec fn shows_cards(cards: [List<Card>], judged: [List<Card>], schedule: Schedul
               and not has_more_to_write(card, climber, climb, schedule))
       }
     }
-}
-
-pub spec fn covers_everyone(cards: [List<Card>], schedule: Schedule) -> Bool {
-  cards.size == schedule.climbers and every own in cards { own.size == schedule.climbs }
 }
 
 // Whether all that the judges have written can have happened by now. An attempt takes a turn that
@@ -124,7 +122,7 @@ spec fn belongs_in_waiting_list(
 // The screen may have room for only a few. Those that are missing a `done` come first, since their
 // judges may think that they've finished.
 fn waiting_list_for(cards: [List<Card>], schedule: Schedule) -> List<WaitingCard> {
-  proved require has_every_card(cards, schedule)
+  proved require covers_everyone(cards, schedule)
 
   claim lists_waiting_cards(result, cards, schedule)
 
@@ -142,9 +140,15 @@ fn waiting_list_for(cards: [List<Card>], schedule: Schedule) -> List<WaitingCard
 
     card = cards[turn.climber][turn.climb]
     if turn.status is :cut_short or schedule.is_pending(turn) or card.is_closed() { continue }
-    needed = dones_needed(turn, cut_short)
-    was_cut_short = needed > Int(turn.status is :booked)
-    missing_dones = if was_cut_short { max(needed - card.dones, 0) } else { 0 }
+
+    // If nothing was cut short, the card just needs its usual top or `done`, and gets no count.
+    was_cut_short = times_cut_short(turn, cut_short) > 0
+    missing_dones = if was_cut_short {
+      max(dones_needed(turn, cut_short) - card.dones, 0)
+    } else {
+      0
+    }
+
     waiting.push(WaitingCard { climber: turn.climber, climb: turn.climb, missing_dones })
   }
 
@@ -155,14 +159,17 @@ fn waiting_list_for(cards: [List<Card>], schedule: Schedule) -> List<WaitingCard
 // been written up. A card needs one for its whole turn, unless that's forfeited, and one for each
 // that was cut short.
 fn dones_needed(turn: Turn, cut_short: [Turn]) -> Size {
-  Int(turn.status is not :forfeited)
-    + cut_short.count(other => other.climber == turn.climber and other.climb == turn.climb)
+  Int(turn.status is not :forfeited) + times_cut_short(turn, cut_short)
+}
+
+fn times_cut_short(turn: Turn, cut_short: [Turn]) -> Size {
+  cut_short.count(other => other.climber == turn.climber and other.climb == turn.climb)
 }
 
 // A card can still gain a score while its climber has a turn left, or while a turn hasn't been
 // written up, even if its last mark is `done`. Otherwise, a blank card has nothing to wait for.
 fn with_unfinished_cards_open(judged: [List<Card>], schedule: Schedule) -> List<List<Card>> {
-  require has_every_card(judged, schedule)
+  proved require covers_everyone(judged, schedule)
 
   claim shows_cards(result, judged, schedule)
 
@@ -210,10 +217,6 @@ proof fn every_turn_needs_a_done(schedule: Schedule) {
         and schedule.has_turn_left(turn.climber, turn.climb) == schedule.is_pending(turn)
     }
   }
-}
-
-fn has_every_card(cards: [List<Card>], schedule: Schedule) -> Bool {
-  cards.size == schedule.climbers and cards.all(own => own.size == schedule.climbs)
 }
 
 spec fn is_kept(card: Card, shown: Card) -> Bool {

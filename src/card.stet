@@ -1,4 +1,5 @@
 // What the judges have recorded of one climber on one climb.
+import ./schedule { Schedule }
 
 // `attempt` begins an attempt. `zone` (the midpoint hold) and `top` belong to the latest attempt.
 // `done` says that the climber has stopped.
@@ -23,6 +24,11 @@ pub fn Card.is_closed(self) -> Bool { @is_done or @top is not none }
 
 // Whether the judges have written nothing on it. A zone or a top takes an attempt.
 pub fn Card.is_blank(self) -> Bool { @attempts == 0 and @dones == 0 }
+
+// Whether there's a list for each climber, with a card for each climb.
+pub spec fn covers_everyone<T>(cards: [List<T>], schedule: Schedule) -> Bool {
+  cards.size == schedule.climbers and every own in cards { own.size == schedule.climbs }
+}
 
 // Whether the rest of the round could turn one card into the other: what has been reached is kept,
 // and nothing new is reached on an attempt before the latest.

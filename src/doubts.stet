@@ -1,6 +1,6 @@
 // Cards whose marks are ahead of the schedule, as when a judge mistypes a bib or writes a line
 // twice. The lines have no times, so a doubt ends as soon as enough turns have begun.
-import ./card { Card }
+import ./card { Card, covers_everyone }
 import ./schedule { Schedule }
 
 pub type Reason = before_turn | too_many_dones
@@ -9,8 +9,7 @@ pub data Doubt { climber: Size, climb: Size, reason: Reason }
 
 // Returns the doubtful cards, by starting order and then climb.
 pub fn find(judged: [List<Card>], schedule: Schedule) -> List<Doubt> {
-  proved require judged.size == schedule.climbers,
-    every own in judged { own.size == schedule.climbs }
+  proved require covers_everyone(judged, schedule)
 
   claim lists_doubts(result, judged, schedule)
 
