@@ -1,7 +1,7 @@
 // The round with its results, and what the operator can do to it. This module knows nothing about
 // the screen or the files. Each `now` is how long the program has been running.
 import ./board { Board }
-import ./card { Card }
+import ./board_card { BoardCard }
 import ./judges { Results }
 import ./lapses { Lapse }
 import ./round { Refusal, Round }
@@ -135,7 +135,7 @@ spec fn App.has_sound_results(self) -> Bool {
 
 // Whatever the judges still have to write, nobody ends outside the range on the display, or below a
 // place that it calls secure.
-pub proof fn promises_are_kept(app: App, ending: [List<Card>], climber: Size) {
+pub proof fn promises_are_kept(app: App, ending: [List<BoardCard>], climber: Size) {
   require board.can_end_as(app.results.cards, ending, app.round.schedule)
   require climber < app.results.cards.size
 

@@ -1,4 +1,5 @@
 // The scoreboard, which is where the judges' cards meet the schedule.
+import ./board_card { BoardCard, Status }
 import ./card { Card, can_become, can_grow_into, covers_everyone, has_same_holds }
 import ./doubts { Doubt, lists_doubts }
 import ./schedule { Schedule, Turn }
@@ -10,7 +11,7 @@ import ./standings { Standing }
 pub data WaitingCard { climber: Size, climb: Size, missing_dones: Size = 0 }
 
 pub data Board {
-  cards: List<List<Card>>,
+  cards: List<List<BoardCard>>,
   standings: List<Standing>,
   by_place: List<Size>,  // the climbers from first to last, and in starting order within a tie
   waiting_list: List<WaitingCard>,
@@ -20,11 +21,11 @@ pub data Board {
 pub fn Board.new(judged: [List<Card>], schedule: Schedule, order: Order) -> Board {
   proved require covers_everyone(judged, schedule)
 
-  claim result.cards == with_unfinished_cards_open(judged, schedule)
+  claim result.cards == board_cards(judged, schedule)
   claim result.standings == standings.rank(result.cards, order)
   claim result.is_for(judged, schedule, order)
 
-  cards = with_unfinished_cards_open(judged, schedule)
+  cards = board_cards(judged, schedule)
   ranked = standings.rank(cards, order)
   by_place =
     List.filled_by(cards.size, climber => Size(climber)).sorted_by(climber => ranked[climber].place)
@@ -46,19 +47,25 @@ pub spec fn Board.is_for(self, judged: [List<Card>], schedule: Schedule, order: 
     and lists_doubts(@doubts, judged, schedule)
 }
 
-// The cards are the judges', except that a `done` doesn't close one that has more to be written,
-// and that a blank one needs no `done` if it has had no turn and will have none.
-spec fn shows_cards(cards: [List<Card>], judged: [List<Card>], schedule: Schedule) -> Bool {
+// The cards have the judges' marks, each with the right status.
+spec fn shows_cards(cards: [List<BoardCard>], judged: [List<Card>], schedule: Schedule) -> Bool {
   covers_everyone(judged, schedule)
     and covers_everyone(cards, schedule)
     and every climber, own in judged {
       every climb, card in own {
-        is_kept(card, cards[climber][climb])
-          and cards[climber][climb].is_done
-            == ((card.is_done or card.is_blank())
-              and not has_more_to_write(card, climber, climb, schedule))
+        cards[climber][climb].marks == card
+          and cards[climber][climb].status == right_status(card, climber, climb, schedule)
       }
     }
+}
+
+// A top always closes a card. A `done` doesn't close one that has more to be written, and a blank
+// one needs no `done` if it has had no turn and will have none.
+spec fn right_status(card: Card, climber: Int, climb: Int, schedule: Schedule) -> Status {
+  if card.top is not none { return :written_up }
+  if has_more_to_write(card, climber, climb, schedule) { return :open }
+  if card.ends_in_done { return :written_up }
+  if card.is_blank() { :unused } else { :open }
 }
 
 // Whether all that the judges have written can have happened by now. An attempt takes a turn that
@@ -87,7 +94,7 @@ spec fn lists_by_place(by_place: [Size], ranked: [Standing]) -> Bool {
 // The waiting list has just the open cards that have no turn left, with the right counts.
 spec fn lists_waiting_cards(
   waiting: [WaitingCard],
-  cards: [List<Card>],
+  cards: [List<BoardCard>],
   schedule: Schedule,
 ) -> Bool {
   are_all_listed = every climber, own in cards {
@@ -103,7 +110,7 @@ spec fn lists_waiting_cards(
 
 spec fn belongs_in_waiting_list(
   listed: WaitingCard,
-  cards: [List<Card>],
+  cards: [List<BoardCard>],
   schedule: Schedule,
 ) -> Bool {
   own = cards.get(listed.climber) else return false
@@ -113,7 +120,7 @@ spec fn belongs_in_waiting_list(
     and not card.is_closed()
     and listed.missing_dones
       == if schedule.was_cut_short(listed.climber, listed.climb) {
-        max(turns - card.dones, 0)
+        max(turns - card.marks.dones, 0)
       } else {
         0
       }
@@ -121,7 +128,7 @@ spec fn belongs_in_waiting_list(
 
 // The screen may have room for only a few. Those that are missing a `done` come first, since their
 // judges may think that they've finished.
-fn waiting_list_for(cards: [List<Card>], schedule: Schedule) -> List<WaitingCard> {
+fn waiting_list_for(cards: [List<BoardCard>], schedule: Schedule) -> List<WaitingCard> {
   proved require covers_everyone(cards, schedule)
 
   claim lists_waiting_cards(result, cards, schedule)
@@ -144,7 +151,7 @@ fn waiting_list_for(cards: [List<Card>], schedule: Schedule) -> List<WaitingCard
     // If nothing was cut short, the card just needs its usual top or `done`, and gets no count.
     was_cut_short = times_cut_short(turn, cut_short) > 0
     missing_dones = if was_cut_short {
-      max(dones_needed(turn, cut_short) - card.dones, 0)
+      max(dones_needed(turn, cut_short) - card.marks.dones, 0)
     } else {
       0
     }
@@ -166,43 +173,43 @@ fn times_cut_short(turn: Turn, cut_short: [Turn]) -> Size {
   cut_short.count(other => other.climber == turn.climber and other.climb == turn.climb)
 }
 
-// A card can still gain a score while its climber has a turn left, or while a turn hasn't been
-// written up, even if its last mark is `done`. Otherwise, a blank card has nothing to wait for.
-fn with_unfinished_cards_open(judged: [List<Card>], schedule: Schedule) -> List<List<Card>> {
+// Gives each of the judges' cards its status.
+fn board_cards(judged: [List<Card>], schedule: Schedule) -> List<List<BoardCard>> {
   proved require covers_everyone(judged, schedule)
 
   claim shows_cards(result, judged, schedule)
 
   cut_short = schedule.turns.filter(turn => turn.status is :cut_short)
-  var cards = copy judged
+  var cards = judged.map(own => own.map(marks => BoardCard { marks, status: :open }))
   proof every_turn_needs_a_done(schedule)
   for at, turn in schedule.turns {
+    invariant covers_everyone(cards, schedule)
     invariant every climber, own in judged {
       every climb, card in own {
         is_seen = schedule.turns[..at].any(
           seen => seen.climber == climber and seen.climb == climb and seen.status is not :cut_short
         )
-        is_kept(card, cards[climber][climb])
-          and cards[climber][climb].is_done
-            == if is_seen {
-              (card.is_done or card.is_blank())
-                and not has_more_to_write(card, climber, climb, schedule)
-            } else {
-              card.is_done
-            }
+        cards[climber][climb].marks == card
+          and (not is_seen
+            or cards[climber][climb].status == right_status(card, climber, climb, schedule))
       }
     }
 
     if turn.status is :cut_short { continue }
     edit card = cards[turn.climber][turn.climb]
-    if schedule.is_pending(turn) or card.dones < dones_needed(turn, cut_short) {
-      card.reopen()
-    } else if card.is_blank() {
-      card.close()
-    }
+    is_unfinished = schedule.is_pending(turn) or card.marks.dones < dones_needed(turn, cut_short)
+    card.status = status_of(card.marks, is_unfinished)
   }
 
   cards
+}
+
+// A card with no top can still gain a score while a turn is left or hasn't been written up, even if
+// its last mark is `done`. Otherwise, a blank card has nothing to wait for.
+fn status_of(card: Card, has_unfinished_turn: Bool) -> Status {
+  if has_unfinished_turn and card.top is none { return :open }
+  if card.is_concluded() { return :written_up }
+  if card.is_blank() { :unused } else { :open }
 }
 
 // A card's turns are those that were cut short, and one more, which says whether any is left.
@@ -219,11 +226,6 @@ proof fn every_turn_needs_a_done(schedule: Schedule) {
   }
 }
 
-spec fn is_kept(card: Card, shown: Card) -> Bool {
-  (shown.attempts, shown.zone, shown.top, shown.dones)
-    == (card.attempts, card.zone, card.top, card.dones)
-}
-
 // Whether the judges can add to a card without correcting it: a turn is still to be climbed, or
 // there are more turns than `done` marks.
 spec fn has_more_to_write(card: Card, climber: Int, climb: Int, schedule: Schedule) -> Bool {
@@ -233,12 +235,16 @@ spec fn has_more_to_write(card: Card, climber: Int, climb: Int, schedule: Schedu
 // Whether the judges' cards can end like this with no correction. They may add to any card that's
 // open, and to one that's marked `done` if there's more to write. A blank card with no turn gains
 // nothing.
-pub spec fn can_end_as(judged: [List<Card>], ending: [List<Card>], schedule: Schedule) -> Bool {
+pub spec fn can_end_as(
+  judged: [List<Card>],
+  ending: [List<BoardCard>],
+  schedule: Schedule,
+) -> Bool {
   covers_everyone(judged, schedule)
     and covers_everyone(ending, schedule)
     and every climber, own in judged {
       every climb, card in own {
-        later = ending[climber][climb]
+        later = ending[climber][climb].marks
         if has_more_to_write(card, climber, climb, schedule) {
           can_become(card, later) or can_grow_into(card, later)
         } else if card.is_blank() {
@@ -255,7 +261,7 @@ pub spec fn can_end_as(judged: [List<Card>], ending: [List<Card>], schedule: Sch
 pub proof fn late_marks_keep_the_bounds(
   board: Board,
   judged: [List<Card>],
-  ending: [List<Card>],
+  ending: [List<BoardCard>],
   schedule: Schedule,
   order: Order,
   who: Size,

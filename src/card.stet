@@ -10,8 +10,8 @@ pub type Card {
   pub readonly attempts: Size = 0,
   pub readonly zone: Size? = none,
   pub readonly top: Size? = none,
-  pub readonly dones: Size = 0,  // how many times `done` has been written
-  pub readonly is_done: Bool = false,
+  pub readonly dones: Size = 0,             // how many times `done` has been written
+  pub readonly ends_in_done: Bool = false,  // whether the last mark is `done`
 }
   claim if @top is not none { @zone is not none }
 
@@ -19,8 +19,9 @@ pub type BadMark = no_attempt | already_topped
 
 pub fn Card.new() -> Card { Card {} }
 
-// Whether the card's score is final.
-pub fn Card.is_closed(self) -> Bool { @is_done or @top is not none }
+// Whether the marks have come to an end. The board still keeps a card with no top open, if it has
+// more turns to be written up.
+pub fn Card.is_concluded(self) -> Bool { @ends_in_done or @top is not none }
 
 // Whether the judges have written nothing on it. A zone or a top takes an attempt.
 pub fn Card.is_blank(self) -> Bool { @attempts == 0 and @dones == 0 }
@@ -33,9 +34,9 @@ pub spec fn covers_everyone<T>(cards: [List<T>], schedule: Schedule) -> Bool {
 // Whether the rest of the round could turn one card into the other: what has been reached is kept,
 // and nothing new is reached on an attempt before the latest.
 pub spec fn can_become(card: Card, later: Card) -> Bool {
-  if not card.is_closed() { return can_grow_into(card, later) }
+  if not card.is_concluded() { return can_grow_into(card, later) }
   later.attempts >= card.attempts
-    and later.is_closed()
+    and later.is_concluded()
     and later.zone == card.zone
     and later.top == card.top
 }
@@ -76,7 +77,8 @@ pub spec fn Card.allows(self, marks: [Mark]) -> Bool {
 pub spec fn Card.gains(self, marks: [Mark], later: Card) -> Bool {
   later.attempts == @attempts + marks.count(mark => mark is :attempt)
     and later.dones == @dones + marks.count(mark => mark is :done)
-    and later.is_done == (if marks.last() is some(last) { last is :done } else { @is_done })
+    and later.ends_in_done
+      == (if marks.last() is some(last) { last is :done } else { @ends_in_done })
     and later.zone == (@zone else attempt_reaching(:zone, marks, @attempts))
     and later.top == (@top else attempt_reaching(:top, marks, @attempts))
 }
@@ -102,12 +104,12 @@ pub proof fn more_marks_grow_a_card(marks: [Mark], card: Card, longer: [Mark], l
   claim can_grow_into(card, later)
 }
 
-// A mark after `done` opens the card again, as when a climber gets a new turn.
+// A mark may follow `done`, as when a climber gets a new turn.
 pub fn Card.add(edit self, mark: Mark) {
-  claim if not (old self).is_done { can_become(old self, self) }
+  claim if not (old self).ends_in_done { can_become(old self, self) }
   claim can_grow_into(old self, self)
   claim if succeeds {
-    @dones == old @dones + Int(mark is :done) and @is_done == (mark is :done)
+    @dones == old @dones + Int(mark is :done) and @ends_in_done == (mark is :done)
   }
 
   claim if fails { self == old self }
@@ -123,21 +125,15 @@ pub fn Card.add(edit self, mark: Mark) {
     :done => @dones += 1
   }
 
-  @is_done = mark is :done
+  @ends_in_done = mark is :done
 }
-
-// Closes the card without a `done`, for a turn that will never begin.
-pub fn Card.close(edit self) { @is_done = true }
-
-// Opens the card in spite of its last `done`, which still counts among `dones`.
-pub fn Card.reopen(edit self) { @is_done = false }
 
 // The card after a perfect finish. The latest attempt may still be under way, so it tops on that.
 // That's so even after a `done`, which may have been written late for a turn that was cut short.
-pub fn Card.finished_perfectly(self) -> Card {
-  claim can_become(self, result)
+pub fn Card.topped(self) -> Card {
+  claim can_grow_into(self, result)
 
-  if @is_closed() { return self }
+  if @top is not none { return self }
   attempt = max(@attempts, 1)
   Card { attempts: attempt, zone: @zone else attempt, top: attempt }
 }

@@ -13,10 +13,10 @@ test "a top includes the zone" {
   expect card_after([:attempt, :top]) == Card { attempts: 1, zone: 1, top: 1 }
 }
 
-test "a top or done closes the card, and a new attempt after done opens it again" {
-  expect not card_after([:attempt, :zone]).is_closed()
-  expect card_after([:done]).is_closed() and card_after([:attempt, :top, :done]).is_closed()
-  expect not card_after([:attempt, :done, :attempt]).is_closed()
+test "a top or done concludes the marks, unless a new attempt follows the done" {
+  expect not card_after([:attempt, :zone]).is_concluded()
+  expect card_after([:done]).is_concluded() and card_after([:attempt, :top, :done]).is_concluded()
+  expect not card_after([:attempt, :done, :attempt]).is_concluded()
 }
 
 test "every done is counted, even one that's written twice" {
@@ -30,8 +30,7 @@ test "marks that can't have happened are refused" {
 }
 
 test "a perfect finish tops on the attempt that's under way" {
-  expect Card.new().finished_perfectly() == card_after([:attempt, :top])
-  expect card_after([:attempt, :zone, :attempt]).finished_perfectly()
-    == Card { attempts: 2, zone: 1, top: 2 }
-  expect card_after([:attempt, :done]).finished_perfectly().top is none
+  expect Card.new().topped() == card_after([:attempt, :top])
+  expect card_after([:attempt, :zone, :attempt]).topped() == Card { attempts: 2, zone: 1, top: 2 }
+  expect card_after([:attempt, :done]).topped().top == 1
 }

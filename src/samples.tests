@@ -1,4 +1,5 @@
 // Small rounds that several modules' tests share.
+import ./board_card { BoardCard }
 import ./card { Card, Mark }
 import ./setup { Entrant, Setup }
 
@@ -57,4 +58,12 @@ pub fn cards_of(marks: Str) -> List<Card> {
   }
 
   cards
+}
+
+// One climber's cards on the board, if none has a turn left or one that isn't written up.
+pub fn on_board(cards: [Card]) -> List<BoardCard> {
+  cards.map(marks => BoardCard {
+    marks,
+    status: if marks.is_concluded() { :written_up } else { :open },
+  })
 }

@@ -1,6 +1,6 @@
 // A climber's record, and how the gym's scoring order compares two of them.
 import json { Json }
-import ./card { Card, can_become, has_same_holds }
+import ./board_card { BoardCard }
 
 // More tops and zones are better, and so are fewer attempts to reach them.
 pub table Criterion | heading: Str {
@@ -27,19 +27,19 @@ pub fn is_fair(order: [Criterion]) -> Bool {
   }
 }
 
-pub fn total(cards: [Card], criterion: Criterion) -> Int {
+pub fn total(cards: [BoardCard], criterion: Criterion) -> Int {
   match criterion {
-    :tops => cards.count(card => card.top is not none)
-    :zones => cards.count(card => card.zone is not none)
-    :top_attempts => cards.sum(card => Int(card.top else 0))
-    :zone_attempts => cards.sum(card => Int(card.zone else 0))
+    :tops => cards.count(card => card.marks.top is not none)
+    :zones => cards.count(card => card.marks.zone is not none)
+    :top_attempts => cards.sum(card => Int(card.marks.top else 0))
+    :zone_attempts => cards.sum(card => Int(card.marks.zone else 0))
   }
 }
 
 // A record as the order sees it, so that the greater score is ahead.
 pub type Score = (Int, Int, Int, Int)
 
-pub fn score(cards: [Card], order: Order) -> Score {
+pub fn score(cards: [BoardCard], order: Order) -> Score {
   claim result == exact_score(cards, order)
 
   (
@@ -50,12 +50,12 @@ pub fn score(cards: [Card], order: Order) -> Score {
   )
 }
 
-fn merit(cards: [Card], criterion: Criterion?) -> Int {
+fn merit(cards: [BoardCard], criterion: Criterion?) -> Int {
   counted = criterion else return 0
   if counted is :tops | :zones { total(cards, counted) } else { -total(cards, counted) }
 }
 
-pub spec fn exact_score(cards: [Card], order: [Criterion]) -> (Int, Int, Int, Int) {
+pub spec fn exact_score(cards: [BoardCard], order: [Criterion]) -> (Int, Int, Int, Int) {
   (
     exact_merit(cards, order, 0),
     exact_merit(cards, order, 1),
@@ -64,34 +64,32 @@ pub spec fn exact_score(cards: [Card], order: [Criterion]) -> (Int, Int, Int, In
   )
 }
 
-spec fn exact_merit(cards: [Card], order: [Criterion], position: Int) -> Int {
+spec fn exact_merit(cards: [BoardCard], order: [Criterion], position: Int) -> Int {
   match order.get(position) {
     none => 0
-    some(:tops) => cards.count(card => card.top is not none)
-    some(:zones) => cards.count(card => card.zone is not none)
-    some(:top_attempts) => -cards.sum(card => Int(card.top else 0))
-    some(:zone_attempts) => -cards.sum(card => Int(card.zone else 0))
+    some(:tops) => cards.count(card => card.marks.top is not none)
+    some(:zones) => cards.count(card => card.marks.zone is not none)
+    some(:top_attempts) => -cards.sum(card => Int(card.marks.top else 0))
+    some(:zone_attempts) => -cards.sum(card => Int(card.marks.zone else 0))
   }
 }
 
-pub spec fn can_all_become(cards: [Card], later: [Card]) -> Bool {
-  later.size == cards.size and every i in 0..cards.size {
-    can_become(cards[i], later[i]) or has_same_holds(cards[i], later[i])
-  }
+pub spec fn can_all_become(cards: [BoardCard], later: [BoardCard]) -> Bool {
+  later.size == cards.size and every i in 0..cards.size { cards[i].can_finish_as(later[i]) }
 }
 
-pub fn best_score(cards: [Card], order: Order) -> Score {
+pub fn best_score(cards: [BoardCard], order: Order) -> Score {
   claim result == exact_best_score(cards, order)
 
   score(cards.map(card => card.finished_perfectly()), order)
 }
 
-pub spec fn exact_best_score(cards: [Card], order: [Criterion]) -> (Int, Int, Int, Int) {
+pub spec fn exact_best_score(cards: [BoardCard], order: [Criterion]) -> (Int, Int, Int, Int) {
   exact_score(cards.map(card => card.finished_perfectly()), order)
 }
 
 // Under any fair order, climbing on can't lower a score, and nothing beats a perfect finish.
-pub proof fn score_stays_in_bounds(cards: [Card], later: [Card], order: Order) {
+pub proof fn score_stays_in_bounds(cards: [BoardCard], later: [BoardCard], order: Order) {
   require can_all_become(cards, later)
 
   claim exact_score(cards, order) <= exact_score(later, order) <= exact_best_score(cards, order)
@@ -106,13 +104,14 @@ spec fn is_no_worse(better: Size?, worse: Size?) -> Bool {
   if worse is some(attempt) { better is some(sooner) and sooner <= attempt } else { true }
 }
 
-spec fn are_no_worse(better: [Card], worse: [Card]) -> Bool {
+spec fn are_no_worse(better: [BoardCard], worse: [BoardCard]) -> Bool {
   better.size == worse.size and every i in 0..worse.size {
-    is_no_worse(better[i].top, worse[i].top) and is_no_worse(better[i].zone, worse[i].zone)
+    is_no_worse(better[i].marks.top, worse[i].marks.top)
+      and is_no_worse(better[i].marks.zone, worse[i].marks.zone)
   }
 }
 
-proof fn better_cards_score_no_less(worse: [Card], better: [Card], order: Order) {
+proof fn better_cards_score_no_less(worse: [BoardCard], better: [BoardCard], order: Order) {
   require are_no_worse(better, worse)
 
   claim exact_score(worse, order) <= exact_score(better, order)
@@ -120,7 +119,7 @@ proof fn better_cards_score_no_less(worse: [Card], better: [Card], order: Order)
   better_cards_add_up(worse, better)
 }
 
-proof fn better_cards_add_up(worse: [Card], better: [Card]) {
+proof fn better_cards_add_up(worse: [BoardCard], better: [BoardCard]) {
   require are_no_worse(better, worse)
 
   claim exact_score(worse, [:tops, :top_attempts]) <= exact_score(better, [:tops, :top_attempts])

@@ -1,14 +1,15 @@
-import ./samples { cards_of }
+import ./samples { cards_of, on_board }
 
 test "a record adds up the tops, the zones and the attempts that they took" {
-  cards = cards_of("attempt zone attempt top, attempt attempt attempt zone, attempt attempt")
+  cards =
+    on_board(cards_of("attempt zone attempt top, attempt attempt attempt zone, attempt attempt"))
   expect Criterion.all.map(criterion => total(cards, criterion)) == [1, 2, 2, 4]
 }
 
 test "the gym's order decides who is ahead" {
-  one_top = cards_of("attempt top, attempt")
-  two_zones = cards_of("attempt zone, attempt zone")
-  slow_top = cards_of("attempt attempt top, attempt zone")
+  one_top = on_board(cards_of("attempt top, attempt"))
+  two_zones = on_board(cards_of("attempt zone, attempt zone"))
+  slow_top = on_board(cards_of("attempt attempt top, attempt zone"))
   expect score(one_top, [:tops, :zones]) > score(two_zones, [:tops, :zones])
   expect score(one_top, [:zones, :tops]) < score(two_zones, [:zones, :tops])
   expect score(one_top, [:tops, :zones]) < score(slow_top, [:tops, :zones])

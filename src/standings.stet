@@ -1,6 +1,6 @@
 // Everyone's place, and the best and worst place that they can still take. `cards` always has a
 // list for each climber, with a card for each climb.
-import ./card { Card }
+import ./board_card { BoardCard }
 import ./score { Order, Score, can_all_become, exact_best_score, exact_score }
 
 pub data Standing { place: Size, best: Size, worst: Size }
@@ -9,7 +9,7 @@ pub data Standing { place: Size, best: Size, worst: Size }
 pub fn Standing.is_secure(self) -> Bool { @worst == @place }
 
 // Returns each climber's standing, in the order of `cards`.
-pub fn rank(cards: [List<Card>], order: Order) -> List<Standing> {
+pub fn rank(cards: [List<BoardCard>], order: Order) -> List<Standing> {
   claim is_ranking(result, cards, order)
 
   scores = cards.map(own => score.score(own, order))
@@ -47,7 +47,7 @@ fn place_among(scores: [Score], climber: Size, own: Score) -> Size {
   place
 }
 
-pub spec fn is_ranking(ranked: [Standing], cards: [List<Card>], order: Order) -> Bool {
+pub spec fn is_ranking(ranked: [Standing], cards: [List<BoardCard>], order: Order) -> Bool {
   ranked.size == cards.size and every climber, standing in ranked {
     standing.place == place_in(cards, order, climber)
       and standing.best == best_place_in(cards, order, climber)
@@ -56,17 +56,17 @@ pub spec fn is_ranking(ranked: [Standing], cards: [List<Card>], order: Order) ->
 }
 
 // A place is one more than the number of climbers who are ahead.
-pub spec fn place_in(cards: [List<Card>], order: Order, climber: Int) -> Int {
+pub spec fn place_in(cards: [List<BoardCard>], order: Order, climber: Int) -> Int {
   1 + count_ahead(cards, order, climber, among: cards.size)
 }
 
-spec fn count_ahead(cards: [List<Card>], order: Order, climber: Int, among: Int) -> Int {
+spec fn count_ahead(cards: [List<BoardCard>], order: Order, climber: Int, among: Int) -> Int {
   range_list(0, among)
     .count(rival => exact_score(cards[rival], order) > exact_score(cards[climber], order))
 }
 
 // The climber finishes perfectly, and no rival gains anything.
-spec fn best_place_in(cards: [List<Card>], order: Order, climber: Int) -> Int {
+spec fn best_place_in(cards: [List<BoardCard>], order: Order, climber: Int) -> Int {
   1 + range_list(0, cards.size).count(
     rival => rival != climber
       and exact_score(cards[rival], order) > exact_best_score(cards[climber], order)
@@ -74,7 +74,7 @@ spec fn best_place_in(cards: [List<Card>], order: Order, climber: Int) -> Int {
 }
 
 // Every rival finishes perfectly, and the climber gains nothing.
-spec fn worst_place_in(cards: [List<Card>], order: Order, climber: Int) -> Int {
+spec fn worst_place_in(cards: [List<BoardCard>], order: Order, climber: Int) -> Int {
   1 + range_list(0, cards.size).count(
     rival => rival != climber
       and exact_best_score(cards[rival], order) > exact_score(cards[climber], order)
@@ -84,8 +84,8 @@ spec fn worst_place_in(cards: [List<Card>], order: Order, climber: Int) -> Int {
 // However the round goes on, nobody ends outside their bounds, or below a place that was secure.
 pub proof fn bounds_hold(
   ranked: [Standing],
-  cards: [List<Card>],
-  ending: [List<Card>],
+  cards: [List<BoardCard>],
+  ending: [List<BoardCard>],
   order: Order,
   climber: Size,
 ) {
@@ -115,18 +115,17 @@ pub spec fn is_narrower(later: [Standing], ranked: [Standing]) -> Bool {
 }
 
 // Whether the marks are the same, and no card that was closed has been opened.
-spec fn only_closes(cards: [Card], later: [Card]) -> Bool {
+spec fn only_closes(cards: [BoardCard], later: [BoardCard]) -> Bool {
   later.size == cards.size and every i, card in cards {
-    (later[i].attempts, later[i].zone, later[i].top) == (card.attempts, card.zone, card.top)
-      and (later[i].is_closed() or not card.is_closed())
+    later[i].marks == card.marks and (later[i].is_closed() or not card.is_closed())
   }
 }
 
 pub proof fn closing_cards_narrows_ranges(
   ranked: [Standing],
-  cards: [List<Card>],
+  cards: [List<BoardCard>],
   later_ranked: [Standing],
-  later: [List<Card>],
+  later: [List<BoardCard>],
   order: Order,
 ) {
   require is_ranking(ranked, cards, order), is_ranking(later_ranked, later, order)
@@ -151,7 +150,10 @@ pub proof fn closing_cards_narrows_ranges(
 }
 
 // The cards at the end, if the chosen climbers finish perfectly and the others gain nothing.
-pub spec fn with_perfect_finishes(cards: [List<Card>], is_chosen: fn(Int) -> Bool) -> [List<Card>] {
+pub spec fn with_perfect_finishes(
+  cards: [List<BoardCard>],
+  is_chosen: fn(Int) -> Bool,
+) -> [List<BoardCard>] {
   range_list(0, cards.size).map(who => if is_chosen(who) {
     cards[who].map(card => card.finished_perfectly())
   } else {
@@ -162,7 +164,7 @@ pub spec fn with_perfect_finishes(cards: [List<Card>], is_chosen: fn(Int) -> Boo
 // A range is no wider than it has to be, since both of its ends can happen.
 pub proof fn bounds_are_reached(
   ranked: [Standing],
-  cards: [List<Card>],
+  cards: [List<BoardCard>],
   order: Order,
   climber: Size,
 ) {
@@ -176,7 +178,7 @@ pub proof fn bounds_are_reached(
 
 pub proof fn closed_cards_settle_places(
   ranked: [Standing],
-  cards: [List<Card>],
+  cards: [List<BoardCard>],
   order: Order,
   climber: Size,
 ) {
@@ -192,7 +194,7 @@ pub proof fn closed_cards_settle_places(
 }
 
 // Equal records share a place, and a better record always has a better place.
-pub proof fn places_follow_records(cards: [List<Card>], order: Order, a: Size, b: Size) {
+pub proof fn places_follow_records(cards: [List<BoardCard>], order: Order, a: Size, b: Size) {
   require a < cards.size, b < cards.size
 
   claim if order.all(
@@ -210,7 +212,7 @@ pub proof fn places_follow_records(cards: [List<Card>], order: Order, a: Size, b
 
 // Among the first `count` climbers, all who are ahead of `a` are ahead of `b`, and so is `a`.
 proof fn more_are_ahead_of_a_lower_score(
-  cards: [List<Card>],
+  cards: [List<BoardCard>],
   order: Order,
   a: Size,
   b: Size,

@@ -1,12 +1,12 @@
-import ./card { Mark }
-import ./samples { cards_of }
+import ./card { Card, Mark }
+import ./samples { cards_of, on_board }
 import ./score { Criterion }
 
 const usual_order: Order = [:tops, :zones, :top_attempts, :zone_attempts]
 
 // Returns each climber's place and bounds, with a ! if the place is secure.
 fn summary(climbers: [Str]) -> List<Text> {
-  rank(climbers.map(marks => cards_of(marks)), usual_order).map(standing => {
+  rank(climbers.map(marks => on_board(cards_of(marks))), usual_order).map(standing => {
     mark = if standing.is_secure() { "!" } else { "" }
     "{standing.place}{mark} {standing.best}-{standing.worst}"
   })
@@ -31,7 +31,7 @@ test "a place is secure if a perfect rival could only tie, but not if they could
 // A plain model: it compares two records criterion by criterion.
 fn is_ahead(a: [Card], b: [Card], order: [Criterion]) -> Bool {
   for criterion in order {
-    difference = score.total(a, criterion) - score.total(b, criterion)
+    difference = score.total(on_board(a), criterion) - score.total(on_board(b), criterion)
     if difference != 0 { return (difference > 0) == (criterion is :tops | :zones) }
   }
 
@@ -40,7 +40,7 @@ fn is_ahead(a: [Card], b: [Card], order: [Criterion]) -> Bool {
 
 // Every way in which two more marks can end a card. That's enough to reach both extremes.
 fn endings_of(card: Card) -> List<Card> {
-  if card.is_closed() { return [card] }
+  if card.is_concluded() { return [card] }
   var endings: List<Card> = [card]
   for first in Mark.all {
     for second in Mark.all {
@@ -80,7 +80,7 @@ test "the bounds are exactly the extremes of every way that the round can end" (
   // Rivals climb independently, so each can be ahead of an ending, or not, by themselves.
   endings = cards.map(own => endings_of(own[0])
     .flat_map(first => { endings_of(own[1]).map(second => [first, second]) }))
-  for climber, standing in rank(cards, order) {
+  for climber, standing in rank(cards.map(own => on_board(own)), order) {
     rivals = [0, 1, 2].filter(rival => rival != climber)
     best = endings[climber].map(
       own => rivals.count(rival => endings[rival].all(other => is_ahead(other, own, order)))

@@ -2,7 +2,7 @@
 import extra/term_ui as ui
 import extra/tui { Run, Style }
 import ./app { App }
-import ./card { Card }
+import ./board_card { BoardCard }
 import ./digits
 import ./names { climber_name, climber_status, fit_climb }
 import ./score
@@ -131,13 +131,13 @@ fn show_climber(app: App, climber: Size, layout: Layout) {
 
 // The letter says how far the climber has got, and the number how many attempts that took. A `?`
 // says that the card is in the waiting list.
-fn show_card(card: Card, is_waiting: Bool, width: Size) {
-  (letter, attempts, color) = match (card.top, card.zone) {
+fn show_card(card: BoardCard, is_waiting: Bool, width: Size) {
+  (letter, attempts, color) = match (card.marks.top, card.marks.zone) {
     (some(attempt), _) => ("T", attempt, tui.Color.green)
     (none, some(attempt)) => ("Z", attempt, tui.Color.yellow)
     else => (
-      if card.attempts > 0 or (card.is_done and card.dones > 0) { "x" } else { "·" },
-      card.attempts,
+      if card.marks.attempts > 0 or card.status is :written_up { "x" } else { "·" },
+      card.marks.attempts,
       tui.Color.usual,
     )
   }

@@ -5,6 +5,7 @@ import ../card { Card }
 import ../digits
 import ../judges
 import ../names { climber_name }
+import ../samples { on_board }
 import ../score
 import ../standings { Standing }
 import ./harness { Display, Person, down, enter, escape, five_climbers }
@@ -134,7 +135,7 @@ fn expect_standings(screen: Str, app: App, file: Str) {
     expect row[..3].join(" ") == "{place} {climber_name(app.setup, climber)}"
     expect row[5..9].join(" ")
       == app.setup.order
-        .map(criterion => "{score.total(results.cards[climber], criterion)}")
+        .map(criterion => "{score.total(on_board(results.cards[climber]), criterion)}")
         .join(" ")
     expect row[9] == if best == worst { "{best}" } else { "{best}-{worst}" }
     is_sound = results.bad_lines.is_empty() and doubts.is_empty()
