@@ -2,6 +2,7 @@
 // the screen or the files. Each `now` is how long the program has been running.
 import ./board { Board }
 import ./board_card { BoardCard }
+import ./card { covers_everyone }
 import ./judges { Results }
 import ./lapses { Lapse }
 import ./round { Refusal, Round }
@@ -17,6 +18,14 @@ pub type Question = reopen(climb: Size, asked_at: Duration) | withdraw(climber: 
 
 pub type SkipOutcome = skipped | refused(Refusal) | round_over
 
+// What can put the board out of date.
+type Update =
+  | results(Results)
+  | advance(ms: Size)
+  | skip
+  | suspend(climb: Size)
+  | set_attendance(climber: Size, attendance: Attendance)
+
 pub type App {
   pub readonly setup: Setup,
   pub readonly round: Round,
@@ -28,24 +37,22 @@ pub type App {
   pub readonly chosen: Size? = none,  // who is chosen in the list of climbers, while that's open
   ticked_at: Duration? = none,  // when the clock last moved, or none while it's paused
 }
-  // Ranking is too slow to repeat for every frame, so a new board is only made when the results
-  // change, when a changeover or a rotation ends, when attendance changes, and when someone who's
-  // withdrawn comes down. That's enough for it never to be stale.
+  // The board is never stale, though `apply` doesn't always make a new one.
   claim @board.is_for(@results.cards, @round.schedule, @setup.order)
   // The rests that the round keeps are the ones that the gym asked for.
   claim @round.follows(@setup)
   // The clock never goes back. Only a skip jumps over time that the climbers had no chance to see.
   claim every method { @round.elapsed_ms >= old @round.elapsed_ms }
-  claim every method except [skip] { @round.elapsed_ms - old @round.elapsed_ms <= 2000 }
+  claim every method except [apply, skip] { @round.elapsed_ms - old @round.elapsed_ms <= 2000 }
   // Only the judges' file changes a result, or clears the problem with reading it.
-  claim every method except [read_judges] {
+  claim every method except [apply, read_judges] {
     @results == old @results and (old @read_problem is none or @read_problem is not none)
   }
   // A turn that has begun stays begun, so marks that were right when they were due never become
   // doubtful, however late they're written.
   claim every method { @round.schedule.keeps_turns_begun(old @round.schedule) }
   // Only a climb's key can suspend it.
-  claim every method except [press_climb_key] {
+  claim every method except [apply, press_climb_key] {
     every climb: Size {
       if @round.schedule.suspended.has(climb) { (old @round.schedule.suspended).has(climb) }
     }
@@ -63,7 +70,7 @@ pub type App {
     }
   }
   // Only these change attendance, and only `ask_to_withdraw` puts the question about withdrawing.
-  claim every method except [set_attendance, toggle_away, answer] {
+  claim every method except [apply, set_attendance, toggle_away, answer] {
     @round.schedule.attendance == old @round.schedule.attendance
   }
   claim every method except [ask_to_withdraw] {
@@ -86,6 +93,38 @@ pub fn App.new(take setup: Setup, take round: Round) -> App {
   App { board: Board.new(results.cards, round.schedule, setup.order), round, results, setup }
 }
 
+// Ranking is too slow to repeat for every frame, so this only makes a new board if it has to. The
+// claims on App that leave this method out still hold of each one that calls it.
+fn App.apply(edit self, take update: Update) {
+  proved require if update is :results(results) { covers_everyone(results.cards, @round.schedule) }
+
+  spec before = @round.schedule
+  match take update {
+    :results(results) => @results = results
+    :skip => @round.skip()
+    :set_attendance(climber, attendance) => @round.set_attendance(climber, attendance)
+    :advance(ms) => {
+      phase = (@round.schedule.rotation, @round.schedule.is_climbing)
+      @round.advance(ms)
+      if (@round.schedule.rotation, @round.schedule.is_climbing) == phase { return }
+    }
+    :suspend(climb) => {
+      @round.suspend(climb)
+
+      // A card can only close if its climber gets no new turn, because they've withdrawn.
+      if not @round.schedule.attendance.has(:withdrawn) {
+        // This keeps the proof's search short.
+        proof board.outlasts_rescheduling(
+          @board, @results.cards, before, @round.schedule, @setup.order,
+        )
+        return
+      }
+    }
+  }
+
+  @board = Board.new(@results.cards, @round.schedule, @setup.order)
+}
+
 // Takes the whole of the judges' file each time, so that they can correct any line.
 pub fn App.read_judges(edit self, source: [u8]) {
   claim @results == judges.parse(source, @setup) and @read_problem is none
@@ -93,10 +132,7 @@ pub fn App.read_judges(edit self, source: [u8]) {
 
   @read_problem = none
   results = judges.parse(source, @setup)
-  if results != @results {
-    @results = results
-    @board = Board.new(@results.cards, @round.schedule, @setup.order)
-  }
+  if results != @results { @apply(:results(results)) }
 }
 
 // The last results stay on the screen.
@@ -203,12 +239,8 @@ pub fn App.tick(edit self, now: Duration) {
   }
 
   if @ticked_at is some(before) {
-    phase = (@round.schedule.rotation, @round.schedule.is_climbing)
-    @round.advance(min(now.ms() - before.ms(), max_tick_ms))
+    @apply(:advance(min(now.ms() - before.ms(), max_tick_ms)))
     @ticked_at = now
-    if (@round.schedule.rotation, @round.schedule.is_climbing) != phase {
-      @board = Board.new(@results.cards, @round.schedule, @setup.order)
-    }
   }
 }
 
@@ -245,8 +277,7 @@ pub fn App.skip(edit self, now: Duration) -> SkipOutcome {
   if @round.schedule.is_finished() { return :round_over }
   if @round.skip_refusal() is some(refusal) { return :refused(refusal) }
 
-  @round.skip()
-  @board = Board.new(@results.cards, @round.schedule, @setup.order)
+  @apply(:skip)
   :skipped
 }
 
@@ -269,16 +300,7 @@ pub fn App.press_climb_key(edit self, climb: Size, now: Duration) {
   }
 
   @question = none
-  spec before = @round.schedule
-  @round.suspend(climb)
-
-  // Someone who's withdrawn gets no new turn, so their card may close.
-  if @round.schedule.attendance.has(:withdrawn) {
-    @board = Board.new(@results.cards, @round.schedule, @setup.order)
-  } else {
-    // This keeps the proof's search short.
-    proof board.outlasts_rescheduling(@board, @results.cards, before, @round.schedule, @setup.order)
-  }
+  @apply(:suspend(climb))
 }
 
 pub fn App.answer(edit self, is_confirmed: Bool, now: Duration) {
@@ -380,10 +402,7 @@ fn App.set_attendance(edit self, climber: Size, attendance: Attendance) {
   }
 
   spec before = self
-  if @round.schedule.is_still_in(climber) {
-    @round.set_attendance(climber, attendance)
-    @board = Board.new(@results.cards, @round.schedule, @setup.order)
-  }
+  if @round.schedule.is_still_in(climber) { @apply(:set_attendance(climber, attendance)) }
 
   proof board.ranges_only_narrow(
     before.board, @board, @results.cards, before.round.schedule, @round.schedule, @setup.order,
