@@ -96,7 +96,12 @@ pub fn App.new(take setup: Setup, take round: Round) -> App {
 // Ranking is too slow to repeat for every frame, so this only makes a new board if it has to. The
 // claims on App that leave this method out still hold of each one that calls it.
 fn App.apply(edit self, take update: Update) {
-  proved require if update is :results(results) { covers_everyone(results.cards, @round.schedule) }
+  proved require match update {
+    :results(results) => covers_everyone(results.cards, @round.schedule)
+    :skip => @round.can_skip()
+    :set_attendance(climber, _) => @round.schedule.is_still_in(climber)
+    :advance(_) | :suspend(_) => true
+  }
 
   spec before = @round.schedule
   match take update {

@@ -196,7 +196,7 @@ pub fn Round.reopen(edit self, climb: Size) {
 }
 
 pub fn Round.set_attendance(edit self, climber: Size, attendance: Attendance) {
-  require @schedule.is_still_in(climber)
+  proved require @schedule.is_still_in(climber)
 
   claim @schedule.attendance[climber] == attendance and @elapsed_ms == old @elapsed_ms
 
@@ -328,7 +328,7 @@ pub fn Round.can_skip(self) -> Bool { not @schedule.is_finished() and @skip_refu
 
 // Ends this rotation at once. Even with no changeover, the next turn waits for the clock to run.
 pub fn Round.skip(edit self) {
-  require @can_skip()
+  proved require @can_skip()
 
   claim @timing == old @timing
   claim @changes == old @changes + [Change { at_ms: old @elapsed_ms, event: :skip }]

@@ -82,7 +82,7 @@ pub fn Schedule.set_attendance(
   attendance: Attendance,
   earliest: Size = 0,
 ) {
-  require @is_still_in(climber)
+  proved require @is_still_in(climber)
 
   claim identical(self, Schedule { ..old self, turns: @turns, attendance: @attendance })
   claim @keeps_ended_turns(old self) and @has_same_turns_begun(old self)
