@@ -1,5 +1,5 @@
 // The scoreboard, which is where the judges' cards meet the schedule.
-import ./board_card { BoardCard, Status }
+import ./board_card { BoardCard, CardStatus }
 import ./card { Card, can_become, can_grow_into, covers_everyone, has_same_holds }
 import ./doubts { Doubt, lists_doubts }
 import ./schedule { Schedule, Turn }
@@ -61,7 +61,7 @@ spec fn shows_cards(cards: [List<BoardCard>], judged: [List<Card>], schedule: Sc
 
 // A top always closes a card. A `done` doesn't close one that has more to be written, and a blank
 // one needs no `done` if it has had no turn and will have none.
-spec fn right_status(card: Card, climber: Int, climb: Int, schedule: Schedule) -> Status {
+spec fn right_status(card: Card, climber: Int, climb: Int, schedule: Schedule) -> CardStatus {
   if card.top is not none { return :written_up }
   if has_more_to_write(card, climber, climb, schedule) { return :open }
   if card.ends_in_done { return :written_up }
@@ -206,7 +206,7 @@ fn board_cards(judged: [List<Card>], schedule: Schedule) -> List<List<BoardCard>
 
 // A card with no top can still gain a score while a turn is left or hasn't been written up, even if
 // its last mark is `done`. Otherwise, a blank card has nothing to wait for.
-fn status_of(card: Card, has_unfinished_turn: Bool) -> Status {
+fn status_of(card: Card, has_unfinished_turn: Bool) -> CardStatus {
   if has_unfinished_turn and card.top is none { return :open }
   if card.is_concluded() { return :written_up }
   if card.is_blank() { :unused } else { :open }

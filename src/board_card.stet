@@ -2,12 +2,12 @@
 // on the schedule too.
 import ./card { Card, can_grow_into, has_same_holds }
 
-pub type Status =
+pub type CardStatus =
   | open        // It can still gain a score.
   | written_up  // The judges have closed it, with a top or with every `done` that it needs.
   | unused      // It's blank, and its climber withdrew before they had a turn on the climb.
 
-pub data BoardCard { marks: Card, status: Status }
+pub data BoardCard { marks: Card, status: CardStatus }
 
 // Whether the card's score is final.
 pub fn BoardCard.is_closed(self) -> Bool { @status is not :open }

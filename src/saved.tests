@@ -29,7 +29,7 @@ test "a restored round is the round that was saved" (steps: List<Step>) {
   expect json.decode_saved<Saved>(text).restore(sample) == round
 }
 
-test "a round that was saved before climbers could be marked still opens" {
+test "a round that was saved before climbers could be away still opens" {
   sample = setup.parse(round_json)
   text = `{"plan":{"bibs":[11,12,13],"climbs":2,"turn_seconds":60,"changeover_seconds":10,`
     + `"rest_seconds":60},"elapsed_ms":100000,"changes":[`

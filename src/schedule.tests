@@ -121,7 +121,7 @@ test "the round waits for someone who's away, once everyone else has finished" {
   expect not schedule.is_finished()
 }
 
-test "the round doesn't wait for someone who's marked away during their last turn" {
+test "the round doesn't wait for someone who's set as away during their last turn" {
   var schedule = Schedule.new(1, 1, spacing: 2)
   schedule.climb_in(0)
   schedule.set_attendance(0, :away)

@@ -43,7 +43,7 @@ test "going away again doesn't bring a turn forward" {
   expect display.shows("11 Ana · 0 0 0 0 1-2 Slab in 3:10")
 }
 
-test "someone who's marked away on their last turn finishes, and can't be marked again" {
+test "someone who's set as away on their last turn finishes, and can't be set as back" {
   var display = five_climbers()
   display.press(" ")
   display.wait_until(160)

@@ -88,7 +88,7 @@ test "only one question is open, and a digit still suspends its climb" {
   expect display.shows("> 13 Cy withdrawn") and display.shows("1 Slab SUSPENDED")
 }
 
-test "any key but y drops the question about withdrawing, and marks nobody" {
+test "any key but y drops the question about withdrawing, and changes no attendance" {
   key = each(
     "n",
     "x",

@@ -15,7 +15,7 @@ fn Display.shows_ana_won(edit self, bos_card: Str) -> Bool {
     and not @shows("Waiting")
 }
 
-test "a card that the judges haven't closed is marked" {
+test "a card that the judges haven't closed has a question mark" {
   var display = Display.new()
   display.app.read_judges("11 1 attempt attempt")
   display.press(" ")
