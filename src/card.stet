@@ -128,9 +128,8 @@ pub fn Card.add(edit self, mark: Mark) {
   @ends_in_done = mark is :done
 }
 
-// The card with a top, if it has none. The latest attempt may still be under way, so it tops on
-// that. That's so even after a `done`, which may have been written late for a turn that was cut
-// short.
+// The card with a top, on its latest attempt if it has none yet, since that may still be under way.
+// That's so even after a `done`, which may have been written late for a turn that was cut short.
 pub fn Card.topped(self) -> Card {
   claim can_grow_into(self, result)
 
